@@ -1,0 +1,72 @@
+// Scenes about connections and titles.
+import server/scenarios { checkpoint, power_loss, send_sigterm, set_disk_fault, start, write_bytes }
+import ./scenes { add_title, send, with_server }
+
+with scenarios
+
+test "a title keeps its first spelling, even through a power failure" {
+  with_server(() => {
+    expect send("ann", [add_title(1, "Émile")]) == [`{"type":"title","id":1,"title":"Émile"}`]
+
+    power_loss()
+    start([])
+    expect send("bo", [add_title(7, "E\u{301}MILE")]) == [`{"type":"title","id":7,"title":"Émile"}`]
+  })
+}
+
+test "a bad request gets an error, and the connection goes on" {
+  with_server(() => {
+    bad = each(
+      `{"id":1}`,
+      `{"id":1,"op":"burn"}`,
+      `{"id":1,"op":"add_title"}`,
+      `{"id":1,"op":"add_title","title":"Dune","author":"Herbert"}`,
+      add_title(1, ""),
+      add_title(1, "Dune "),
+      add_title(1, "Du\nne"),
+      add_title(1, "a".repeat(301)),
+    )
+    lines = send("ann", [bad, add_title(2, "Dune")])
+    expect lines[0].starts_with(`{"type":"error","id":1,"code":"bad_request"`)
+    expect lines[1..] == [`{"type":"title","id":2,"title":"Dune"}`]
+  })
+}
+
+test "a line that isn't a call closes the connection, and the lines after it aren't run" {
+  with_server(() => {
+    line = each("hello", "", "[1]", `{"op":"add_title","title":"Dune"}`, `{"id":-1}`)
+    reply = write_bytes("ann", "{line}\n{add_title(1, "DUNE")}\n", 1s)
+    expect reply.bytes().utf8_lossy() == `{"type":"closing","reason":"not_a_call"}` + "\n"
+    expect reply.is_closed()
+    expect send("bo", [add_title(1, "Dune")]) == [`{"type":"title","id":1,"title":"Dune"}`]
+  })
+}
+
+test "a line that's too long closes the connection" {
+  with_server(() => {
+    expect send("ann", [add_title(1, "a".repeat(66_000))])
+      == [`{"type":"closing","reason":"too_long"}`]
+  })
+}
+
+test "a change that can't be saved is reported, and leaves nothing behind" {
+  with_server(() => {
+    set_disk_fault(:full)
+    expect send("ann", [add_title(1, "DUNE")])
+      == [`{"type":"error","id":1,"code":"not_saved","message":"nothing was saved"}`]
+
+    set_disk_fault(:ok)
+    expect send("ann", [add_title(2, "Dune")]) == [`{"type":"title","id":2,"title":"Dune"}`]
+  })
+}
+
+test "a shutdown tells an idle client, and doesn't wait for it" {
+  with_server(() => {
+    _ = send("ann", [add_title(1, "Dune")])
+    since = checkpoint()
+    send_sigterm()
+    expect since.exit_codes() == [0]
+    expect checkpoint().at - since.at < 1000
+    expect send("ann", []) == [`{"type":"closing","reason":"shutdown"}`]
+  })
+}

@@ -1,0 +1,24 @@
+// What the app sends, which is one JSON object on each line.
+import format { Flat }
+import json { Json }
+import ./names { Name }
+
+// The app numbers its calls, and each reply carries its call's number. The limit is the largest
+// integer that every JSON reader keeps exactly.
+pub type CallId = Int where 0 <= it < 1 << 53
+
+pub type Request = add_title(AddTitle)
+pub Request is Json { tag = :member("op") }
+
+pub data AddTitle { title: Name }
+
+data Call is Json { id: CallId, request: Flat<Request> }
+data Numbered is Json { id: CallId }
+
+// Returns none if the line isn't a call at all, so that no reply could refer to it.
+pub fn call_id(line: [u8]) -> CallId? { json.try_decode<Numbered>(try line.utf8())?.id }
+
+// An unknown field is an error, since ignoring a misspelled one would change the request's meaning.
+pub fn parse(line: [u8]) -> Request fails json.Error {
+  json.decode_strict<Call>(line).request.value
+}

@@ -1,0 +1,62 @@
+// Handles one connection. Its requests take effect in the order that they were sent.
+import error
+import json
+import net
+import tasks
+import server/listener
+import ./commands
+import ./replies { ClosingReason, Reply }
+import ./requests
+
+const max_line_size = 64 << 10
+
+pub const options: listener.Options = listener.Options {
+  shutdown_timeout: 4s,
+  files_per_connection: 0,
+  limits: tasks.Limits { cpu: :per_slice(10s), memory: 16 << 20 },
+}
+
+pub fn handle_connection(edit connection: listener.Connection) {
+  loop {
+    connection.mark_idle()  // A shutdown doesn't wait for a connection that is between requests.
+    line = connection.read_line(max_line_size)
+
+    // The client may be speaking another protocol, so its later lines mustn't be run.
+    id = requests.call_id(line) else return connection.send(replies.closing_line(:not_a_call))
+    connection.send(replies.line(id, respond(line)))
+  }
+}
+
+fn respond(line: [u8]) -> Reply {
+  run(requests.parse(line)) catch e {
+    match e {
+      json.Error(problem) => replies.error(:bad_request, problem.public_message())
+      error.Error(failure) => failed_save(failure)
+    }
+  }
+}
+
+fn run(request: requests.Request) -> Reply {
+  match request {
+    :add_title(title) => commands.add_title(title)
+  }
+}
+
+fn failed_save(failure: error.Error) -> Reply {
+  Log.line("can't save a change: {failure}")
+  if failure.had_no_effect() { return replies.error(:not_saved, "nothing was saved") }
+  replies.error(:maybe_saved, "this may have been saved, so send it again to find out")
+}
+
+// The listener calls this whenever a connection ends, unless handle_connection returned normally.
+pub fn send_goodbye(socket: net.Conn, reason: listener.EndReason) {
+  closing: ClosingReason = match reason {
+    :full => :full
+    :idle => :timed_out
+    :draining => :shutdown
+    :too_long => :too_long
+    :stopped(_) | :closed | :aborted => return
+  }
+
+  _ = Net.write(socket, replies.closing_line(closing))
+}
