@@ -1,6 +1,8 @@
 // Scenes about connections and titles.
-import server/scenarios { checkpoint, power_loss, send_sigterm, set_disk_fault, start, write_bytes }
-import ./scenes { add_title, send, with_server }
+import server/scenarios {
+  checkpoint, power_loss, send_sigterm, set_disk_fault, start, wait, write_bytes,
+}
+import ./scenes { add_title, reconnect, request, send, sign_in, token_of, with_server }
 
 with scenarios
 
@@ -10,7 +12,34 @@ test "a title keeps its first spelling, even through a power failure" {
 
     power_loss()
     start([])
+    reconnect("bo")
     expect send("bo", [add_title(7, "E\u{301}MILE")]) == [`{"type":"title","id":7,"title":"Émile"}`]
+  })
+}
+
+test "nothing is run for a client that doesn't begin with a valid token" {
+  with_server(() => {
+    first = each(
+      sign_in("ann-wrong"),
+      sign_in(""),
+      add_title(1, "DUNE"),
+      request(0, "hello").put("token", token_of("ann")).finish(),
+    )
+    reply = write_bytes("stranger", "{first}\n{add_title(2, "DUNE")}\n", 1s)
+    expect reply.bytes().utf8_lossy() == `{"type":"closing","reason":"not_signed_in"}` + "\n"
+    expect reply.is_closed()
+    expect send("bo", [add_title(1, "Dune")]) == [`{"type":"title","id":1,"title":"Dune"}`]
+  })
+}
+
+test "staff may be silent for hours, but not a stranger, and not halfway through a line" {
+  with_server(() => {
+    _ = send("stranger", [])
+    _ = write_bytes("bo", `{"id":1,`, 1s)
+    wait(3h, jumps: 10)
+    expect send("ann", [add_title(1, "Dune")]) == [`{"type":"title","id":1,"title":"Dune"}`]
+    expect send("stranger", []) == [`{"type":"closing","reason":"timed_out"}`]
+    expect send("bo", []) == [`{"type":"closing","reason":"timed_out"}`]
   })
 }
 

@@ -3,9 +3,10 @@ import format { Flat }
 import json { Json }
 import ./requests { CallId }
 
-pub type Reply = title(TitleReply) | error(ErrorReply)
+pub type Reply = signed_in(SignedIn) | title(TitleReply) | error(ErrorReply)
 pub Reply is Json { tag = :member("type") }
 
+pub data SignedIn { staff: Text }
 pub data TitleReply { title: Text }
 
 pub type ErrorCode = bad_request | not_saved | maybe_saved
@@ -19,7 +20,7 @@ pub fn line(id: CallId, take reply: Reply) -> Text {
   json.encode(Envelope { id, reply: Flat(reply) }) + "\n"
 }
 
-pub type ClosingReason = not_a_call | too_long | timed_out | full | shutdown
+pub type ClosingReason = not_signed_in | not_a_call | too_long | timed_out | full | shutdown
 
 // The last line on a connection that the server closes. It belongs to no call.
 pub fn closing_line(reason: ClosingReason) -> Text {

@@ -18,6 +18,14 @@ data Numbered is Json { id: CallId }
 // Returns none if the line isn't a call at all, so that no reply could refer to it.
 pub fn call_id(line: [u8]) -> CallId? { json.try_decode<Numbered>(try line.utf8())?.id }
 
+// The first call on a connection.
+pub data SignIn is Json { id: CallId, op: Text, token: Text }
+
+pub fn parse_sign_in(line: [u8]) -> SignIn? {
+  call = try json.try_decode<SignIn>(try line.utf8())
+  if call.op == "sign_in" { call } else { none }
+}
+
 // An unknown field is an error, since ignoring a misspelled one would change the request's meaning.
 pub fn parse(line: [u8]) -> Request fails json.Error {
   json.decode_strict<Call>(line).request.value

@@ -3,20 +3,46 @@ import error
 import json
 import net
 import tasks
+import server/auth_throttle
+import server/config
 import server/listener
 import ./commands
-import ./replies { ClosingReason, Reply }
+import ./replies { ClosingReason, Reply, SignedIn }
 import ./requests
 
 const max_line_size = 64 << 10
+const max_sign_in_size = 1 << 10
 
 pub const options: listener.Options = listener.Options {
+  request_read_timeout: 60s,
   shutdown_timeout: 4s,
   files_per_connection: 0,
   limits: tasks.Limits { cpu: :per_slice(10s), memory: 16 << 20 },
 }
 
-pub fn handle_connection(edit connection: listener.Connection) {
+pub fn handle_connection(edit connection: listener.Connection, tokens: config.Tokens) {
+  // No request is read, let alone run, for a client without a valid token.
+  claim before serve_calls(_) { sign_in returned some(_) }
+
+  _staff = sign_in(edit connection, tokens)
+    else return connection.send(replies.closing_line(:not_signed_in))
+
+  // Staff may be silent for hours. TCP keepalive drops a connection that's dead.
+  connection.idle_timeout = forever
+  serve_calls(edit connection)
+}
+
+// Returns the name of the member of staff whose token the client sent.
+fn sign_in(edit connection: listener.Connection, tokens: config.Tokens) -> Text? {
+  connection.mark_idle()
+  call = try requests.parse_sign_in(connection.read_line(max_sign_in_size))
+  :valid(staff) =
+    auth_throttle.verify_token_text(connection.socket, call.token, tokens) else return none
+  connection.send(replies.line(call.id, :signed_in(SignedIn { staff })))
+  staff
+}
+
+fn serve_calls(edit connection: listener.Connection) {
   loop {
     connection.mark_idle()  // A shutdown doesn't wait for a connection that is between requests.
     line = connection.read_line(max_line_size)
