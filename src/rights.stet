@@ -1,0 +1,123 @@
+// Sets of rights, and how to intersect and subtract them. Languages, formats and territories are
+// only numbers here.
+import bitset { BitSet }
+import time { DayNumber }
+
+// The smallest thing that can be sold. Only claims and tests go down to this level.
+pub data Right { language: Int, format: Int, territory: Int, day: Int }
+
+// Every combination of these languages, formats and territories, on each day of a period.
+pub data Rights {
+  languages: BitSet,
+  formats: BitSet,
+  territories: BitSet,
+  first_day: DayNumber,
+  last_day: DayNumber,
+}
+
+pub spec fn Rights.has(self, right: Right) -> Bool {
+  @languages.has(right.language)
+    and @formats.has(right.format)
+    and @territories.has(right.territory)
+    and @first_day <= right.day <= @last_day
+}
+
+// How many of these pieces have the right.
+pub spec fn holders(pieces: [Rights], right: Right) -> Int {
+  pieces.count(piece => piece.has(right))
+}
+
+pub spec fn one_if(condition: Bool) -> Int {
+  if condition { 1 } else { 0 }
+}
+
+// Returns one of these rights, or none if there aren't any.
+fn Rights.example(self) -> Right? {
+  claim if result is some(right) { @has(right) }
+  claim if result is none {
+    every right: Right { not @has(right) }
+  }
+
+  if @first_day > @last_day { return none }
+  Right {
+    language: try @languages.first_from(0),
+    format: try @formats.first_from(0),
+    territory: try @territories.first_from(0),
+    day: @first_day,
+  }
+}
+
+pub fn Rights.overlaps(self, other: Rights) -> Bool {
+  claim result == any right: Right { @has(right) and other.has(right) }
+
+  spec witness = @intersection(other).example()
+  prove if witness is some(right) { @has(right) and other.has(right) }
+
+  max(@first_day, other.first_day) <= min(@last_day, other.last_day)
+    and @languages.has_any(other.languages)
+    and @formats.has_any(other.formats)
+    and @territories.has_any(other.territories)
+}
+
+pub fn Rights.intersection(self, other: Rights) -> Rights {
+  claim every right: Right { result.has(right) == (@has(right) and other.has(right)) }
+
+  var common = copy self
+  common.languages.retain_all(other.languages)
+  common.formats.retain_all(other.formats)
+  common.territories.retain_all(other.territories)
+  common.first_day = max(@first_day, other.first_day)
+  common.last_day = min(@last_day, other.last_day)
+  common
+}
+
+// Returns what's left of these rights without the other's, in at most five pieces. It cuts by
+// language, then territory, then format and then time, which is how an agent would list them.
+pub fn Rights.minus(self, other: Rights) -> List<Rights> {
+  // Each right that's left is in exactly one piece, and no other right is in any.
+  claim every right: Right {
+    holders(result, right) == one_if(@has(right) and not other.has(right))
+  }
+
+  if not @overlaps(other) { return [self] }
+  var pieces = List<Rights>(), rest = copy self
+
+  add_piece(edit pieces, Rights { ..rest, languages: without(rest.languages, other.languages) })
+  rest.languages.retain_all(other.languages)
+
+  add_piece(edit pieces, Rights {
+    ..rest,
+    territories: without(rest.territories, other.territories),
+  })
+
+  rest.territories.retain_all(other.territories)
+
+  add_piece(edit pieces, Rights { ..rest, formats: without(rest.formats, other.formats) })
+  rest.formats.retain_all(other.formats)
+
+  if @first_day < other.first_day {
+    add_piece(edit pieces, Rights { ..rest, last_day: other.first_day - 1 })
+  }
+
+  if other.last_day < @last_day {
+    add_piece(edit pieces, Rights { ..rest, first_day: other.last_day + 1 })
+  }
+
+  pieces
+}
+
+fn add_piece(edit pieces: List<Rights>, take piece: Rights) {
+  claim every right: Right {
+    holders(pieces, right) == holders(old pieces, right) + one_if((old piece).has(right))
+  }
+
+  if piece.example() is not none { pieces.push(piece) }
+}
+
+fn without(all: BitSet, some_of_them: BitSet) -> BitSet {
+  claim every n: Int { result.has(n) == (all.has(n) and not some_of_them.has(n)) }
+
+  var rest = copy all
+  rest.remove_all(some_of_them)
+  rest
+}
