@@ -1,0 +1,44 @@
+import crc
+
+// Returns the description of the longest name that the text begins with.
+fn first_name(vocabulary: Vocabulary, text: Str) -> Text? {
+  vocabulary.describe((try vocabulary.match_start(words_of(text))).meaning)
+}
+
+test "a name is found in any case and by any of its spellings" {
+  expect first_name(languages, "FRENCH audio") == "French"
+  expect first_name(formats, "E-Book, worldwide") == "ebook"
+  expect first_name(territories, each("uk", "United   Kingdom")) == "United Kingdom"
+  expect first_name(territories, each("Réunion", "Re\u{301}union", "Reunion")) == "Réunion"
+  expect first_name(territories, each("Narnia", "", "United", "United, Kingdom")) is none
+}
+
+test "the longest name wins" {
+  expect first_name(territories, "US Virgin Islands") == "US Virgin Islands"
+  expect first_name(territories, "Trinidad and Tobago and Cuba") == "Trinidad and Tobago"
+}
+
+test "a group stands for its members" {
+  expect first_name(formats, "print") == "hardcover, paperback and large print"
+  expect first_name(languages, "Chinese") == "Complex Chinese and Simplified Chinese"
+  expect territories.match_start(["eu"]) is some(found) and found.meaning.count() == 27
+}
+
+test "a large set is described by what it lacks" {
+  var set = numbers_between(0, formats.size)
+  expect formats.describe(set) == "all formats"
+  set.remove(4)
+  expect formats.describe(set) == "all formats except audio"
+  set.remove_all(numbers_between(formats.names.size, formats.size))
+  expect formats.describe(set) == "all formats except audio and unlisted formats"
+}
+
+// Saved deals hold these numbers. If this fails, put the names back in their order.
+test "the names keep their numbers" {
+  expect (languages.size, formats.size, territories.size) == (256, 64, 320)
+  expect checksum(languages.names[..113]) == 0x171c6287
+  expect checksum(formats.names[..10]) == 0x46863df0
+  expect checksum(territories.names[..250]) == 0x00c36209
+}
+
+fn checksum(names: [Text]) -> u32 { crc.crc32(0, names.join("\n")) }
