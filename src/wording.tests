@@ -1,0 +1,104 @@
+const today: Date = Date { year: 2027, month: 3, day: 1 }
+
+// Returns the terms as the server would say them back, or why they're refused.
+fn restated(text: Str) -> Text {
+  describe(parse(text, today)) catch e { e.message }
+}
+
+fn period(text: Str) -> Text {
+  restated("French audio, Canada, {text}").trim_prefix("French audio, Canada, ")
+}
+
+test "the spec's example" {
+  expect restated("French audio, worldwide except Canada, for five years.")
+    == "French audio, worldwide except Canada, from 2027-03-01 through 2032-02-29"
+}
+
+test "lists, groups and exceptions" {
+  expect restated(
+    "german, and FRENCH print except large print, the UK, the US and Malta, through 2030"
+  )
+    == "French and German, hardcover and paperback, Malta, United Kingdom and United States,"
+      + " from 2027-03-01 through 2030-12-31"
+  expect restated("all languages except English all formats worldwide in perpetuity")
+    == "all languages except English, all formats, worldwide, from 2027-03-01 in perpetuity"
+  expect restated("French audio, French Guiana, Trinidad and Tobago and Cuba, for 1 year")
+    == "French audio, Cuba, French Guiana and Trinidad and Tobago, from 2027-03-01 through 2028-02-29"
+}
+
+test "terms are exclusive unless they say otherwise" {
+  expect parse("Dutch ebook, Belgium, for 2 years", today).is_exclusive
+  expect parse("Exclusive Dutch ebook, Belgium, for 2 years", today).is_exclusive
+  expect not parse("Non-exclusive Dutch ebook, Belgium, for 2 years", today).is_exclusive
+}
+
+test "a period includes its first and last days" {
+  expect period("from 2020 through 2029") == "from 2020-01-01 through 2029-12-31"
+  expect period("from 2020-05-05 through 2020-05-05") == "from 2020-05-05 through 2020-05-05"
+  expect period("for eighteen months from 2028") == "from 2028-01-01 through 2029-06-30"
+  expect period("from 2028-06-15 for 10 years") == "from 2028-06-15 through 2038-06-14"
+  expect period("in perpetuity from 1999") == "from 1999-01-01 in perpetuity"
+  expect period("for one year from 2028-02-29") == "from 2028-02-29 through 2029-02-28"
+  expect period("for one month from 2027-01-31") == "from 2027-01-31 through 2027-02-28"
+  expect period("for one month from 2027-01-28") == "from 2027-01-28 through 2027-02-27"
+}
+
+test "a bad period is refused" {
+  expect period("from 2030 through 2029") == "the period ends before it starts"
+  expect period("for 9999 years") == "the period ends after 9999"
+  expect period(each("for 0 years", "for -1 years", "for 99999999999999999999 years", "for"))
+    .starts_with("expected a number from 1 to 9999")
+  expect period(each("through 2027-02-30", "through 30", "from")).starts_with("expected a date")
+  expect period("for five weeks") == `expected "years" or "months", but found "weeks"`
+  expect period(each("from 2030", "in for five years")).starts_with("expected ")
+  expect period("from 2030 for 1 year from 2031")
+    == `expected the end of the terms, but found "from"`
+  expect parse("French audio, Canada, for five years", none) fails BadTerms { .. }
+}
+
+test "a word that isn't understood is never skipped" {
+  expect restated("") == "expected a language, but found nothing"
+  expect restated("Klingon audio, Canada, for 1 year") == `expected a language, but found "klingon"`
+  expect restated("French, Canada, for 1 year") == `expected a format, but found "canada"`
+  expect restated("French audio, worldwide except Canada and Narnia, for 1 year")
+    == `expected a territory, but found "narnia"`
+  expect restated("French audio, Canada, Narnia, for 1 year")
+    == `expected a period, such as "for five years", but found "narnia"`
+  expect restated("French audio, Canada except Canada, for 1 year")
+    == "the exceptions leave no territory"
+}
+
+data Picks { first: u8, others: List<u8>, are_exceptions: Bool }
+
+// A pick past the last name stands for all that's unlisted.
+fn Picks.set(self, name_count: Size, size: Size) -> BitSet {
+  var set = BitSet.new()
+  for pick in @others + [@first] {
+    number = Int(pick) % (name_count + 1)
+    _ = set.add_range(number, if number == name_count { size } else { number + 1 })
+  }
+
+  if @are_exceptions and set.count() < size { set.complement(size) } else { set }
+}
+
+test "any terms read back from their description" (
+  is_exclusive: Bool,
+  picks: (Picks, Picks, Picks),
+  days: (time.DayNumber, time.DayNumber),
+) {
+  rights = Rights {
+    languages: picks.0.set(113, 256),
+    formats: picks.1.set(10, 64),
+    territories: picks.2.set(250, 320),
+    first_day: min(days.0, days.1),
+    last_day: max(days.0, days.1),
+  }
+
+  terms = Terms { is_exclusive, rights }
+  expect parse(describe(terms), none) == terms
+}
+
+test "no text makes the parser panic" (text: Text, cut_at: u8) {
+  example = "non-exclusive French and Dutch audio, worldwide except the UK, from 2020 for 5 years"
+  _ = restated("{example.first_bytes(cut_at)}{text}")
+}
