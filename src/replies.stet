@@ -1,15 +1,75 @@
 // What the server sends, which is one JSON object on each line.
 import format { Flat }
 import json { Json }
+import ./deals { Deal, Ref }
 import ./requests { CallId }
+import ./state { Refusal, Title }
+import ./terms { Terms }
+import ./wording
 
-pub type Reply = signed_in(SignedIn) | title(TitleReply) | error(ErrorReply)
+pub type Reply =
+  | signed_in(SignedIn)
+  | title(TitleReply)
+  | deal(DealReply)
+  | refused(Refused)
+  | error(ErrorReply)
+
 pub Reply is Json { tag = :member("type") }
 
 pub data SignedIn { staff: Text }
 pub data TitleReply { title: Text }
 
-pub type ErrorCode = bad_request | not_saved | maybe_saved
+pub data DealReply { ref: Text, title: Text, buyer: Text, terms: Text, staff: Text }
+
+pub fn deal(ref: Ref, title: Title, saved: Deal) -> Reply {
+  :deal(DealReply {
+    ref,
+    title: title.name,
+    buyer: saved.buyer,
+    terms: wording.describe(saved.terms),
+    staff: saved.staff,
+  })
+}
+
+// A part of what was asked for, and the deal that holds it.
+pub data Taken { terms: Text, held_by: Holder }
+pub data Holder { kind: Kind, ref: Text, buyer: Text, staff: Text }
+pub type Kind = contract
+
+fn taken(part: Terms, ref: Ref, holder: Deal) -> Taken {
+  held_by = Holder { kind: :contract, ref, buyer: holder.buyer, staff: holder.staff }
+  Taken { terms: wording.describe(part), held_by }
+}
+
+pub data Refused { in_the_way: List<Taken> }
+
+pub fn refusal(reason: Refusal) -> Reply {
+  match reason {
+    :in_the_way(wanted, blockers) => refused(wanted, blockers)
+    :unknown_title(name) => error(:unknown_title, "there's no title called \"{name}\"")
+    :ref_in_use => error(:ref_in_use, "another deal has this ref")
+    :title_full => error(:title_full, "this title has as many deals as it can hold")
+  }
+}
+
+fn refused(wanted: Terms, blockers: [(Ref, Deal)]) -> Reply {
+  in_the_way = blockers.map(((ref, blocker)) => {
+    overlap = wanted.rights.intersection(blocker.terms.rights)
+    taken(Terms { ..wanted, rights: overlap }, ref, blocker)
+  })
+
+  :refused(Refused { in_the_way })
+}
+
+pub type ErrorCode =
+  | bad_request
+  | bad_terms
+  | unknown_title
+  | ref_in_use
+  | title_full
+  | not_saved
+  | maybe_saved
+
 pub data ErrorReply { code: ErrorCode, message: Text }
 
 pub fn error(code: ErrorCode, message: Str) -> Reply { :error(ErrorReply { code, message }) }

@@ -1,16 +1,18 @@
 // What the app sends, which is one JSON object on each line.
 import format { Flat }
 import json { Json }
+import ./deals { Ref }
 import ./names { Name }
 
 // The app numbers its calls, and each reply carries its call's number. The limit is the largest
 // integer that every JSON reader keeps exactly.
 pub type CallId = Int where 0 <= it < 1 << 53
 
-pub type Request = add_title(AddTitle)
+pub type Request = add_title(AddTitle) | add_contract(AddContract)
 pub Request is Json { tag = :member("op") }
 
 pub data AddTitle { title: Name }
+pub data AddContract { ref: Ref, title: Name, buyer: Name, terms: Text }
 
 data Call is Json { id: CallId, request: Flat<Request> }
 data Numbered is Json { id: CallId }

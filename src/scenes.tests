@@ -39,3 +39,48 @@ pub fn sign_in(token: Str) -> Text { request(0, "sign_in").put("token", token).f
 pub fn add_title(id: Int, title: Str) -> Text {
   request(id, "add_title").put("title", title).finish()
 }
+
+// Starts the server with the titles Dune and Emma.
+pub fn with_titles(scene: fn()) {
+  with_server(() => {
+    expect send("ann", [add_title(1, "Dune"), add_title(2, "Emma")]).size == 2
+    scene()
+  })
+}
+
+pub fn add_contract(id: Int, ref: Str, terms: Str, title: Str = "Dune") -> Text {
+  deal_request(id, "add_contract", ref, title, terms).finish()
+}
+
+fn deal_request(id: Int, op: Str, ref: Str, title: Str, terms: Str) -> json.Writer {
+  request(id, op).put("ref", ref).put("title", title).put("buyer", "Lizzie").put("terms", terms)
+}
+
+// Like `send`, but returns each reply in brief, as in "2 refused by contract C1".
+pub fn ask(connection: Str, lines: [Text]) -> List<Text> {
+  send(connection, lines).map(line => brief(line) catch e { panic("a bad reply: {e}") })
+}
+
+fn brief(line: Str) -> Text {
+  reply = json.parse(line)
+  kind = reply.at("type").text()
+  if kind == "closing" { return "closing {reply.at("reason").text()}" }
+  summary = match kind {
+    "deal" => "deal {reply.at("ref").text()}"
+    "refused" => "refused by {holders(reply.at("in_the_way"))}"
+    "error" => reply.at("code").text()
+    else => kind
+  }
+
+  "{reply.at("id").int()} {summary}"
+}
+
+fn holders(pieces: json.Node) -> Text {
+  var names = List<Text>()
+  for piece in pieces.items() {
+    holder = piece.at("held_by")
+    names.push_unique("{holder.at("kind").text()} {holder.at("ref").text()}")
+  }
+
+  names.join(", ")
+}

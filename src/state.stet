@@ -1,12 +1,31 @@
 // The stored data, and the rules that every change to it has to follow.
 import server/saved_state
 import server/store
+import ./deals { Deal, Ref }
 import ./names { Name, title_key }
+import ./terms { Terms }
+
+// A change reads all of its title's deals, so this bounds how long other changes wait for it.
+const max_deals_per_title = 1_000
 
 pub data Title { name: Name }
 
+pub data DealIndexes { title: store.Index<Text> }
+
+pub DealIndexes is store.Indexes<Ref, Deal> {
+  fn add_keys(edit self, _ref: Ref, deal: Deal) { @title.add(deal.title) }
+}
+
+// Why a request changed nothing.
+pub type Refusal =
+  | in_the_way(wanted: Terms, blockers: List<(Ref, Deal)>)
+  | unknown_title(Text)
+  | ref_in_use
+  | title_full
+
 pub type State {
   pub readonly titles: store.Table<Text, Title> = store.Table(),  // by `title_key`
+  pub readonly deals: store.Table<Ref, Deal, store.InMemory, DealIndexes> = store.Table(),
 }
 
 pub State is store.Tables
@@ -18,8 +37,21 @@ pub State is saved_state.Stored {
   fn rules(before: State, after: State, edit tx: saved_state.Tx) {
     titles_are_fixed = after.titles.all_old_rows(before.titles, _ => false)
     tx.guard_rule("a title is never changed or removed", titles_are_fixed)
+
+    nothing_is_sold_twice = after.deals.all_changes(before.deals, (ref, _, changed) => {
+      deal = changed else return true
+      after.deals_on(deal.title)
+        .all(((other_ref, other)) => other_ref == ref or not other.terms.clashes_with(deal.terms))
+    })
+
+    tx.guard_rule("nothing is sold twice", nothing_is_sold_twice)
+
+    deals_are_fixed = after.deals.all_old_rows(before.deals, _ => false)
+    tx.guard_rule("a deal is never changed or removed", deals_are_fixed)
   }
 }
+
+// ## Titles
 
 // Adds a title unless it's there already, and returns it as it was first spelled.
 pub fn State.add_title(edit self, name: Name) -> Title {
@@ -27,4 +59,40 @@ pub fn State.add_title(edit self, name: Name) -> Title {
   if @titles.get(key) is some(title) { return title }
   @titles.insert(key, Title { name })
   Title { name }
+}
+
+pub fn State.title_of(self, deal: Deal) -> Title {
+  @titles.get(deal.title) else panic("a deal's title is never removed")
+}
+
+// Returns a title's key. An unknown title is refused, or a misspelled one would seem to be all
+// free.
+pub fn State.find_title(self, name: Str) -> Text fails Refusal {
+  key = title_key(name)
+  if not @titles.has(key) { fail Refusal.unknown_title(name) }
+  key
+}
+
+// ## Deals
+
+pub fn State.deals_on(self, title: Str) -> List<(Ref, Deal)> {
+  @deals.all_with_key(it => it.title, title).to_list()
+}
+
+fn State.in_the_way(self, title: Str, terms: Terms) -> List<(Ref, Deal)> {
+  @deals_on(title).filter(((_, deal)) => deal.terms.clashes_with(terms))
+}
+
+// Returns the deal as it's saved, which is the earlier one if this repeats it.
+pub fn State.add_deal(edit self, ref: Ref, deal: Deal) -> Deal fails Refusal {
+  if @deals.get(ref) is some(earlier) {
+    if not deal.is_repeat_of(earlier) { fail Refusal.ref_in_use }
+    return earlier
+  }
+
+  blockers = @in_the_way(deal.title, deal.terms)
+  if not blockers.is_empty() { fail Refusal.in_the_way(deal.terms, blockers) }
+  if @deals.count_by(it => it.title, deal.title) >= max_deals_per_title { fail Refusal.title_full }
+  @deals.insert(ref, deal)
+  deal
 }

@@ -9,6 +9,8 @@ import server/listener
 import ./commands
 import ./replies { ClosingReason, Reply, SignedIn }
 import ./requests
+import ./state { Refusal }
+import ./wording { BadTerms }
 
 const max_line_size = 64 << 10
 const max_sign_in_size = 1 << 10
@@ -22,14 +24,14 @@ pub const options: listener.Options = listener.Options {
 
 pub fn handle_connection(edit connection: listener.Connection, tokens: config.Tokens) {
   // No request is read, let alone run, for a client without a valid token.
-  claim before serve_calls(_) { sign_in returned some(_) }
+  claim before serve_calls(_, _) { sign_in returned some(_) }
 
-  _staff = sign_in(edit connection, tokens)
+  staff = sign_in(edit connection, tokens)
     else return connection.send(replies.closing_line(:not_signed_in))
 
   // Staff may be silent for hours. TCP keepalive drops a connection that's dead.
   connection.idle_timeout = forever
-  serve_calls(edit connection)
+  serve_calls(edit connection, staff)
 }
 
 // Returns the name of the member of staff whose token the client sent.
@@ -42,29 +44,32 @@ fn sign_in(edit connection: listener.Connection, tokens: config.Tokens) -> Text?
   staff
 }
 
-fn serve_calls(edit connection: listener.Connection) {
+fn serve_calls(edit connection: listener.Connection, staff: Str) {
   loop {
     connection.mark_idle()  // A shutdown doesn't wait for a connection that is between requests.
     line = connection.read_line(max_line_size)
 
     // The client may be speaking another protocol, so its later lines mustn't be run.
     id = requests.call_id(line) else return connection.send(replies.closing_line(:not_a_call))
-    connection.send(replies.line(id, respond(line)))
+    connection.send(replies.line(id, respond(line, staff)))
   }
 }
 
-fn respond(line: [u8]) -> Reply {
-  run(requests.parse(line)) catch e {
+fn respond(line: [u8], staff: Str) -> Reply {
+  run(requests.parse(line), staff) catch e {
     match e {
       json.Error(problem) => replies.error(:bad_request, problem.public_message())
+      BadTerms(problem) => replies.error(:bad_terms, problem.message)
+      Refusal(reason) => replies.refusal(reason)
       error.Error(failure) => failed_save(failure)
     }
   }
 }
 
-fn run(request: requests.Request) -> Reply {
+fn run(request: requests.Request, staff: Str) -> Reply {
   match request {
     :add_title(title) => commands.add_title(title)
+    :add_contract(contract) => commands.add_contract(contract, staff)
   }
 }
 

@@ -1,0 +1,112 @@
+// Scenes about the contracts that the app sends.
+import tasks
+import server/scenarios { power_loss, start }
+import ./scenes { add_contract, ask, reconnect, send, with_titles }
+
+with scenarios
+
+const french_audio = "French audio, worldwide except Canada, from 2025 through 2029"
+
+test "a contract is confirmed with its terms spelled out" {
+  with_titles(() => {
+    expect send("ann", [
+      add_contract(1, "C1", "french audio, France, from 2025 for 2 years", "DUNE"),
+    ])
+      == [
+        `{"type":"deal","id":1,"ref":"C1","title":"Dune","buyer":"Lizzie",`
+          + `"terms":"French audio, France, from 2025-01-01 through 2026-12-31","staff":"ann"}`,
+      ]
+  })
+}
+
+test "a refusal names the contract in the way, and the part that it holds" {
+  with_titles(() => {
+    expect ask("ann", [add_contract(1, "C1", french_audio)]) == ["1 deal C1"]
+    expect send("bo", [
+      add_contract(1, "C2", "French all formats, Canada and Haiti, from 2029 through 2035"),
+    ])
+      == [
+        `{"type":"refused","id":1,"in_the_way":[`
+          + `{"terms":"French audio, Haiti, from 2029-01-01 through 2029-12-31",`
+          + `"held_by":{"kind":"contract","ref":"C1","buyer":"Lizzie","staff":"ann"}}]}`,
+      ]
+  })
+}
+
+test "contracts that differ in any one way both stand, and a refusal names each that's in the way" {
+  with_titles(() => {
+    expect ask("ann", [
+      add_contract(1, "C1", french_audio),
+      add_contract(2, "C2", french_audio.replace("French", "German")),
+      add_contract(3, "C3", french_audio.replace("audio", "ebook")),
+      add_contract(4, "C4", french_audio.replace("worldwide except ", "")),
+      add_contract(5, "C5", french_audio.replace("2025 through 2029", "2030 in perpetuity")),
+      add_contract(6, "C6", french_audio, "Emma"),
+      add_contract(7, "C7", "French audio, worldwide, from 2029-12-31 through 2030-01-01"),
+    ])
+      == [
+        "1 deal C1",
+        "2 deal C2",
+        "3 deal C3",
+        "4 deal C4",
+        "5 deal C5",
+        "6 deal C6",
+        "7 refused by contract C1, contract C4, contract C5",
+      ]
+  })
+}
+
+test "two grants may overlap only if neither is exclusive" {
+  with_titles(() => {
+    first = each("exclusive", "non-exclusive")
+    second = each("exclusive", "non-exclusive")
+    _ = ask("ann", [add_contract(1, "C1", "{first} {french_audio}")])
+    both_stand = first == "non-exclusive" and second == "non-exclusive"
+    expect ask("ann", [add_contract(2, "C2", "{second} {french_audio}")])
+      == [if both_stand { "2 deal C2" } else { "2 refused by contract C1" }]
+  })
+}
+
+test "a contract can be sent again, but its ref can't be given to another" {
+  with_titles(() => {
+    expect ask("ann", [
+      add_contract(1, "C1", french_audio),
+      add_contract(2, "C1", french_audio),
+      add_contract(3, "C1", french_audio.replace("audio", "film")),
+      add_contract(4, "C1", french_audio, "Emma"),
+      add_contract(5, "C1", french_audio).replace("Lizzie", "Audiolib"),
+    ]) == ["1 deal C1", "2 deal C1", "3 ref_in_use", "4 ref_in_use", "5 ref_in_use"]
+  })
+}
+
+test "a contract needs a known title and a start" {
+  with_titles(() => {
+    expect ask("ann", [
+      add_contract(1, "C1", french_audio, "Dnue"),
+      add_contract(2, "C1", "French audio, France, for five years"),
+    ]) == ["1 unknown_title", "2 bad_terms"]
+  })
+}
+
+test "of two clashing contracts that are sent at once, just one stands" {
+  with_titles(() => {
+    replies = simulate(only: [], () => {
+      tasks.map(["ann", "bo"], staff => ask(staff, [add_contract(1, staff, french_audio)]))
+    })
+
+    expect replies == [["1 deal ann"], ["1 refused by contract ann"]]
+      or replies == [["1 refused by contract bo"], ["1 deal bo"]]
+  })
+}
+
+test "whatever fails, a confirmed contract is kept" {
+  with_titles(() => {
+    reply = simulate(() => ask("ann", [add_contract(1, "C1", french_audio)]))
+    power_loss()
+    start([])
+    reconnect("bo")
+    rival = ask("bo", [add_contract(1, "C2", french_audio)])
+    expect rival == ["1 refused by contract C1"]
+      or (rival == ["1 deal C2"] and reply != ["1 deal C1"])
+  })
+}
