@@ -1,0 +1,105 @@
+// Splits a question into the pieces that are free and those that are taken.
+import ./rights { holders, one_if, Right, Rights }
+import ./terms { Terms }
+
+// `grant` is the position of the grant that holds these rights.
+pub data Taken { rights: Rights, grant: Size }
+
+pub data Answer { free: List<Rights>, taken: List<Taken> = [] }
+
+// Whether a grant stops this right from being sold as the question asks.
+spec fn blocks(grant: Terms, question: Terms, right: Right) -> Bool {
+  (grant.is_exclusive or question.is_exclusive) and grant.rights.has(right)
+}
+
+// How many of the answer's pieces, free or taken, have the right.
+spec fn Answer.pieces_with(self, right: Right) -> Int {
+  holders(@free, right) + @taken.count(piece => piece.rights.has(right))
+}
+
+// Each right that was asked about is in just one piece, and no other right is in any.
+spec fn Answer.covers_exactly(self, question: Terms) -> Bool {
+  every right: Right { @pieces_with(right) == one_if(question.rights.has(right)) }
+}
+
+// No grant stands in the way of a right that's shown as free.
+spec fn Answer.free_can_be_sold(self, question: Terms, grants: [Terms]) -> Bool {
+  every right: Right {
+    if holders(@free, right) > 0 {
+      every grant in grants { not blocks(grant, question, right) }
+    }
+  }
+}
+
+// The grant that a taken piece names stands in the way of all of it.
+spec fn Answer.taken_is_held(self, question: Terms, grants: [Terms]) -> Bool {
+  every piece in @taken {
+    piece.grant < grants.size and every right: Right {
+      if piece.rights.has(right) { blocks(grants[piece.grant], question, right) }
+    }
+  }
+}
+
+// A right that several grants hold is put down to the first of them. Returns none if the answer has
+// more than `max_pieces` pieces.
+pub fn split(question: Terms, grants: [Terms], max_pieces: Size) -> Answer? {
+  claim if result is some(answer) { answer.covers_exactly(question) }
+  claim if result is some(answer) { answer.free_can_be_sold(question, grants) }
+  claim if result is some(answer) { answer.taken_is_held(question, grants) }
+
+  var answer = Answer { free: [question.rights] }
+  for position, grant in grants {
+    invariant answer.covers_exactly(question)
+    invariant answer.free_can_be_sold(question, grants[..position])
+    invariant answer.taken_is_held(question, grants)
+
+    if grant.clashes_with(question) { answer.subtract(grant.rights, position) }
+    if answer.free.size + answer.taken.size > max_pieces { return none }
+  }
+
+  answer
+}
+
+// Moves the granted rights from the free pieces to the taken ones.
+fn Answer.subtract(edit self, granted: Rights, grant: Size) {
+  claim every right: Right { @pieces_with(right) == (old self).pieces_with(right) }
+  claim every right: Right {
+    holders(@free, right) == if granted.has(right) { 0 } else { holders(old @free, right) }
+  }
+
+  claim @only_adds_parts_of(old self, granted, grant)
+
+  pieces = replace(edit @free, [])
+  for done, piece in take pieces {
+    invariant every right: Right {
+      @pieces_with(right) + holders((old @free)[done..], right) == (old self).pieces_with(right)
+    }
+
+    invariant every right: Right {
+      holders(@free, right)
+        == if granted.has(right) { 0 } else { holders((old @free)[..done], right) }
+    }
+
+    invariant @only_adds_parts_of(old self, granted, grant)
+
+    if piece.overlaps(granted) {
+      @taken.push(Taken { rights: piece.intersection(granted), grant })
+      @free.append(piece.minus(granted))
+    } else {
+      @free.push(piece)
+    }
+  }
+}
+
+// Each taken piece was there before, or is a part of this grant.
+spec fn Answer.only_adds_parts_of(self, before: Answer, granted: Rights, grant: Int) -> Bool {
+  every i, piece in @taken {
+    if i < before.taken.size {
+      identical(piece, before.taken[i])
+    } else {
+      piece.grant == grant and every right: Right {
+        if piece.rights.has(right) { granted.has(right) }
+      }
+    }
+  }
+}
