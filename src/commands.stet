@@ -20,5 +20,5 @@ pub fn add_contract(request: AddContract, staff: Str) -> Reply {
     state.add_deal(request.ref, Deal { title, buyer: request.buyer, terms, staff, made: tx.now })
   })
 
-  replies.deal(request.ref, database.state().title_of(saved), saved)
+  replies.deal(request.ref, database.state().title(saved.title), saved)
 }

@@ -12,6 +12,9 @@ pub type Reply =
   | title(TitleReply)
   | deal(DealReply)
   | refused(Refused)
+  | rights(TitleRights)
+  | too_many_pieces(TitleReply)
+  | done(Done)
   | error(ErrorReply)
 
 pub Reply is Json { tag = :member("type") }
@@ -36,11 +39,13 @@ pub data Taken { terms: Text, held_by: Holder }
 pub data Holder { kind: Kind, ref: Text, buyer: Text, staff: Text }
 pub type Kind = contract
 
-fn taken(part: Terms, ref: Ref, holder: Deal) -> Taken {
+pub fn taken(part: Terms, ref: Ref, holder: Deal) -> Taken {
   held_by = Holder { kind: :contract, ref, buyer: holder.buyer, staff: holder.staff }
   Taken { terms: wording.describe(part), held_by }
 }
 
+pub data TitleRights { title: Text, free: List<Text>, taken: List<Taken> }
+pub data Done { titles: Int }
 pub data Refused { in_the_way: List<Taken> }
 
 pub fn refusal(reason: Refusal) -> Reply {
@@ -67,6 +72,7 @@ pub type ErrorCode =
   | unknown_title
   | ref_in_use
   | title_full
+  | too_many_calls
   | not_saved
   | maybe_saved
 
@@ -74,13 +80,26 @@ pub data ErrorReply { code: ErrorCode, message: Text }
 
 pub fn error(code: ErrorCode, message: Str) -> Reply { :error(ErrorReply { code, message }) }
 
-data Envelope is Json { id: CallId, reply: Flat<Reply> }
+data Envelope is Json { id: CallId, more: Bool?, reply: Flat<Reply> }
 
-pub fn line(id: CallId, take reply: Reply) -> Text {
-  json.encode(Envelope { id, reply: Flat(reply) }) + "\n"
+// A reply that ends its call.
+pub fn last_line(id: CallId, take reply: Reply) -> Text {
+  json.encode(Envelope { id, more: none, reply: Flat(reply) }) + "\n"
 }
 
-pub type ClosingReason = not_signed_in | not_a_call | too_long | timed_out | full | shutdown
+// A reply that leaves its call open.
+pub fn interim_line(id: CallId, take reply: Reply) -> Text {
+  json.encode(Envelope { id, more: true, reply: Flat(reply) }) + "\n"
+}
+
+pub type ClosingReason =
+  | not_signed_in
+  | not_a_call
+  | id_in_use
+  | too_long
+  | timed_out
+  | full
+  | shutdown
 
 // The last line on a connection that the server closes. It belongs to no call.
 pub fn closing_line(reason: ClosingReason) -> Text {

@@ -56,7 +56,13 @@ fn deal_request(id: Int, op: Str, ref: Str, title: Str, terms: Str) -> json.Writ
   request(id, op).put("ref", ref).put("title", title).put("buyer", "Lizzie").put("terms", terms)
 }
 
-// Like `send`, but returns each reply in brief, as in "2 refused by contract C1".
+pub fn search(id: Int, terms: Str, titles: List<Text>? = none) -> Text {
+  question = request(id, "search").put("terms", terms)
+  if titles is some(names) { question.put("titles", names).finish() } else { question.finish() }
+}
+
+// Like `send`, but returns each reply in brief, as in "2 refused by contract C1". A reply
+// that leaves its call open ends with "…".
 pub fn ask(connection: Str, lines: [Text]) -> List<Text> {
   send(connection, lines).map(line => brief(line) catch e { panic("a bad reply: {e}") })
 }
@@ -68,11 +74,16 @@ fn brief(line: Str) -> Text {
   summary = match kind {
     "deal" => "deal {reply.at("ref").text()}"
     "refused" => "refused by {holders(reply.at("in_the_way"))}"
+    "rights" => {
+      free = if reply.at("free").item(0).has_value() { " free" } else { "" }
+      "{reply.at("title").text()}{free} [{holders(reply.at("taken"))}]"
+    }
     "error" => reply.at("code").text()
     else => kind
   }
 
-  "{reply.at("id").int()} {summary}"
+  more = if reply.at("more").opt_bool() == true { "…" } else { "" }
+  "{reply.at("id").int()} {summary}{more}"
 }
 
 fn holders(pieces: json.Node) -> Text {

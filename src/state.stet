@@ -61,8 +61,8 @@ pub fn State.add_title(edit self, name: Name) -> Title {
   Title { name }
 }
 
-pub fn State.title_of(self, deal: Deal) -> Title {
-  @titles.get(deal.title) else panic("a deal's title is never removed")
+pub fn State.title(self, key: Str) -> Title {
+  @titles.get(key) else panic("a title is never removed")
 }
 
 // Returns a title's key. An unknown title is refused, or a misspelled one would seem to be all

@@ -1,25 +1,23 @@
 // Handles one connection. Its requests take effect in the order that they were sent.
-import error
-import json
 import net
 import tasks
 import server/auth_throttle
 import server/config
 import server/listener
-import ./commands
-import ./replies { ClosingReason, Reply, SignedIn }
+import ./calls { Calls }
+import ./replies { ClosingReason, SignedIn }
 import ./requests
-import ./state { Refusal }
-import ./wording { BadTerms }
 
 const max_line_size = 64 << 10
 const max_sign_in_size = 1 << 10
+const max_unread_input = 16 << 20
+const never_woken = tasks.Notify.new()
 
 pub const options: listener.Options = listener.Options {
   request_read_timeout: 60s,
   shutdown_timeout: 4s,
   files_per_connection: 0,
-  limits: tasks.Limits { cpu: :per_slice(10s), memory: 16 << 20 },
+  limits: tasks.Limits { cpu: :per_slice(10s), memory: 256 << 20 },
 }
 
 pub fn handle_connection(edit connection: listener.Connection, tokens: config.Tokens) {
@@ -40,43 +38,47 @@ fn sign_in(edit connection: listener.Connection, tokens: config.Tokens) -> Text?
   call = try requests.parse_sign_in(connection.read_line(max_sign_in_size))
   :valid(staff) =
     auth_throttle.verify_token_text(connection.socket, call.token, tokens) else return none
-  connection.send(replies.line(call.id, :signed_in(SignedIn { staff })))
+  connection.send(replies.last_line(call.id, :signed_in(SignedIn { staff })))
   staff
 }
 
+// Takes turns between reading a request and answering for one title, so a long search holds up
+// neither the other searches nor new requests.
 fn serve_calls(edit connection: listener.Connection, staff: Str) {
+  var calls = Calls.new(staff)
   loop {
+    if calls.is_searching() { advance_search(edit connection, edit calls) }
+
     connection.mark_idle()  // A shutdown doesn't wait for a connection that is between requests.
-    line = connection.read_line(max_line_size)
+    line = connection.read_line_or(
+      max_line_size,
+      never_woken,
+      () => calls.is_searching(),
+    ) catch :closed {
+      // The client may have closed only its sending side, and be waiting for its answers.
+      while calls.is_searching() { advance_search(edit connection, edit calls) }
+      return
+    } else continue
 
     // The client may be speaking another protocol, so its later lines mustn't be run.
-    id = requests.call_id(line) else return connection.send(replies.closing_line(:not_a_call))
-    connection.send(replies.line(id, respond(line, staff)))
-  }
-}
+    id = requests.call_id(line) else return send(edit connection, replies.closing_line(:not_a_call))
 
-fn respond(line: [u8], staff: Str) -> Reply {
-  run(requests.parse(line), staff) catch e {
-    match e {
-      json.Error(problem) => replies.error(:bad_request, problem.public_message())
-      BadTerms(problem) => replies.error(:bad_terms, problem.message)
-      Refusal(reason) => replies.refusal(reason)
-      error.Error(failure) => failed_save(failure)
+    // An error with this id would pass for the end of the call that's open.
+    if calls.is_open(id) {
+      return send(edit connection, replies.closing_line(:id_in_use))
     }
+
+    send(edit connection, calls.start(id, line))
   }
 }
 
-fn run(request: requests.Request, staff: Str) -> Reply {
-  match request {
-    :add_title(title) => commands.add_title(title)
-    :add_contract(contract) => commands.add_contract(contract, staff)
-  }
+fn advance_search(edit connection: listener.Connection, edit calls: Calls) {
+  send(edit connection, calls.advance_search() else fail listener.EndReason.aborted)
 }
 
-fn failed_save(failure: error.Error) -> Reply {
-  Log.line("can't save a change: {failure}")
-  if failure.had_no_effect() { return replies.error(:not_saved, "nothing was saved") }
-  replies.error(:maybe_saved, "this may have been saved, so send it again to find out")
+// An app may write all of its contracts before it reads a reply, so sending mustn't stop reading.
+fn send(edit connection: listener.Connection, lines: Str) {
+  connection.send_while_reading(lines, max_unread_input)
 }
 
 // The listener calls this whenever a connection ends, unless handle_connection returned normally.

@@ -1,0 +1,79 @@
+import server/scenarios { write_bytes }
+import ./scenes { add_contract, add_title, ask, search, send, with_server, with_titles }
+
+with scenarios
+
+const question = "French audio, worldwide except Canada, for five years."
+
+test "a search streams each title's free and taken pieces" {
+  with_titles(() => {
+    _ = ask("bo", [
+      add_contract(1, "C1", "French all formats, France and Canada, from 2020 through 2029"),
+    ])
+    expect send("ann", [search(5, question)]) == [
+      `{"type":"rights","id":5,"more":true,"title":"Dune","free":[`
+        + `"French audio, worldwide except Canada and France, from 2027-03-01 through 2032-02-29",`
+        + `"French audio, France, from 2030-01-01 through 2032-02-29"],"taken":[`
+        + `{"terms":"French audio, France, from 2027-03-01 through 2029-12-31",`
+        + `"held_by":{"kind":"contract","ref":"C1","buyer":"Lizzie","staff":"bo"}}]}`,
+      `{"type":"rights","id":5,"more":true,"title":"Emma","free":[`
+        + `"French audio, worldwide except Canada, from 2027-03-01 through 2032-02-29"],"taken":[]}`,
+      `{"type":"done","id":5,"titles":2}`,
+    ]
+  })
+}
+
+test "a search covers just the titles that it lists, once each and in their order" {
+  with_titles(() => {
+    expect ask("ann", [search(1, question, ["emma", "Dune", "EMMA"])])
+      == ["1 Emma free []…", "1 Dune free []…", "1 done"]
+    expect ask("ann", [search(1, question, List<Text>())]) == ["1 done"]
+    expect ask("ann", [search(1, question, ["Dune", "Dnue"])]) == ["1 unknown_title"]
+    expect ask("ann", [search(1, "French")]) == ["1 bad_terms"]
+  })
+}
+
+test "a non-exclusive contract only takes rights from an exclusive question" {
+  with_titles(() => {
+    _ = ask("bo", [
+      add_contract(1, "C1", "non-exclusive French audio, worldwide, from 2020 in perpetuity"),
+    ])
+    expect ask("ann", [search(1, question, ["Dune"])]) == ["1 Dune [contract C1]…", "1 done"]
+    expect ask("ann", [search(1, "non-exclusive {question}", ["Dune"])])
+      == ["1 Dune free []…", "1 done"]
+  })
+}
+
+// Starts the server with more titles than a connection's buffers can hold answers for.
+fn with_many_titles(scene: fn()) {
+  with_server(() => {
+    expect send("bo", List.filled_by(300, i => add_title(i, "{i} {"x".repeat(290)}"))).size == 300
+    scene()
+  })
+}
+
+test "a long search doesn't hold up later calls on its connection" {
+  with_many_titles(() => {
+    lines = ask("ann", [search(1, question), search(2, question), add_title(3, "Dune")])
+    expect lines.find("3 title") is some(position) and position < 5
+    expect lines[..10].count(line => line.starts_with("2 ")) >= 4
+    expect lines.last_items(3) == ["1 done", "2 Dune free []…", "2 done"]
+    expect lines.size == 1 + 2 * 302
+  })
+}
+
+test "a client that doesn't read its answers holds up nobody else, and gets them all later" {
+  with_many_titles(() => {
+    early = write_bytes("ann", search(1, question) + "\n", 0s).bytes()
+    expect ask("bo", [add_title(1, "Zorba")]) == ["1 title"]
+    late = write_bytes("ann", "", 2s).bytes()
+    expect (early + late).utf8_lossy().lines().last() == `{"type":"done","id":1,"titles":301}`
+  })
+}
+
+test "using an open call's id closes the connection" {
+  with_titles(() => {
+    expect ask("ann", [search(1, question), add_title(1, "Ulysses")])
+      == ["1 Dune free []…", "closing id_in_use"]
+  })
+}
