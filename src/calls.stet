@@ -1,27 +1,41 @@
-// The calls of one connection. Most end with their first reply, but a search stays open.
+// The calls of one connection. Most end with their first reply, but a search stays open until
+// its last title, and an offer until it ends.
 import error
 import json
+import tasks
+import server/saved_state
 import ./commands
+import ./deals { Deal, Ref }
 import ./replies { Reply }
-import ./requests { CallId, Request }
+import ./requests { ByRef, CallId, Request }
 import ./searches { Search }
-import ./state { Refusal }
+import ./state { database, Refusal, State }
 import ./wording { BadTerms }
 
 const max_open_calls = 1_000
 
-pub type Calls {
+pub unique type Calls {
   staff: Text,
   searches: Deque<(CallId, Search)> = Deque(),  // They take turns, from the front.
+  offers: Map<CallId, Ref> = Map(),
+  offer_ended: saved_state.Watch,  // Make a new one whenever `offers` changes.
 }
 
-pub fn Calls.new(staff: Str) -> Calls { Calls { staff } }
+pub fn Calls.new(staff: Str) -> Calls { Calls { staff, offer_ended: watch_offers(Map()) } }
 
 pub fn Calls.is_open(self, id: CallId) -> Bool {
-  @searches.any(((search_id, _)) => search_id == id)
+  @offers.has(id) or @searches.any(((search_id, _)) => search_id == id)
 }
 
 pub fn Calls.is_searching(self) -> Bool { not @searches.is_empty() }
+
+// Whether there's something to send without waiting for a request.
+pub fn Calls.has_work(self) -> Bool { @is_searching() or @offer_ended.is_due() }
+
+// This is woken when `has_work` may have become true.
+pub fn Calls.wake_key(self) -> tasks.Notify { @offer_ended.key }
+
+// ## Starting a call
 
 data TooManyCalls {}
 
@@ -42,8 +56,14 @@ pub fn Calls.start(edit self, id: CallId, line: [u8]) -> Text {
 
 fn Calls.run(edit self, id: CallId, request: Request) -> Text {
   match request {
-    :add_title(title) => replies.last_line(id, commands.add_title(title))
-    :add_contract(contract) => replies.last_line(id, commands.add_contract(contract, @staff))
+    :add_title(new) => replies.last_line(id, replies.title(commands.add_title(new.title)))
+    :add_contract(contract) => @report(id, contract.ref, commands.add_contract(contract, @staff))
+    :offer(offer) => {
+      @check_room()
+      @report(id, offer.ref, commands.offer(offer, @staff))
+    }
+    :sign(ByRef { ref }) => @report(id, ref, commands.act(ref, :sign))
+    :withdraw(ByRef { ref }) => @report(id, ref, commands.act(ref, :withdraw))
     :search(question) => {
       @check_room()
       @searches.push_back((id, searches.start(question)))
@@ -53,7 +73,7 @@ fn Calls.run(edit self, id: CallId, request: Request) -> Text {
 }
 
 fn Calls.check_room(self) {
-  if @searches.size >= max_open_calls { fail TooManyCalls {} }
+  if @searches.size + @offers.size >= max_open_calls { fail TooManyCalls {} }
 }
 
 fn failed_save(failure: error.Error) -> Reply {
@@ -61,6 +81,48 @@ fn failed_save(failure: error.Error) -> Reply {
   if failure.had_no_effect() { return replies.error(:not_saved, "nothing was saved") }
   replies.error(:maybe_saved, "this may have been saved, so send it again to find out")
 }
+
+// ## Offers
+
+// Returns the line that tells of a deal. If it's an open offer, its call stays open too.
+fn Calls.report(edit self, id: CallId, ref: Ref, deal: Deal) -> Text {
+  reply = replies.deal(ref, database.state().title(deal.title), deal)
+  if deal.status is not :open { return replies.last_line(id, reply) }
+  @offers[id] = ref
+  @offer_ended = watch_offers(@offers)
+  replies.interim_line(id, reply)
+}
+
+// Ends the calls whose offers have ended, on any connection, and returns their last lines.
+pub fn Calls.end_offers(edit self) -> Text {
+  if not @offer_ended.is_due() { return "" }
+
+  state = database.state()
+  var lines = ""
+  for id, ref in copy @offers {
+    deal = followed(state, ref)
+    if deal.status is :open { continue }
+    lines.add(@report(id, ref, deal))
+    @offers.swap_remove(id)
+  }
+
+  @offer_ended = watch_offers(@offers)
+  lines
+}
+
+fn watch_offers(offers: Map<CallId, Ref>) -> saved_state.Watch {
+  database.watch(
+    state => offers.any((_, ref) => followed(state, ref).status is not :open)
+  ) catch _ {
+    panic("reading rows in memory doesn't fail")
+  }
+}
+
+fn followed(state: State, ref: Ref) -> Deal {
+  state.deals.get(ref) else panic("a deal is never removed")
+}
+
+// ## Searches
 
 // Gives one search its turn, and returns its line. It returns none if the task was canceled.
 pub fn Calls.advance_search(edit self) -> Text? {

@@ -14,14 +14,14 @@ test "a contract is confirmed with its terms spelled out" {
     ])
       == [
         `{"type":"deal","id":1,"ref":"C1","title":"Dune","buyer":"Lizzie",`
-          + `"terms":"French audio, France, from 2025-01-01 through 2026-12-31","staff":"ann"}`,
+          + `"terms":"French audio, France, from 2025-01-01 through 2026-12-31","staff":"ann","status":"signed"}`,
       ]
   })
 }
 
 test "a refusal names the contract in the way, and the part that it holds" {
   with_titles(() => {
-    expect ask("ann", [add_contract(1, "C1", french_audio)]) == ["1 deal C1"]
+    expect ask("ann", [add_contract(1, "C1", french_audio)]) == ["1 C1 signed"]
     expect send("bo", [
       add_contract(1, "C2", "French all formats, Canada and Haiti, from 2029 through 2035"),
     ])
@@ -45,12 +45,12 @@ test "contracts that differ in any one way both stand, and a refusal names each 
       add_contract(7, "C7", "French audio, worldwide, from 2029-12-31 through 2030-01-01"),
     ])
       == [
-        "1 deal C1",
-        "2 deal C2",
-        "3 deal C3",
-        "4 deal C4",
-        "5 deal C5",
-        "6 deal C6",
+        "1 C1 signed",
+        "2 C2 signed",
+        "3 C3 signed",
+        "4 C4 signed",
+        "5 C5 signed",
+        "6 C6 signed",
         "7 refused by contract C1, contract C4, contract C5",
       ]
   })
@@ -63,7 +63,7 @@ test "two grants may overlap only if neither is exclusive" {
     _ = ask("ann", [add_contract(1, "C1", "{first} {french_audio}")])
     both_stand = first == "non-exclusive" and second == "non-exclusive"
     expect ask("ann", [add_contract(2, "C2", "{second} {french_audio}")])
-      == [if both_stand { "2 deal C2" } else { "2 refused by contract C1" }]
+      == [if both_stand { "2 C2 signed" } else { "2 refused by contract C1" }]
   })
 }
 
@@ -75,7 +75,7 @@ test "a contract can be sent again, but its ref can't be given to another" {
       add_contract(3, "C1", french_audio.replace("audio", "film")),
       add_contract(4, "C1", french_audio, "Emma"),
       add_contract(5, "C1", french_audio).replace("Lizzie", "Audiolib"),
-    ]) == ["1 deal C1", "2 deal C1", "3 ref_in_use", "4 ref_in_use", "5 ref_in_use"]
+    ]) == ["1 C1 signed", "2 C1 signed", "3 ref_in_use", "4 ref_in_use", "5 ref_in_use"]
   })
 }
 
@@ -94,8 +94,8 @@ test "of two clashing contracts that are sent at once, just one stands" {
       tasks.map(["ann", "bo"], staff => ask(staff, [add_contract(1, staff, french_audio)]))
     })
 
-    expect replies == [["1 deal ann"], ["1 refused by contract ann"]]
-      or replies == [["1 refused by contract bo"], ["1 deal bo"]]
+    expect replies == [["1 ann signed"], ["1 refused by contract ann"]]
+      or replies == [["1 refused by contract bo"], ["1 bo signed"]]
   })
 }
 
@@ -107,6 +107,6 @@ test "whatever fails, a confirmed contract is kept" {
     reconnect("bo")
     rival = ask("bo", [add_contract(1, "C2", french_audio)])
     expect rival == ["1 refused by contract C1"]
-      or (rival == ["1 deal C2"] and reply != ["1 deal C1"])
+      or (rival == ["1 C2 signed"] and reply != ["1 C1 signed"])
   })
 }

@@ -22,25 +22,29 @@ pub Reply is Json { tag = :member("type") }
 pub data SignedIn { staff: Text }
 pub data TitleReply { title: Text }
 
-pub data DealReply { ref: Text, title: Text, buyer: Text, terms: Text, staff: Text }
+pub fn title(saved: Title) -> Reply { :title(TitleReply { title: saved.name }) }
 
-pub fn deal(ref: Ref, title: Title, saved: Deal) -> Reply {
+pub data DealReply { ref: Text, title: Text, buyer: Text, terms: Text, staff: Text, status: Text }
+
+pub fn deal(ref: Ref, book: Title, saved: Deal) -> Reply {
   :deal(DealReply {
     ref,
-    title: title.name,
+    title: book.name,
     buyer: saved.buyer,
     terms: wording.describe(saved.terms),
     staff: saved.staff,
+    status: saved.status.name,
   })
 }
 
 // A part of what was asked for, and the deal that holds it.
 pub data Taken { terms: Text, held_by: Holder }
 pub data Holder { kind: Kind, ref: Text, buyer: Text, staff: Text }
-pub type Kind = contract
+pub type Kind = contract | offer
 
 pub fn taken(part: Terms, ref: Ref, holder: Deal) -> Taken {
-  held_by = Holder { kind: :contract, ref, buyer: holder.buyer, staff: holder.staff }
+  kind: Kind = if holder.status is :open { :offer } else { :contract }
+  held_by = Holder { kind, ref, buyer: holder.buyer, staff: holder.staff }
   Taken { terms: wording.describe(part), held_by }
 }
 
@@ -52,6 +56,8 @@ pub fn refusal(reason: Refusal) -> Reply {
   match reason {
     :in_the_way(wanted, blockers) => refused(wanted, blockers)
     :unknown_title(name) => error(:unknown_title, "there's no title called \"{name}\"")
+    :unknown_ref => error(:unknown_ref, "no deal has this ref")
+    :wrong_status(status) => error(:wrong_status, "this deal is {status.name}")
     :ref_in_use => error(:ref_in_use, "another deal has this ref")
     :title_full => error(:title_full, "this title has as many deals as it can hold")
   }
@@ -70,7 +76,9 @@ pub type ErrorCode =
   | bad_request
   | bad_terms
   | unknown_title
+  | unknown_ref
   | ref_in_use
+  | wrong_status
   | title_full
   | too_many_calls
   | not_saved

@@ -8,11 +8,20 @@ import ./names { Name }
 // integer that every JSON reader keeps exactly.
 pub type CallId = Int where 0 <= it < 1 << 53
 
-pub type Request = add_title(AddTitle) | add_contract(AddContract) | search(SearchRequest)
+pub type Request =
+  | add_title(AddTitle)
+  | add_contract(AddContract)
+  | search(SearchRequest)
+  | offer(Offer)
+  | sign(ByRef)
+  | withdraw(ByRef)
+
 pub Request is Json { tag = :member("op") }
 
 pub data AddTitle { title: Name }
 pub data AddContract { ref: Ref, title: Name, buyer: Name, terms: Text }
+pub data Offer { ref: Ref, title: Name, buyer: Name, terms: Text }
+pub data ByRef { ref: Ref }
 pub data SearchRequest { terms: Text, titles: List<Name>? }  // With no list, it covers every title.
 
 data Call is Json { id: CallId, request: Flat<Request> }

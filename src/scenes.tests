@@ -52,6 +52,13 @@ pub fn add_contract(id: Int, ref: Str, terms: Str, title: Str = "Dune") -> Text 
   deal_request(id, "add_contract", ref, title, terms).finish()
 }
 
+pub fn offer(id: Int, ref: Str, terms: Str, title: Str = "Dune") -> Text {
+  deal_request(id, "offer", ref, title, terms).finish()
+}
+
+// A request that only names a deal, such as "sign".
+pub fn by_ref(id: Int, op: Str, ref: Str) -> Text { request(id, op).put("ref", ref).finish() }
+
 fn deal_request(id: Int, op: Str, ref: Str, title: Str, terms: Str) -> json.Writer {
   request(id, op).put("ref", ref).put("title", title).put("buyer", "Lizzie").put("terms", terms)
 }
@@ -72,7 +79,7 @@ fn brief(line: Str) -> Text {
   kind = reply.at("type").text()
   if kind == "closing" { return "closing {reply.at("reason").text()}" }
   summary = match kind {
-    "deal" => "deal {reply.at("ref").text()}"
+    "deal" => "{reply.at("ref").text()} {reply.at("status").text()}"
     "refused" => "refused by {holders(reply.at("in_the_way"))}"
     "rights" => {
       free = if reply.at("free").item(0).has_value() { " free" } else { "" }

@@ -45,7 +45,9 @@ pub fn Search.next_reply(edit self) -> Reply? {
   state = database.state()
   key = @remaining.next(state) else return Reply.done(replies.Done { titles: @answered })
   title = state.title(key)
-  deals = state.deals_on(key)
+
+  // Contracts come first, so that an offer is only named for rights that no contract holds.
+  deals = state.deals_on(key).sorted_by(((_, deal)) => deal.status is :open)
   @answered += 1
 
   // A title with many deals can take a while, and other connections shouldn't wait for it.

@@ -1,7 +1,7 @@
 // The stored data, and the rules that every change to it has to follow.
 import server/saved_state
 import server/store
-import ./deals { Deal, Ref }
+import ./deals { Action, Deal, Ref, Status }
 import ./names { Name, title_key }
 import ./terms { Terms }
 
@@ -10,17 +10,22 @@ const max_deals_per_title = 1_000
 
 pub data Title { name: Name }
 
+// Only the deals that stand are found by their title.
 pub data DealIndexes { title: store.Index<Text> }
 
 pub DealIndexes is store.Indexes<Ref, Deal> {
-  fn add_keys(edit self, _ref: Ref, deal: Deal) { @title.add(deal.title) }
+  fn add_keys(edit self, _ref: Ref, deal: Deal) {
+    if deal.stands() { @title.add(deal.title) }
+  }
 }
 
 // Why a request changed nothing.
 pub type Refusal =
   | in_the_way(wanted: Terms, blockers: List<(Ref, Deal)>)
   | unknown_title(Text)
+  | unknown_ref
   | ref_in_use
+  | wrong_status(Status)
   | title_full
 
 pub type State {
@@ -40,14 +45,22 @@ pub State is saved_state.Stored {
 
     nothing_is_sold_twice = after.deals.all_changes(before.deals, (ref, _, changed) => {
       deal = changed else return true
+      if not deal.stands() { return true }
       after.deals_on(deal.title)
         .all(((other_ref, other)) => other_ref == ref or not other.terms.clashes_with(deal.terms))
     })
 
     tx.guard_rule("nothing is sold twice", nothing_is_sold_twice)
 
-    deals_are_fixed = after.deals.all_old_rows(before.deals, _ => false)
-    tx.guard_rule("a deal is never changed or removed", deals_are_fixed)
+    deals_are_kept = after.deals.all_changes(before.deals, (_, earlier, later) => {
+      was = earlier else return true
+      later is some(now) and now == Deal { ..was, status: now.status }
+    })
+
+    tx.guard_rule("a deal is never removed, and only its status changes", deals_are_kept)
+
+    endings_are_final = after.deals.all_old_rows(before.deals, deal => deal.status is :open)
+    tx.guard_rule("an offer ends once, and for good", endings_are_final)
   }
 }
 
@@ -75,6 +88,11 @@ pub fn State.find_title(self, name: Str) -> Text fails Refusal {
 
 // ## Deals
 
+pub fn State.deal(self, ref: Ref) -> Deal fails Refusal {
+  @deals.get(ref) else fail Refusal.unknown_ref
+}
+
+// Returns a title's contracts and open offers.
 pub fn State.deals_on(self, title: Str) -> List<(Ref, Deal)> {
   @deals.all_with_key(it => it.title, title).to_list()
 }
@@ -94,5 +112,13 @@ pub fn State.add_deal(edit self, ref: Ref, deal: Deal) -> Deal fails Refusal {
   if not blockers.is_empty() { fail Refusal.in_the_way(deal.terms, blockers) }
   if @deals.count_by(it => it.title, deal.title) >= max_deals_per_title { fail Refusal.title_full }
   @deals.insert(ref, deal)
+  deal
+}
+
+// Returns the deal as it is afterward, which is unchanged if the action doesn't apply to it.
+pub fn State.act(edit self, ref: Ref, action: Action) -> Deal fails Refusal {
+  var deal = @deal(ref)
+  deal.status = deal.status.after(action)
+  @deals.put(ref, deal)
   deal
 }

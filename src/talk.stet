@@ -11,7 +11,6 @@ import ./requests
 const max_line_size = 64 << 10
 const max_sign_in_size = 1 << 10
 const max_unread_input = 16 << 20
-const never_woken = tasks.Notify.new()
 
 pub const options: listener.Options = listener.Options {
   request_read_timeout: 60s,
@@ -47,13 +46,14 @@ fn sign_in(edit connection: listener.Connection, tokens: config.Tokens) -> Text?
 fn serve_calls(edit connection: listener.Connection, staff: Str) {
   var calls = Calls.new(staff)
   loop {
+    send(edit connection, calls.end_offers())
     if calls.is_searching() { advance_search(edit connection, edit calls) }
 
     connection.mark_idle()  // A shutdown doesn't wait for a connection that is between requests.
     line = connection.read_line_or(
       max_line_size,
-      never_woken,
-      () => calls.is_searching(),
+      calls.wake_key(),
+      () => calls.has_work(),
     ) catch :closed {
       // The client may have closed only its sending side, and be waiting for its answers.
       while calls.is_searching() { advance_search(edit connection, edit calls) }
@@ -78,7 +78,7 @@ fn advance_search(edit connection: listener.Connection, edit calls: Calls) {
 
 // An app may write all of its contracts before it reads a reply, so sending mustn't stop reading.
 fn send(edit connection: listener.Connection, lines: Str) {
-  connection.send_while_reading(lines, max_unread_input)
+  if not lines.is_empty() { connection.send_while_reading(lines, max_unread_input) }
 }
 
 // The listener calls this whenever a connection ends, unless handle_connection returned normally.

@@ -1,0 +1,138 @@
+// Scenes about offers, and the calls that stay open for them.
+import tasks
+import server/scenarios { close, move_clock, power_loss, start }
+import ./scenes { add_contract, ask, by_ref, offer, reconnect, search, with_titles }
+
+with scenarios
+
+const french_audio = "French audio, worldwide except Canada, for five years"
+const dated = "{french_audio} from 2027-03-01"
+
+// Starts the server with Ann's offer O1 open, as her call 1.
+fn with_offer(scene: fn()) {
+  with_titles(() => {
+    expect ask("ann", [offer(1, "O1", french_audio)]) == ["1 O1 open…"]
+    scene()
+  })
+}
+
+test "an open offer reserves its rights, and is named when it's in the way" {
+  with_offer(() => {
+    expect ask("bo", [
+      offer(1, "O2", french_audio),
+      add_contract(2, "C1", dated),
+      offer(3, "O3", "French audio, Canada, for five years"),
+      search(4, french_audio, ["Dune"]),
+    ])
+      == [
+        "1 refused by offer O1",
+        "2 refused by offer O1",
+        "3 O3 open…",
+        "4 Dune [offer O1]…",
+        "4 done",
+      ]
+    expect ask("ann", []) == []
+  })
+}
+
+test "signing from any connection ends the offer's call, and makes it a contract" {
+  with_offer(() => {
+    expect ask("bo", [by_ref(9, "sign", "O1"), offer(2, "O2", french_audio)])
+      == ["9 O1 signed", "2 refused by contract O1"]
+    expect ask("ann", []) == ["1 O1 signed"]
+  })
+}
+
+test "withdrawing ends the offer's call, and frees its rights and its call's id" {
+  with_offer(() => {
+    expect ask("ann", [by_ref(2, "withdraw", "O1"), offer(1, "O2", french_audio)])
+      == ["2 O1 withdrawn", "1 O1 withdrawn", "1 O2 open…"]
+  })
+}
+
+test "an ending can be repeated, but not changed" {
+  with_offer(() => {
+    (first, status, second) =
+      each(("sign", "signed", "withdraw"), ("withdraw", "withdrawn", "sign"))
+    expect ask("bo", [
+      by_ref(1, first, "O1"),
+      by_ref(2, first, "O1"),
+      by_ref(3, second, "O1"),
+      offer(4, "O1", french_audio),
+      by_ref(5, first, "O2"),
+    ]) == ["1 O1 {status}", "2 O1 {status}", "3 wrong_status", "4 O1 {status}", "5 unknown_ref"]
+  })
+}
+
+test "an offer's ref can be sent as a contract only once it's signed" {
+  with_offer(() => {
+    expect ask("bo", [
+      add_contract(1, "O1", dated),
+      by_ref(2, "sign", "O1"),
+      add_contract(3, "O1", dated),
+    ]) == ["1 ref_in_use", "2 O1 signed", "3 O1 signed"]
+  })
+}
+
+test "an offer outlasts its connection and a power failure, and sending it again resumes its call" {
+  with_offer(() => {
+    close("ann")
+    expect ask("bo", [offer(1, "O2", french_audio)]) == ["1 refused by offer O1"]
+
+    power_loss()
+    move_clock(16h)  // It's the next day.
+    start([])
+    reconnect("bo")
+    expect ask("bo", [offer(1, "O1", french_audio), by_ref(2, "sign", "O1")])
+      == ["1 O1 open…", "2 O1 signed", "1 O1 signed"]
+  })
+}
+
+test "a search names a contract before an offer that holds the same rights" {
+  with_titles(() => {
+    _ = ask("bo", [
+      offer(1, "A", "non-exclusive {dated}"),
+      add_contract(2, "B", "non-exclusive {dated}"),
+    ])
+    expect ask("ann", [search(1, dated, ["Dune"])]) == ["1 Dune [contract B]…", "1 done"]
+  })
+}
+
+test "of two offers for the same rights at once, just one opens" {
+  with_titles(() => {
+    replies = simulate(only: [], () => {
+      tasks.map(["ann", "bo"], staff => ask(staff, [offer(1, staff, french_audio)]))
+    })
+
+    expect replies == [["1 ann open…"], ["1 refused by offer ann"]]
+      or replies == [["1 refused by offer bo"], ["1 bo open…"]]
+  })
+}
+
+test "if an offer is signed and withdrawn at once, everyone hears the same ending" {
+  with_offer(() => {
+    (ann, bo) = simulate(
+      only: [],
+      () => tasks.all(
+        () => ask("ann", [by_ref(2, "sign", "O1")]),
+        () => ask("bo", [by_ref(2, "withdraw", "O1")]),
+      ),
+    )
+    heard = (ann + ask("ann", [])).sorted()
+    expect (heard == ["1 O1 signed", "2 O1 signed"] and bo == ["2 wrong_status"])
+      or (heard == ["1 O1 withdrawn", "2 wrong_status"] and bo == ["2 O1 withdrawn"])
+  })
+}
+
+test "whatever fails while an offer is signed, its rights stay held, and a signature is kept" {
+  with_offer(() => {
+    heard = simulate(() => ask("ann", [by_ref(2, "sign", "O1")]))
+    power_loss()
+    start([])
+    reconnect("bo")
+    rival = ask("bo", [offer(1, "O2", french_audio)])
+    was_confirmed = heard.any(line => line.ends_with("signed"))
+    expect rival == ["1 refused by contract O1"]
+      or (rival == ["1 refused by offer O1"] and not was_confirmed)
+  })
+}
