@@ -87,7 +87,7 @@ fn failed_save(failure: error.Error) -> Reply {
 // Returns the line that tells of a deal. If it's an open offer, its call stays open too.
 fn Calls.report(edit self, id: CallId, ref: Ref, deal: Deal) -> Text {
   reply = replies.deal(ref, database.state().title(deal.title), deal)
-  if deal.status is not :open { return replies.last_line(id, reply) }
+  if deal.status is not :open(_) { return replies.last_line(id, reply) }
   @offers[id] = ref
   @offer_ended = watch_offers(@offers)
   replies.interim_line(id, reply)
@@ -101,7 +101,7 @@ pub fn Calls.end_offers(edit self) -> Text {
   var lines = ""
   for id, ref in copy @offers {
     deal = followed(state, ref)
-    if deal.status is :open { continue }
+    if deal.status is :open(_) { continue }
     lines.add(@report(id, ref, deal))
     @offers.swap_remove(id)
   }
@@ -112,7 +112,7 @@ pub fn Calls.end_offers(edit self) -> Text {
 
 fn watch_offers(offers: Map<CallId, Ref>) -> saved_state.Watch {
   database.watch(
-    state => offers.any((_, ref) => followed(state, ref).status is not :open)
+    state => offers.any((_, ref) => followed(state, ref).status is not :open(_))
   ) catch _ {
     panic("reading rows in memory doesn't fail")
   }

@@ -1,7 +1,8 @@
 // The requests that change something. Each returns only once its change is on disk.
 import time
+import server/jobs
 import server/rules
-import ./deals { Action, Deal, Ref }
+import ./deals { Action, Deal, Ref, Status }
 import ./names { Name }
 import ./requests { AddContract, Offer }
 import ./state { database, Refusal, Title }
@@ -17,7 +18,7 @@ pub fn add_contract(request: AddContract, staff: Str) -> Deal {
   database.change(rules.no_caller(), (state, tx) => {
     title = state.find_title(request.title)
     deal = Deal { title, buyer: request.buyer, terms, staff, made: tx.now, status: :signed }
-    state.add_deal(request.ref, deal)
+    state.add_deal(request.ref, deal, tx.now)
   })
 }
 
@@ -25,15 +26,25 @@ pub fn offer(request: Offer, staff: Str) -> Deal {
   // If an offer is sent again after midnight, "for five years" still means what it did.
   first_sent = database.state().deals.get(request.ref)?.made else Clock.now()
   terms = wording.parse(request.terms, default_start: time.date(first_sent))
-  database.change(rules.no_caller(), (state, _) => {
+  database.change(rules.no_caller(), (state, tx) => {
     title = state.find_title(request.title)
-    deal = Deal { title, buyer: request.buyer, terms, staff, made: first_sent, status: :open }
-    state.add_deal(request.ref, deal)
+    status = Status.open(tx.now + Duration.from_seconds(request.hold_seconds))
+    deal = Deal { title, buyer: request.buyer, terms, staff, made: first_sent, status }
+    state.add_deal(request.ref, deal, tx.now)
   })
 }
 
 pub fn act(ref: Ref, action: Action) -> Deal {
-  deal = database.change(rules.no_caller(), (state, _) => state.act(ref, action))
+  deal = database.change(rules.no_caller(), (state, tx) => state.act(ref, action, tx.now))
   if deal.status != action.goal() { fail Refusal.wrong_status(deal.status) }
   deal
+}
+
+// Saves each offer's expiry when its time comes, which ends its calls. It runs until it's canceled.
+pub fn expire_offers() {
+  jobs.when_due(
+    database,
+    state => state.deals.times(it => it.expires),
+    (state, tx, ref) => state.expire_if_due(ref, tx.now),
+  )
 }

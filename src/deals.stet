@@ -6,7 +6,18 @@ import ./terms { Terms }
 pub type Ref = Name
 
 // An offer is `open` until it ends in one of the other ways. A contract is a deal that's `signed`.
-pub type Status = open | signed | withdrawn
+pub type Status = open(expires: Moment) | signed | withdrawn | expired
+
+pub table Status.word(self) -> Str {
+  :open(_)   => "open"
+  :signed    => "signed"
+  :withdrawn => "withdrawn"
+  :expired   => "expired"
+}
+
+pub fn Status.deadline(self) -> Moment? {
+  if self is :open(expires) { expires } else { none }
+}
 
 pub type Action = sign | withdraw
 
@@ -20,7 +31,7 @@ pub data Deal {
 }
 
 // Whether the deal holds its rights.
-pub fn Deal.stands(self) -> Bool { @status is :open | :signed }
+pub fn Deal.stands(self) -> Bool { @status is :open(_) | :signed }
 
 // Whether both are the same request, as when the app sends one again after a lost reply. An offer
 // may have ended since, but an offer's ref can't be sent as a contract until it's signed.
@@ -28,7 +39,7 @@ pub fn Deal.is_repeat_of(self, earlier: Deal) -> Bool {
   @title == earlier.title
     and @buyer == earlier.buyer
     and @terms == earlier.terms
-    and (@status is :open or earlier.status is :signed)
+    and (@status is :open(_) or earlier.status is :signed)
 }
 
 pub table Action.goal(self) -> Status {
@@ -36,7 +47,13 @@ pub table Action.goal(self) -> Status {
   :withdraw => :withdrawn
 }
 
+// An offer is expired from its deadline on, whether or not that has been saved yet.
+pub fn Status.as_of(self, now: Moment) -> Status {
+  if self is :open(expires) and now >= expires { :expired } else { self }
+}
+
 // Only an open offer can be signed or withdrawn. Any other deal stays as it is.
-pub fn Status.after(self, action: Action) -> Status {
-  if self is :open { action.goal() } else { self }
+pub fn Status.after(self, action: Action, now: Moment) -> Status {
+  current = @as_of(now)
+  if current is :open(_) { action.goal() } else { current }
 }

@@ -8,6 +8,7 @@ import tasks
 import server/config
 import server/listener
 import server/saved_state
+import ./commands
 import ./state { database }
 import ./talk
 
@@ -36,6 +37,7 @@ fn serve(address: net.Address, tokens: config.Tokens) {
     port => Console.line("listening on {address.line_with_port(port)}"),
     connection => talk.handle_connection(edit connection, tokens),
     talk.send_goodbye,
+    background: commands.expire_offers,
   )
   if not has_listened { tasks.quit(1) }
 }

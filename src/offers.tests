@@ -1,7 +1,10 @@
 // Scenes about offers, and the calls that stay open for them.
+import json
 import tasks
-import server/scenarios { close, move_clock, power_loss, start }
-import ./scenes { add_contract, ask, by_ref, offer, reconnect, search, with_titles }
+import server/scenarios {
+  checkpoint, close, kill, move_clock, power_loss, set_disk_fault, start, wait,
+}
+import ./scenes { add_contract, ask, by_ref, offer, reconnect, search, send, with_titles }
 
 with scenarios
 
@@ -134,5 +137,82 @@ test "whatever fails while an offer is signed, its rights stay held, and a signa
     was_confirmed = heard.any(line => line.ends_with("signed"))
     expect rival == ["1 refused by contract O1"]
       or (rival == ["1 refused by offer O1"] and not was_confirmed)
+  })
+}
+
+// ## Expiry
+
+test "an offer's call ends at its deadline, and its rights are free again" {
+  with_titles(() => {
+    expect ask("ann", [offer(1, "O1", french_audio, hold: 60s)]) == ["1 O1 open…"]
+    wait(55s)
+    expect ask("ann", []) == []
+    wait(3s)
+    expect ask("ann", []) == ["1 O1 expired"]
+    expect ask("bo", [
+      by_ref(1, "sign", "O1"),
+      search(2, french_audio, ["Dune"]),
+      offer(3, "O2", dated),
+    ]) == ["1 wrong_status", "2 Dune free []…", "3 O2 open…", "2 done"]
+  })
+}
+
+test "an offer, and a refusal that names it, say when it expires" {
+  with_titles(() => {
+    sent = Moment.from_ms(checkpoint().at)
+    lines = send("ann", [offer(1, "O1", french_audio, hold: 1h), offer(2, "O2", french_audio)])
+    expires = json.parse(lines[0]).at("expires").decode<Moment>()
+    expect 1h <= expires - sent < 1h + 1s
+    holder = json.parse(lines[1]).at("in_the_way").item(0).at("held_by").json()
+    expect holder
+      == `{"kind":"offer","ref":"O1","buyer":"Lizzie","staff":"ann","expires":TIME}`.replace(
+        "TIME",
+        json.encode(expires),
+      )
+  })
+}
+
+test "a hold is from a second to a year" {
+  with_titles(() => {
+    expect ask("ann", [offer(1, "O1", french_audio, hold: each(0s, 367 * 24h))])
+      == ["1 bad_request"]
+    expect ask("ann", [offer(1, "O1", french_audio, hold: 366 * 24h)]) == ["1 O1 open…"]
+  })
+}
+
+test "a deadline that passes while the server is down still counts" {
+  with_offer(() => {
+    kill()
+    move_clock(25h)
+    start([])
+    reconnect("bo")
+    expect ask("bo", [offer(1, "O1", french_audio)]) == ["1 O1 expired"]
+  })
+}
+
+test "an expired offer stays expired if the clock is set back" {
+  with_offer(() => {
+    move_clock(25h)
+    (request, reply) = each(
+      (by_ref(1, "sign", "O1"), "1 wrong_status"),
+      (add_contract(1, "C1", dated), "1 C1 signed"),
+    )
+    expect ask("bo", [request]) == [reply]
+    move_clock(-25h)
+    expect ask("bo", [by_ref(2, "sign", "O1")]) == ["2 wrong_status"]
+    expect ask("ann", []) == ["1 O1 expired"]
+  })
+}
+
+test "on a full disk, searches see an expiry at once, and its call ends when it's saved" {
+  with_offer(() => {
+    set_disk_fault(:full)
+    move_clock(25h)
+    expect ask("bo", [search(1, dated, ["Dune"])]) == ["1 Dune free []…", "1 done"]
+    expect ask("ann", []) == []
+
+    set_disk_fault(:ok)
+    wait(2m)
+    expect ask("ann", []) == ["1 O1 expired"]
   })
 }

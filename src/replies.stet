@@ -24,7 +24,15 @@ pub data TitleReply { title: Text }
 
 pub fn title(saved: Title) -> Reply { :title(TitleReply { title: saved.name }) }
 
-pub data DealReply { ref: Text, title: Text, buyer: Text, terms: Text, staff: Text, status: Text }
+pub data DealReply {
+  ref: Text,
+  title: Text,
+  buyer: Text,
+  terms: Text,
+  staff: Text,
+  status: Text,
+  expires: Moment?,
+}
 
 pub fn deal(ref: Ref, book: Title, saved: Deal) -> Reply {
   :deal(DealReply {
@@ -33,18 +41,20 @@ pub fn deal(ref: Ref, book: Title, saved: Deal) -> Reply {
     buyer: saved.buyer,
     terms: wording.describe(saved.terms),
     staff: saved.staff,
-    status: saved.status.name,
+    status: saved.status.word(),
+    expires: saved.status.deadline(),
   })
 }
 
 // A part of what was asked for, and the deal that holds it.
 pub data Taken { terms: Text, held_by: Holder }
-pub data Holder { kind: Kind, ref: Text, buyer: Text, staff: Text }
+pub data Holder { kind: Kind, ref: Text, buyer: Text, staff: Text, expires: Moment? }
 pub type Kind = contract | offer
 
 pub fn taken(part: Terms, ref: Ref, holder: Deal) -> Taken {
-  kind: Kind = if holder.status is :open { :offer } else { :contract }
-  held_by = Holder { kind, ref, buyer: holder.buyer, staff: holder.staff }
+  expires = holder.status.deadline()
+  kind: Kind = if expires is not none { :offer } else { :contract }
+  held_by = Holder { kind, ref, buyer: holder.buyer, staff: holder.staff, expires }
   Taken { terms: wording.describe(part), held_by }
 }
 
@@ -57,7 +67,7 @@ pub fn refusal(reason: Refusal) -> Reply {
     :in_the_way(wanted, blockers) => refused(wanted, blockers)
     :unknown_title(name) => error(:unknown_title, "there's no title called \"{name}\"")
     :unknown_ref => error(:unknown_ref, "no deal has this ref")
-    :wrong_status(status) => error(:wrong_status, "this deal is {status.name}")
+    :wrong_status(status) => error(:wrong_status, "this deal is {status.word()}")
     :ref_in_use => error(:ref_in_use, "another deal has this ref")
     :title_full => error(:title_full, "this title has as many deals as it can hold")
   }

@@ -8,6 +8,8 @@ import ./names { Name }
 // integer that every JSON reader keeps exactly.
 pub type CallId = Int where 0 <= it < 1 << 53
 
+pub type HoldSeconds = Int where 1 <= it <= 366 * 86_400
+
 pub type Request =
   | add_title(AddTitle)
   | add_contract(AddContract)
@@ -20,7 +22,7 @@ pub Request is Json { tag = :member("op") }
 
 pub data AddTitle { title: Name }
 pub data AddContract { ref: Ref, title: Name, buyer: Name, terms: Text }
-pub data Offer { ref: Ref, title: Name, buyer: Name, terms: Text }
+pub data Offer { ref: Ref, title: Name, buyer: Name, terms: Text, hold_seconds: HoldSeconds }
 pub data ByRef { ref: Ref }
 pub data SearchRequest { terms: Text, titles: List<Name>? }  // With no list, it covers every title.
 

@@ -52,8 +52,8 @@ pub fn add_contract(id: Int, ref: Str, terms: Str, title: Str = "Dune") -> Text 
   deal_request(id, "add_contract", ref, title, terms).finish()
 }
 
-pub fn offer(id: Int, ref: Str, terms: Str, title: Str = "Dune") -> Text {
-  deal_request(id, "offer", ref, title, terms).finish()
+pub fn offer(id: Int, ref: Str, terms: Str, title: Str = "Dune", hold: Duration = 24h) -> Text {
+  deal_request(id, "offer", ref, title, terms).put("hold_seconds", hold.seconds()).finish()
 }
 
 // A request that only names a deal, such as "sign".

@@ -47,7 +47,10 @@ pub fn Search.next_reply(edit self) -> Reply? {
   title = state.title(key)
 
   // Contracts come first, so that an offer is only named for rights that no contract holds.
-  deals = state.deals_on(key).sorted_by(((_, deal)) => deal.status is :open)
+  now = Clock.now()
+  deals = state.deals_on(key)
+    .filter(((_, deal)) => deal.status.as_of(now) is not :expired)
+    .sorted_by(((_, deal)) => deal.status is :open(_))
   @answered += 1
 
   // A title with many deals can take a while, and other connections shouldn't wait for it.

@@ -11,11 +11,12 @@ const max_deals_per_title = 1_000
 pub data Title { name: Name }
 
 // Only the deals that stand are found by their title.
-pub data DealIndexes { title: store.Index<Text> }
+pub data DealIndexes { title: store.Index<Text>, expires: store.Due }
 
 pub DealIndexes is store.Indexes<Ref, Deal> {
   fn add_keys(edit self, _ref: Ref, deal: Deal) {
     if deal.stands() { @title.add(deal.title) }
+    @expires.add(deal.status.deadline())
   }
 }
 
@@ -59,8 +60,15 @@ pub State is saved_state.Stored {
 
     tx.guard_rule("a deal is never removed, and only its status changes", deals_are_kept)
 
-    endings_are_final = after.deals.all_old_rows(before.deals, deal => deal.status is :open)
+    endings_are_final = after.deals.all_old_rows(before.deals, deal => deal.status is :open(_))
     tx.guard_rule("an offer ends once, and for good", endings_are_final)
+
+    deadlines_are_kept = after.deals.all_changes(before.deals, (_, earlier, later) => {
+      :open(expires) = earlier?.status else return true
+      (later?.status == Status.expired) == (tx.now >= expires)
+    })
+
+    tx.guard_rule("an offer expires at its deadline, and not before", deadlines_are_kept)
   }
 }
 
@@ -102,7 +110,10 @@ fn State.in_the_way(self, title: Str, terms: Terms) -> List<(Ref, Deal)> {
 }
 
 // Returns the deal as it's saved, which is the earlier one if this repeats it.
-pub fn State.add_deal(edit self, ref: Ref, deal: Deal) -> Deal fails Refusal {
+pub fn State.add_deal(edit self, ref: Ref, deal: Deal, now: Moment) -> Deal fails Refusal {
+  // An expiry has to be saved before its rights are sold again, since the clock may be set back.
+  for other in @deals.all_with_key(it => it.title, deal.title).keys() { @expire_if_due(other, now) }
+
   if @deals.get(ref) is some(earlier) {
     if not deal.is_repeat_of(earlier) { fail Refusal.ref_in_use }
     return earlier
@@ -115,10 +126,16 @@ pub fn State.add_deal(edit self, ref: Ref, deal: Deal) -> Deal fails Refusal {
   deal
 }
 
-// Returns the deal as it is afterward, which is unchanged if the action doesn't apply to it.
-pub fn State.act(edit self, ref: Ref, action: Action) -> Deal fails Refusal {
+// Returns the deal as it is afterward. An action that comes too late saves the expiry instead.
+pub fn State.act(edit self, ref: Ref, action: Action, now: Moment) -> Deal fails Refusal {
   var deal = @deal(ref)
-  deal.status = deal.status.after(action)
+  deal.status = deal.status.after(action, now)
   @deals.put(ref, deal)
   deal
+}
+
+pub fn State.expire_if_due(edit self, ref: Ref, now: Moment) {
+  deal = @deals.get(ref) else panic("a deal is never removed")
+  status = deal.status.as_of(now)
+  if status != deal.status { @deals.put(ref, Deal { ..deal, status }) }
 }
