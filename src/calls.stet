@@ -64,12 +64,25 @@ fn Calls.run(edit self, id: CallId, request: Request) -> Text {
     }
     :sign(ByRef { ref }) => @report(id, ref, commands.act(ref, :sign))
     :withdraw(ByRef { ref }) => @report(id, ref, commands.act(ref, :withdraw))
+    :follow(ByRef { ref }) => {
+      @check_room()
+      @report(id, ref, database.state().deal(ref))
+    }
+    :cancel(target) => @cancel(target.call) + replies.last_line(id, :ok)
     :search(question) => {
       @check_room()
       @searches.push_back((id, searches.start(question)))
       ""
     }
   }
+}
+
+// Ends a call, but not its offer, and returns its last line. If it has ended already, there's none.
+fn Calls.cancel(edit self, id: CallId) -> Text {
+  if not @is_open(id) { return "" }
+  @searches.retain(((search_id, _)) => search_id != id)
+  if @offers.swap_remove(id) is not none { @offer_ended = watch_offers(@offers) }
+  replies.last_line(id, :canceled)
 }
 
 fn Calls.check_room(self) {

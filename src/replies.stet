@@ -15,6 +15,8 @@ pub type Reply =
   | rights(TitleRights)
   | too_many_pieces(TitleReply)
   | done(Done)
+  | canceled
+  | ok
   | error(ErrorReply)
 
 pub Reply is Json { tag = :member("type") }

@@ -17,6 +17,8 @@ pub type Request =
   | offer(Offer)
   | sign(ByRef)
   | withdraw(ByRef)
+  | follow(ByRef)
+  | cancel(Cancel)
 
 pub Request is Json { tag = :member("op") }
 
@@ -24,6 +26,7 @@ pub data AddTitle { title: Name }
 pub data AddContract { ref: Ref, title: Name, buyer: Name, terms: Text }
 pub data Offer { ref: Ref, title: Name, buyer: Name, terms: Text, hold_seconds: HoldSeconds }
 pub data ByRef { ref: Ref }
+pub data Cancel { call: CallId }
 pub data SearchRequest { terms: Text, titles: List<Name>? }  // With no list, it covers every title.
 
 data Call is Json { id: CallId, request: Flat<Request> }

@@ -63,6 +63,8 @@ fn deal_request(id: Int, op: Str, ref: Str, title: Str, terms: Str) -> json.Writ
   request(id, op).put("ref", ref).put("title", title).put("buyer", "Lizzie").put("terms", terms)
 }
 
+pub fn cancel(id: Int, call: Int) -> Text { request(id, "cancel").put("call", call).finish() }
+
 pub fn search(id: Int, terms: Str, titles: List<Text>? = none) -> Text {
   question = request(id, "search").put("terms", terms)
   if titles is some(names) { question.put("titles", names).finish() } else { question.finish() }
