@@ -64,6 +64,7 @@ fn Calls.run(edit self, id: CallId, request: Request) -> Text {
     }
     :sign(ByRef { ref }) => @report(id, ref, commands.act(ref, :sign))
     :withdraw(ByRef { ref }) => @report(id, ref, commands.act(ref, :withdraw))
+    :void(ByRef { ref }) => @report(id, ref, commands.act(ref, :void))
     :follow(ByRef { ref }) => {
       @check_room()
       @report(id, ref, database.state().deal(ref))

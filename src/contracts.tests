@@ -1,7 +1,7 @@
 // Scenes about the contracts that the app sends.
 import tasks
 import server/scenarios { power_loss, start }
-import ./scenes { add_contract, ask, reconnect, send, with_titles }
+import ./scenes { add_contract, ask, by_ref, offer, reconnect, send, with_titles }
 
 with scenarios
 
@@ -85,6 +85,24 @@ test "a contract needs a known title and a start" {
       add_contract(1, "C1", french_audio, "Dnue"),
       add_contract(2, "C1", "French audio, France, for five years"),
     ]) == ["1 unknown_title", "2 bad_terms"]
+  })
+}
+
+test "voiding a contract frees its rights for good, and nothing else can be voided" {
+  with_titles(() => {
+    expect ask("ann", [
+      add_contract(1, "C1", french_audio),
+      by_ref(2, "withdraw", "C1"),
+      by_ref(3, "void", "C1"),
+      by_ref(4, "sign", "C1"),
+      add_contract(5, "C1", french_audio),
+      offer(6, "O1", french_audio),
+      by_ref(7, "void", "O1"),
+    ])
+      == [
+        "1 C1 signed", "2 wrong_status", "3 C1 voided", "4 wrong_status", "5 ref_in_use",
+        "6 O1 open…", "7 wrong_status",
+      ]
   })
 }
 

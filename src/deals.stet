@@ -5,21 +5,23 @@ import ./terms { Terms }
 // The agency's own reference for a deal. No two deals have the same one.
 pub type Ref = Name
 
-// An offer is `open` until it ends in one of the other ways. A contract is a deal that's `signed`.
-pub type Status = open(expires: Moment) | signed | withdrawn | expired
+// An offer is `open` until it's signed, withdrawn or expired. A contract is a deal that's `signed`,
+// until it's voided.
+pub type Status = open(expires: Moment) | signed | withdrawn | expired | voided
 
 pub table Status.word(self) -> Str {
   :open(_)   => "open"
   :signed    => "signed"
   :withdrawn => "withdrawn"
   :expired   => "expired"
+  :voided    => "voided"
 }
 
 pub fn Status.deadline(self) -> Moment? {
   if self is :open(expires) { expires } else { none }
 }
 
-pub type Action = sign | withdraw
+pub type Action = sign | withdraw | void
 
 pub data Deal {
   title: Text,  // its `title_key`
@@ -45,6 +47,7 @@ pub fn Deal.is_repeat_of(self, earlier: Deal) -> Bool {
 pub table Action.goal(self) -> Status {
   :sign     => :signed
   :withdraw => :withdrawn
+  :void     => :voided
 }
 
 // An offer is expired from its deadline on, whether or not that has been saved yet.
@@ -52,8 +55,14 @@ pub fn Status.as_of(self, now: Moment) -> Status {
   if self is :open(expires) and now >= expires { :expired } else { self }
 }
 
-// Only an open offer can be signed or withdrawn. Any other deal stays as it is.
+// Only an open offer can be signed or withdrawn, and only a contract can be voided. Any other deal
+// stays as it is.
 pub fn Status.after(self, action: Action, now: Moment) -> Status {
   current = @as_of(now)
-  if current is :open(_) { action.goal() } else { current }
+  applies = match action {
+    :sign | :withdraw => current is :open(_)
+    :void => current is :signed
+  }
+
+  if applies { action.goal() } else { current }
 }

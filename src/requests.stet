@@ -17,6 +17,7 @@ pub type Request =
   | offer(Offer)
   | sign(ByRef)
   | withdraw(ByRef)
+  | void(ByRef)
   | follow(ByRef)
   | cancel(Cancel)
 

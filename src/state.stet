@@ -60,8 +60,15 @@ pub State is saved_state.Stored {
 
     tx.guard_rule("a deal is never removed, and only its status changes", deals_are_kept)
 
-    endings_are_final = after.deals.all_old_rows(before.deals, deal => deal.status is :open(_))
-    tx.guard_rule("an offer ends once, and for good", endings_are_final)
+    endings_are_final = after.deals.all_changes(before.deals, (_, earlier, later) => {
+      match (earlier?.status, later?.status) {
+        (none | some(:open(_)), some(:signed)) | (some(:signed), some(:voided)) => true
+        (none, some(:open(_))) | (some(:open(_)), some(:withdrawn | :expired)) => true
+        else => false
+      }
+    })
+
+    tx.guard_rule("an offer or a contract ends once, and for good", endings_are_final)
 
     deadlines_are_kept = after.deals.all_changes(before.deals, (_, earlier, later) => {
       :open(expires) = earlier?.status else return true
