@@ -72,7 +72,7 @@ pub fn Rights.intersection(self, other: Rights) -> Rights {
 }
 
 // Returns what's left of these rights without the other's, in at most five pieces. It cuts by
-// language, then territory, then format and then time, which is how an agent would list them.
+// language, then format, then territory and then time, which is how an agent would list them.
 pub fn Rights.minus(self, other: Rights) -> List<Rights> {
   // Each right that's left is in exactly one piece, and no other right is in any.
   claim every right: Right {
@@ -85,15 +85,15 @@ pub fn Rights.minus(self, other: Rights) -> List<Rights> {
   add_piece(edit pieces, Rights { ..rest, languages: without(rest.languages, other.languages) })
   rest.languages.retain_all(other.languages)
 
+  add_piece(edit pieces, Rights { ..rest, formats: without(rest.formats, other.formats) })
+  rest.formats.retain_all(other.formats)
+
   add_piece(edit pieces, Rights {
     ..rest,
     territories: without(rest.territories, other.territories),
   })
 
   rest.territories.retain_all(other.territories)
-
-  add_piece(edit pieces, Rights { ..rest, formats: without(rest.formats, other.formats) })
-  rest.formats.retain_all(other.formats)
 
   if @first_day < other.first_day {
     add_piece(edit pieces, Rights { ..rest, last_day: other.first_day - 1 })

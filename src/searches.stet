@@ -46,15 +46,22 @@ pub fn Search.next_reply(edit self) -> Reply? {
   key = @remaining.next(state) else return Reply.done(replies.Done { titles: @answered })
   title = state.title(key)
 
-  // Contracts come first, so that an offer is only named for rights that no contract holds.
   now = Clock.now()
   deals = state.deals_on(key)
     .filter(((_, deal)) => deal.status.as_of(now) is not :expired)
-    .sorted_by(((_, deal)) => deal.status is :open(_))
+    .sorted_by(((_, deal)) => subtraction_order(deal))
   @answered += 1
 
   // A title with many deals can take a while, and other connections shouldn't wait for it.
   cores.compute(() => answer(@question, title, deals))
+}
+
+// Contracts come first, so that an offer is only named for rights that no contract holds. Then
+// broad deals come before narrow ones, or a film deal for all languages would be listed once for
+// each language that has a publisher.
+fn subtraction_order(deal: Deal) -> (Bool, Int, Int) {
+  rights = deal.terms.rights
+  (deal.status is :open(_), -rights.languages.count(), -rights.territories.count())
 }
 
 fn answer(question: Terms, title: Title, deals: [(Ref, Deal)]) -> Reply {

@@ -44,6 +44,20 @@ test "a non-exclusive contract only takes rights from an exclusive question" {
   })
 }
 
+test "a broad contract is one piece, whatever narrow ones there are" {
+  with_titles(() => {
+    _ = ask("bo", [
+      add_contract(1, "C1", "English print, US and Canada, from 2020 in perpetuity"),
+      add_contract(2, "C2", "English print, UK, from 2021 for 10 years"),
+      add_contract(3, "C3", "English audio, worldwide, from 2022 for 7 years"),
+      add_contract(4, "C4", "French print, worldwide except Canada, from 2023 for 8 years"),
+      add_contract(5, "C5", "all languages film and TV, worldwide, from 2025 for 5 years"),
+    ])
+    answer = send("ann", [search(1, "all languages all formats, worldwide, for ten years")])[0]
+    expect answer.count("held_by") == 5
+  })
+}
+
 // Starts the server with more titles than a connection's buffers can hold answers for.
 fn with_many_titles(scene: fn()) {
   with_server(() => {
