@@ -1,0 +1,180 @@
+// Runs the built server, for what a simulation can't show: real sockets, many clients and the
+// largest sizes. It starts in an empty folder, with PROGRAM and PORT set.
+import exec
+import json
+import net
+import settings
+import tasks
+import server/listener
+
+const token: Literal = "0123456789abcdef0123"
+const everything = "all languages all formats, worldwide, from 2000 in perpetuity"
+
+fn main() {
+  port = settings.port("PORT") else panic("PORT isn't set")
+  server = start_server(port)
+  load_and_search_a_catalog(port)
+  race_for_one_right(port)
+  fill_a_title(port)
+  half_close(port)
+
+  _ = exec.stop(server, :kill, 10s)
+  restarted = start_server(port)
+  var client = connect(port)
+  check(
+    client.ask(contract(1, "late", "Book 7", everything)).contains(`"refused"`),
+    "a deal was lost",
+  )
+  check(
+    client.ask(offer(2, "brief", "Book 7", everything.replace("all languages", "Zulu"), 1))
+      .contains(`"open"`),
+    "no offer",
+  )
+  check(client.next().contains(`"expired"`), "an offer didn't expire")
+  check(exec.stop(restarted, :term, 10s) is :exited(0), "the server didn't stop cleanly")
+}
+
+// The client writes everything before it reads a reply.
+fn load_and_search_a_catalog(port: net.Port) {
+  var client = connect(port)
+  for i in 0..1_000 {
+    client.send(add_title(i, "Book {i}"))
+    client.send(contract(i, "C{i}", "Book {i}", "French audio, worldwide, from 2020 for 90 years"))
+  }
+
+  for _ in 0..2_000 {
+    check(not client.next().contains(`"error"`), "the catalog didn't load")
+  }
+
+  for id in 0..100 { client.send(search(id, everything).finish()) }
+  var taken = 0, done = 0
+  while done < 100 {
+    line = client.next()
+    taken += line.count("held_by")
+    done += line.count(`"type":"done"`)
+  }
+
+  check(taken == 100 * 1_000, "a search missed a contract")
+}
+
+fn race_for_one_right(port: net.Port) {
+  replies = tasks.map_index(200, i => {
+    var client = connect(port)
+    client.ask(offer(1, "O{i}", "Book 0", "German ebook, worldwide, for five years", 600))
+  })
+
+  check(replies.count(reply => reply.contains(`"status":"open"`)) == 1, "not just one offer won")
+  check(replies.count(reply => reply.contains(`"type":"refused"`)) == 199, "a loser wasn't refused")
+}
+
+// Gives a title as many deals as it can hold. The first ones cut across each other, so that the
+// answer has more pieces the more years it covers.
+fn fill_a_title(port: net.Port) {
+  var client = connect(port)
+  _ = client.ask(add_title(1, "Full"))
+  for i in 0..1_001 {
+    reply = client.ask(contract(1, "{"F".repeat(290)}{i}", "Full", crossing_terms(i)))
+    check(reply.contains(if i < 1_000 { `"signed"` } else { "title_full" }), "the wrong limit")
+  }
+
+  refusal = client.ask(offer(1, "all", "Full", everything, 60))
+  check(refusal.count("held_by") == 1_000, "a refusal left out a contract")
+
+  var largest = 0, years = 0
+  loop {
+    years += 1
+    terms = "all languages all formats, worldwide, from 3000 for {years} years"
+    answer = client.ask(search(1, terms).put("titles", ["Full"]).finish())
+    check(client.next().contains(`"done"`), "a search didn't end")
+    if answer.contains("too_many_pieces") { break }
+    largest = answer.count(", from ")
+  }
+
+  check(15_000 < largest <= 20_000, "the largest answer had {largest} pieces")
+}
+
+// Terms for the year 3000 + i, which take a different scatter of the languages and territories.
+fn crossing_terms(i: Int) -> Text {
+  languages = ["French", "German", "Dutch", "Polish", "Greek", "Thai", "Welsh"]
+  territories = ["Chad", "Chile", "China", "Cuba", "Fiji", "Iran", "Italy", "Mali", "Peru", "Togo"]
+  formats = ["hardcover", "paperback", "ebook", "audio", "serial", "film", "stage"]
+  "{scatter(languages, i * 37)} {scatter(formats, i * 53)}, {scatter(territories, i * 389)}, from {3000 + i} for 1 year"
+}
+
+fn scatter(names: [Str], seed: Int) -> Text {
+  bits = 1 + seed % ((1 << names.size) - 1)
+  var chosen = List<Str>()
+  for i, name in names {
+    if ((bits >> i) & 1) == 1 { chosen.push(name) }
+  }
+
+  chosen.join(", ")
+}
+
+fn half_close(port: net.Port) {
+  var client = connect(port)
+  client.send(search(1, "Zulu film, Peru, for 1 year").finish())
+  _ = Net.shutdown(client.socket)
+  for _ in 0..1_001 { _ = client.next() }
+  check(
+    client.next() == `{"type":"done","id":1,"titles":1001}`,
+    "a half-closed search was cut short",
+  )
+}
+
+// ## Helpers
+
+fn check(holds: Bool, problem: Str) {
+  if not holds { panic("{problem}") }
+}
+
+fn start_server(port: net.Port) -> exec.Child {
+  program = Env.get("PROGRAM") else panic("PROGRAM isn't set")
+  command = exec.any_program(program, ["--listen", "127.0.0.1:{port}"])
+  start = exec.Start {
+    output: :pipe,
+    error: :inherit,
+    settings: [exec.EnvVar { name: "TOKENS", value: "ann:{token}" }],
+  }
+
+  :started(server) = exec.start(command, start) else panic("the server didn't start")
+  check(Exec.stream(server, :output)?.next() is not none, "the server didn't listen")
+  server
+}
+
+unique type Client { socket: net.Conn, connection: listener.Connection }
+
+fn connect(port: net.Port) -> Client {
+  socket = net.connect("127.0.0.1", port)
+  var client = Client { connection: listener.wrap_outgoing(socket.id(), 60s), socket }
+  reply = client.ask(request(0, "sign_in").put("token", token).finish())
+  check(reply.contains("signed_in"), "couldn't sign in")
+  client
+}
+
+fn Client.send(edit self, line: Str) { @socket.add("{line}\n") }
+
+fn Client.next(edit self) -> Text { @connection.read_line(64 << 20).utf8_lossy() }
+
+fn Client.ask(edit self, line: Str) -> Text {
+  @send(line)
+  @next()
+}
+
+fn request(id: Int, op: Str) -> json.Writer { json.object().put("id", id).put("op", op) }
+
+fn add_title(id: Int, title: Str) -> Text { request(id, "add_title").put("title", title).finish() }
+
+fn search(id: Int, terms: Str) -> json.Writer { request(id, "search").put("terms", terms) }
+
+fn deal(id: Int, op: Str, ref: Str, title: Str, terms: Str) -> json.Writer {
+  request(id, op).put("ref", ref).put("title", title).put("buyer", "Lizzie").put("terms", terms)
+}
+
+fn contract(id: Int, ref: Str, title: Str, terms: Str) -> Text {
+  deal(id, "add_contract", ref, title, terms).finish()
+}
+
+fn offer(id: Int, ref: Str, title: Str, terms: Str, hold_seconds: Int) -> Text {
+  deal(id, "offer", ref, title, terms).put("hold_seconds", hold_seconds).finish()
+}
