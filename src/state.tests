@@ -1,0 +1,55 @@
+// These tests break each rule in `State.rules` on purpose, which the commands never do.
+import ./wording
+
+const deadline: Moment = Moment.epoch() + 1h
+
+fn sample(language: Str, status: Status) -> Deal {
+  terms = wording.parse("{language} audio, Canada, from 2030 for five years", none) catch e {
+    panic("{e.message}")
+  }
+
+  Deal { title: "dune", buyer: "Lizzie", terms, staff: "ann", made: Moment.epoch(), status }
+}
+
+// Returns whether the rules allow this edit at that time.
+fn is_allowed(now: Moment, make_edit: fn(edit State)) -> Bool {
+  var before = State {}
+  _ = before.add_title("Dune")
+  before.deals.insert("contract", sample("French", :signed))
+  before.deals.insert("offer", sample("German", :open(deadline)))
+  before.deals.insert("ended", sample("Dutch", :withdrawn))
+
+  var after = copy before, tx = saved_state.fake_tx("", now)
+  make_edit(edit after)
+  saved_state.run_rules(before, after, edit tx)
+  tx.broken_rule is none
+}
+
+fn can_put(ref: Ref, deal: Deal, now: Moment = Moment.epoch()) -> Bool {
+  is_allowed(now, state => state.deals.put(ref, deal))
+}
+
+test "rights that a contract or an open offer holds can't be granted again" {
+  status = each(Status.signed, Status.open(deadline))
+  expect not can_put("new", sample(each("French", "German"), status))
+  expect can_put("new", sample("Dutch", status))
+}
+
+test "a title or a deal can't be removed or altered" {
+  expect not is_allowed(Moment.epoch(), state => state.titles.remove("dune"))
+  expect not is_allowed(Moment.epoch(), state => state.deals.remove("ended"))
+  expect not can_put("offer", sample("Greek", :signed))
+}
+
+test "an ending can't be undone, and a hold can't be extended" {
+  expect not can_put("ended", sample("Dutch", each(Status.signed, Status.open(deadline))))
+  expect not can_put("contract", sample("French", :withdrawn))
+  expect not can_put("offer", sample("German", :open(deadline + 1h)))
+}
+
+test "an offer can't be signed late or expired early" {
+  expect can_put("offer", sample("German", :signed), deadline - 1ms)
+  expect not can_put("offer", sample("German", :signed), deadline)
+  expect can_put("offer", sample("German", :expired), deadline)
+  expect not can_put("offer", sample("German", :expired), deadline - 1ms)
+}
