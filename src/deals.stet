@@ -1,9 +1,8 @@
 // A deal grants one buyer some of the rights to one title. It's either an offer or a contract.
-import ./names { Name }
 import ./terms { Terms }
 
 // The agency's own reference for a deal. No two deals have the same one.
-pub type Ref = Name
+pub type Ref = Text
 
 // An offer is `open` until it's signed, withdrawn or expired. A contract is a deal that's `signed`,
 // until it's voided.
@@ -25,7 +24,7 @@ pub type Action = sign | withdraw | void
 
 pub data Deal {
   title: Text,  // its `title_key`
-  buyer: Name,
+  buyer: Text,
   terms: Terms,
   staff: Text,  // who sent it
   made: Moment,

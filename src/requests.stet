@@ -1,7 +1,6 @@
 // What the app sends, which is one JSON object on each line.
 import format { Flat }
 import json { Json }
-import ./deals { Ref }
 import ./names { Name }
 
 // The app numbers its calls, and each reply carries its call's number. The limit is the largest
@@ -24,9 +23,9 @@ pub type Request =
 pub Request is Json { tag = :member("op") }
 
 pub data AddTitle { title: Name }
-pub data AddContract { ref: Ref, title: Name, buyer: Name, terms: Text }
-pub data Offer { ref: Ref, title: Name, buyer: Name, terms: Text, hold_seconds: HoldSeconds }
-pub data ByRef { ref: Ref }
+pub data AddContract { ref: Name, title: Name, buyer: Name, terms: Text }
+pub data Offer { ref: Name, title: Name, buyer: Name, terms: Text, hold_seconds: HoldSeconds }
+pub data ByRef { ref: Name }
 pub data Cancel { call: CallId }
 pub data SearchRequest { terms: Text, titles: List<Name>? }  // With no list, it covers every title.
 

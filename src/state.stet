@@ -2,13 +2,14 @@
 import server/saved_state
 import server/store
 import ./deals { Action, Deal, Ref, Status }
-import ./names { Name, title_key }
+import ./names { title_key }
+import ./rights { Right }
 import ./terms { Terms }
 
 // A change reads all of its title's deals, so this bounds how long other changes wait for it.
 const max_deals_per_title = 1_000
 
-pub data Title { name: Name }
+pub data Title { name: Text }
 
 // Only the deals that stand are found by their title.
 pub data DealIndexes { title: store.Index<Text>, expires: store.Due }
@@ -42,7 +43,8 @@ pub State is saved_state.Stored {
   // This runs after every change, and nothing is saved if a rule is broken.
   fn rules(before: State, after: State, edit tx: saved_state.Tx) {
     titles_are_fixed = after.titles.all_old_rows(before.titles, _ => false)
-    tx.guard_rule("a title is never changed or removed", titles_are_fixed)
+    kept_titles_are_fixed = tx.keeps_rule("a title is never changed or removed", titles_are_fixed)
+    proved require kept_titles_are_fixed
 
     nothing_is_sold_twice = after.deals.all_changes(before.deals, (ref, _, changed) => {
       deal = changed else return true
@@ -58,7 +60,9 @@ pub State is saved_state.Stored {
       later is some(now) and now == Deal { ..was, status: now.status }
     })
 
-    tx.guard_rule("a deal is never removed, and only its status changes", deals_are_kept)
+    kept_deals_are_kept =
+      tx.keeps_rule("a deal is never removed, and only its status changes", deals_are_kept)
+    proved require kept_deals_are_kept
 
     endings_are_final = after.deals.all_changes(before.deals, (_, earlier, later) => {
       match (earlier?.status, later?.status) {
@@ -68,21 +72,53 @@ pub State is saved_state.Stored {
       }
     })
 
-    tx.guard_rule("an offer or a contract ends once, and for good", endings_are_final)
+    kept_endings_are_final =
+      tx.keeps_rule("an offer or a contract ends once, and for good", endings_are_final)
+    proved require kept_endings_are_final
 
     deadlines_are_kept = after.deals.all_changes(before.deals, (_, earlier, later) => {
       :open(expires) = earlier?.status else return true
       (later?.status == Status.expired) == (tx.now >= expires)
     })
 
-    tx.guard_rule("an offer expires at its deadline, and not before", deadlines_are_kept)
+    kept_deadlines_are_kept =
+      tx.keeps_rule("an offer expires at its deadline, and not before", deadlines_are_kept)
+    proved require kept_deadlines_are_kept
+
+    if not tx.skips_proof {
+      proved require if before.sells_nothing_twice() { after.sells_nothing_twice() }
+    }
   }
 }
+
+// Two deals for a title never hold the same right if either is exclusive. The rule above only looks
+// at the deals that changed, but this is about all of them.
+spec fn State.sells_nothing_twice(self) -> Bool {
+  every a: Ref {
+    every b: Ref {
+      if a != b and @deals.row(a) is some(one) and @deals.row(b) is some(other) {
+        not (holds_against(one, other) and other.status is :open(_) | :signed)
+      }
+    }
+  }
+}
+
+// Whether a contract or an open offer holds a right that the wanted deal can't share with it.
+spec fn holds_against(holder: Deal, wanted: Deal) -> Bool {
+  holder.status is :open(_) | :signed
+    and holder.title == wanted.title
+    and (holder.terms.is_exclusive or wanted.terms.is_exclusive)
+    and any right: Right {
+      holder.terms.rights.has(right) and wanted.terms.rights.has(right)
+    }
+}
+
+pub proof fn a_new_store_sells_nothing_twice() { claim State {}.sells_nothing_twice() }
 
 // ## Titles
 
 // Adds a title unless it's there already, and returns it as it was first spelled.
-pub fn State.add_title(edit self, name: Name) -> Title {
+pub fn State.add_title(edit self, name: Text) -> Title {
   key = title_key(name)
   if @titles.get(key) is some(title) { return title }
   @titles.insert(key, Title { name })
@@ -109,15 +145,49 @@ pub fn State.deal(self, ref: Ref) -> Deal fails Refusal {
 
 // Returns a title's contracts and open offers.
 pub fn State.deals_on(self, title: Str) -> List<(Ref, Deal)> {
+  claim every found in result {
+    @deals.row(found.0) is some(saved)
+      and identical(saved, found.1)
+      and saved.title == title
+      and saved.stands()
+  }
+
+  claim every ref: Ref {
+    if @deals.row(ref) is some(saved) and saved.title == title and saved.stands() {
+      any found in result { found.0 == ref }
+    }
+  }
+
   @deals.all_with_key(it => it.title, title).to_list()
 }
 
-fn State.in_the_way(self, title: Str, terms: Terms) -> List<(Ref, Deal)> {
-  @deals_on(title).filter(((_, deal)) => deal.terms.clashes_with(terms))
+// Whether the list has all of the saved deals that stand in the wanted one's way, and nothing else.
+spec fn State.are_blockers(self, blockers: [(Ref, Deal)], wanted: Deal) -> Bool {
+  (every blocker in blockers {
+    @deals.row(blocker.0) is some(saved)
+      and identical(saved, blocker.1)
+      and holds_against(saved, wanted)
+  })
+    and every ref: Ref {
+      if @deals.row(ref) is some(saved) and holds_against(saved, wanted) {
+        any blocker in blockers { blocker.0 == ref }
+      }
+    }
+}
+
+fn State.in_the_way(self, wanted: Deal) -> List<(Ref, Deal)> {
+  claim @are_blockers(result, wanted)
+
+  @deals_on(wanted.title).filter(((_, deal)) => deal.terms.clashes_with(wanted.terms))
 }
 
 // Returns the deal as it's saved, which is the earlier one if this repeats it.
 pub fn State.add_deal(edit self, ref: Ref, deal: Deal, now: Moment) -> Deal fails Refusal {
+  // A refusal names every deal that's in the way, and no other.
+  claim if fails Refusal.in_the_way(_, blockers) {
+    not blockers.is_empty() and @are_blockers(blockers, deal)
+  }
+
   // An expiry has to be saved before its rights are sold again, since the clock may be set back.
   for other in @deals.all_with_key(it => it.title, deal.title).keys() { @expire_if_due(other, now) }
 
@@ -126,7 +196,7 @@ pub fn State.add_deal(edit self, ref: Ref, deal: Deal, now: Moment) -> Deal fail
     return earlier
   }
 
-  blockers = @in_the_way(deal.title, deal.terms)
+  blockers = @in_the_way(deal)
   if not blockers.is_empty() { fail Refusal.in_the_way(deal.terms, blockers) }
   if @deals.count_by(it => it.title, deal.title) >= max_deals_per_title { fail Refusal.title_full }
   @deals.insert(ref, deal)
