@@ -73,7 +73,17 @@ fn Reader.expected(self, what: Str) -> BadTerms {
 
 fn Reader.selection(edit self, known: Vocabulary) -> BitSet fails BadTerms {
   var chosen = @names(known)
-  if @skip("except") { chosen.remove_all(@names(known)) }
+  if @skip("except") {
+    // "The EU except Malta, and Norway" is meant to add Norway, so it mustn't pass for an
+    // exception.
+    exceptions = @names(known)
+    if not chosen.has_all(exceptions) {
+      fail BadTerms { message: "a {known.noun} after \"except\" isn't among those before it" }
+    }
+
+    chosen.remove_all(exceptions)
+  }
+
   if chosen.is_empty() {
     fail BadTerms { message: "the exceptions leave no {known.noun}" }
   }

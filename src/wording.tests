@@ -68,6 +68,11 @@ test "a word that isn't understood is never skipped" {
     == "the exceptions leave no territory"
 }
 
+test "an exception has to take something away" {
+  expect restated("French audio, the EU except Malta, and Norway, for 1 year")
+    == `a territory after "except" isn't among those before it`
+}
+
 data Picks { first: u8, others: List<u8>, are_exceptions: Bool }
 
 // A pick past the last name stands for all that's unlisted.
