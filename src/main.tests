@@ -1,4 +1,5 @@
 // Scenes about connections and titles.
+import json
 import server/scenarios {
   checkpoint, power_loss, send_sigterm, set_disk_fault, start, wait, write_bytes,
 }
@@ -14,6 +15,13 @@ test "a title keeps its first spelling, even through a power failure" {
     start([])
     reconnect("bo")
     expect send("bo", [add_title(7, "E\u{301}MILE")]) == [`{"type":"title","id":7,"title":"Émile"}`]
+  })
+}
+
+test "a title can be in any script" {
+  with_server(() => {
+    title = each("三体", "کتاب\u{200c}ها", "Pourquoi\u{a0}?", `"Quoted" \ slashed`)
+    expect json.parse(send("ann", [add_title(1, title)])[0]).at("title").text() == title
   })
 }
 

@@ -2,7 +2,7 @@
 import json
 import tasks
 import server/scenarios {
-  checkpoint, close, kill, move_clock, power_loss, set_disk_fault, start, wait,
+  checkpoint, close, kill, move_clock, power_loss, send_sigterm, set_disk_fault, start, wait,
 }
 import ./scenes { add_contract, ask, by_ref, offer, reconnect, search, send, with_titles }
 
@@ -88,6 +88,19 @@ test "an offer outlasts its connection and a power failure, and sending it again
     reconnect("bo")
     expect ask("bo", [offer(1, "O1", french_audio), by_ref(2, "sign", "O1")])
       == ["1 O1 open…", "2 O1 signed", "1 O1 signed"]
+  })
+}
+
+test "a shutdown doesn't wait for an open offer, or end it" {
+  with_offer(() => {
+    since = checkpoint()
+    send_sigterm()
+    expect since.exit_codes() == [0]
+    expect ask("ann", []) == ["closing shutdown"]
+
+    start([])
+    reconnect("ann")
+    expect ask("ann", [by_ref(1, "follow", "O1")]) == ["1 O1 open…"]
   })
 }
 

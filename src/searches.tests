@@ -1,4 +1,5 @@
-import server/scenarios { write_bytes }
+import tasks
+import server/scenarios { checkpoint, send_sigterm, wait, write_bytes }
 import ./scenes { add_contract, add_title, ask, search, send, with_server, with_titles }
 
 with scenarios
@@ -89,5 +90,21 @@ test "using an open call's id closes the connection" {
   with_titles(() => {
     expect ask("ann", [search(1, question), add_title(1, "Ulysses")])
       == ["1 Dune free []…", "closing id_in_use"]
+  })
+}
+
+test "a search that a shutdown cuts short never says that it's done" {
+  with_many_titles(() => {
+    since = checkpoint()
+    early = write_bytes("ann", search(1, question) + "\n", 0s).bytes()
+    (late, _) = tasks.all(() => {
+      wait(500ms)
+      write_bytes("ann", "", 2s).bytes()
+    }, send_sigterm)
+
+    lines = (early + late).utf8_lossy().lines().map(line => Text(line))
+    expect lines.last() == `{"type":"closing","reason":"shutdown"}`
+    expect lines.size < 300 and not lines.any(line => line.contains(`"done"`))
+    expect since.exit_codes() == [0]
   })
 }
