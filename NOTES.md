@@ -17,3 +17,25 @@
 5. An offer holds its rights until it's signed, withdrawn or expired. It ends once, for good, and
    can't be signed after its deadline.
 6. What the server has confirmed isn't lost or altered, even by a crash or a power failure.
+
+## Other rules
+- Any member of staff may see, sign, withdraw or void any deal. A deal records only who first sent it.
+- A title has to be added before it's used, so that a misspelled one never seems to be all free.
+- Titles are the same if they differ only in case, and are never renamed or removed. Refs and buyers
+  are compared exactly.
+- A ref is never reused, even after its deal ends. A refused request doesn't use up its ref.
+- A repeated offer keeps its first deadline and start. A hold can't be extended.
+- Terms are exclusive unless they say otherwise. A non-exclusive question is only blocked by
+  exclusive deals.
+- An exception has to be part of the list before it, so "the EU except Norway" is refused.
+- A period that starts on a day that its last month lacks, such as February 29, ends with that month.
+- A search answers for each title as it is when its turn comes, so it may see calls that were sent
+  after it. Titles come in the order listed, or else in the order of their lower-case names' bytes.
+- A right that several non-exclusive deals hold is put down to one of them, and to a contract before
+  an offer. A refusal lists them all.
+- A search shows an offer's rights as free from its deadline on. Its call ends once the expiry is
+  saved, which a full disk can delay.
+- A client that closes only its sending side still gets the rest of its searches, but not the endings
+  of its offers.
+- A client that has signed in may stay silent for any time. Otherwise it has a minute, as it has to
+  finish a line.

@@ -1,3 +1,104 @@
 # Book Rights Still Free
 
-A server that works out which territories, languages, formats and years remain unsold for a book.
+A server that works out which territories, languages, formats and years remain unsold for a book. A
+literary agency's app sends it contracts, questions and offers over one TCP connection. It streams
+what's free and what's taken, title by title, and holds an offer's rights until the offer is signed,
+withdrawn or expired. Everything that it confirms is on disk.
+
+## Running it
+
+    stet build
+    TOKENS=ann:0123456789abcdef0123 tmp/main --listen 127.0.0.1:7400 --data data
+
+`TOKENS` lists the staff as `name:token,name:token`. Make each real token from 16 random bytes. The
+connection isn't encrypted, so reach the server through a VPN or a tunnel.
+
+## The protocol
+Each line is a JSON object. The app gives each call an `id`, a whole number from 0 up that none of
+its open calls has, and replies carry that id. A reply with `"more":true` leaves its call open, and
+any other ends it. Calls start in the order that they're sent, and the replies of open calls are
+interleaved. Here `>` is sent and `<` is received:
+
+    > {"id":1,"op":"sign_in","token":"0123456789abcdef0123"}
+    < {"type":"signed_in","id":1,"staff":"ann"}
+    > {"id":2,"op":"add_title","title":"Dune"}
+    < {"type":"title","id":2,"title":"Dune"}
+    > {"id":3,"op":"add_contract","ref":"C1","title":"Dune","buyer":"Lizzie","terms":"French audio, France, from 2020 through 2029"}
+    < {"type":"deal","id":3,"ref":"C1","title":"Dune","buyer":"Lizzie","terms":"French audio, France, from 2020-01-01 through 2029-12-31","staff":"ann","status":"signed"}
+    > {"id":4,"op":"search","terms":"French audio, worldwide except Canada, for five years from 2028"}
+    < {"type":"rights","id":4,"more":true,"title":"Dune","free":["French audio, worldwide except Canada and France, from 2028-01-01 through 2032-12-31","French audio, France, from 2030-01-01 through 2032-12-31"],"taken":[{"terms":"French audio, France, from 2028-01-01 through 2029-12-31","held_by":{"kind":"contract","ref":"C1","buyer":"Lizzie","staff":"ann"}}]}
+    < {"type":"done","id":4,"titles":1}
+    > {"id":5,"op":"offer","ref":"O1","title":"Dune","buyer":"Audiolib","terms":"French audio, France, from 2029 through 2032","hold_seconds":3600}
+    < {"type":"refused","id":5,"in_the_way":[{"terms":"French audio, France, from 2029-01-01 through 2029-12-31","held_by":{"kind":"contract","ref":"C1","buyer":"Lizzie","staff":"ann"}}]}
+    > {"id":6,"op":"offer","ref":"O1","title":"Dune","buyer":"Audiolib","terms":"French audio, France, from 2030 through 2032","hold_seconds":3600}
+    < {"type":"deal","id":6,"more":true,"ref":"O1","title":"Dune","buyer":"Audiolib","terms":"French audio, France, from 2030-01-01 through 2032-12-31","staff":"ann","status":"open","expires":"…"}
+    > {"id":7,"op":"sign","ref":"O1"}
+    < {"type":"deal","id":7,"ref":"O1","title":"Dune","buyer":"Audiolib","terms":"French audio, France, from 2030-01-01 through 2032-12-31","staff":"ann","status":"signed"}
+    < {"type":"deal","id":6,"ref":"O1","title":"Dune","buyer":"Audiolib","terms":"French audio, France, from 2030-01-01 through 2032-12-31","staff":"ann","status":"signed"}
+
+| `op` | Fields | Replies |
+|-|-|-|
+| `sign_in` | `token` | `signed_in`. This has to be the first call. |
+| `add_title` | `title` | `title` |
+| `add_contract` | `ref`, `title`, `buyer`, `terms` | `deal` or `refused` |
+| `search` | `terms`, and `titles` unless it's for all of them | `rights` for each title, and then `done` |
+| `offer` | `ref`, `title`, `buyer`, `terms`, `hold_seconds` | `refused`, or else `deal` now and again when the offer ends |
+| `sign`, `withdraw` | `ref` of an open offer | `deal` |
+| `void` | `ref` of a contract that was mistaken or has been terminated | `deal` |
+| `follow` | `ref` | `deal` now, and if it's an open offer, again when it ends |
+| `cancel` | `call`, the id of an open call | `canceled` for that call, and `ok`. An offer stays open. |
+
+A deal's `status` is `open`, `signed`, `withdrawn`, `expired` or `voided`. Its `ref` is the agency's
+own, and makes any request safe to send again after a lost reply. Sending an offer again, or
+following it, resumes its call on a new connection.
+
+A call can also end with an `error`, which has a `message` and one of these as its `code`:
+`bad_request`, `bad_terms`, `unknown_title`, `unknown_ref`, `ref_in_use`, `wrong_status`,
+`title_full`, `too_many_calls`, `not_saved` and `maybe_saved`. When the server ends a connection, it
+sends `closing` if it can, whose `reason` is `not_signed_in`, `not_a_call`, `id_in_use`, `too_long`,
+`timed_out`, `full` or `shutdown`.
+
+### Terms
+
+    [non-exclusive] LANGUAGES FORMATS, TERRITORIES, PERIOD
+
+    French audio, worldwide except Canada, for five years
+    non-exclusive English ebook, the EU except Ireland and Malta, from 2028-06-01 for 18 months
+    all languages film and television, worldwide, from 2025 in perpetuity
+
+- Languages, formats and territories are lists of the names in [src/words/](src/words), or else `all
+  languages`, `all formats` and `worldwide`. Each may be followed by `except` and another list.
+  Whatever has no name there counts as `unlisted languages`, `unlisted formats` or `unlisted
+  territories`.
+- A period is `for N years`, `for N months`, `through DAY` or `in perpetuity`, with `from DAY` before
+  or after it. Both end days are included, and a year by itself means all of that year. Without
+  `from`, a search or an offer starts today in UTC, and a contract is refused.
+- Terms in a reply can be sent back as they are, so a free piece can be offered directly.
+
+### Limits
+A line can have 64 KB, and a name 300 bytes. A hold can last 366 days. A connection can have 1,000
+open calls, and can send 16 MB before it reads its replies. A title can have 1,000 contracts and open
+offers. If cutting up a title's answer gives over 20,000 pieces, that title gets `too_many_pieces` in
+place of `rights`, and needs a narrower question.
+
+## What's proved
+The proofs take the store's and the bit sets' libraries at their word.
+- No change leaves two contracts or open offers for a title holding the same right, if either is
+  exclusive. Each change is also checked for this before it's saved.
+- When a question is split by a list of grants, each right that was asked about is in exactly one
+  piece, and no other right is in any. None of those grants stands in the way of a free piece, and a
+  taken piece is held by the grant that it points to.
+- When a deal is refused for a clash, the deals that are found to be in its way are exactly the
+  contracts and open offers that it clashes with, and there's at least one.
+- A saved deal is never removed, and only its status changes. An offer ends only once. It can't be
+  signed or withdrawn from its deadline on, or be saved as expired before it. A contract can only be
+  voided.
+
+## What's only tested
+- Reading terms, and writing pieces and refusals as words and JSON.
+- That a search hands the right deals to the splitting, reaches every title, and gets an answer
+  within the limit, and that a deal with nothing in its way is accepted. The whole server is compared
+  with a plain model that lists rights one by one.
+- Sign-in, that offers do expire, and that each open call hears its ending.
+- That confirmed changes survive crashes and power failures, and that clients who act at the same
+  time agree on what happened.
