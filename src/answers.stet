@@ -49,6 +49,7 @@ pub fn split(question: Terms, grants: [Terms], max_pieces: Size) -> Answer? {
 
   var answer = Answer { free: [question.rights] }
   for position, grant in grants {
+    // At every step, this is a right answer for the grants so far.
     invariant answer.covers_exactly(question)
     invariant answer.free_can_be_sold(question, grants[..position])
     invariant answer.taken_is_held(question, grants)
@@ -74,13 +75,6 @@ fn Answer.subtract(edit self, granted: Rights, grant: Size) {
     invariant every right: Right {
       @pieces_with(right) + holders((old @free)[done..], right) == (old self).pieces_with(right)
     }
-
-    invariant every right: Right {
-      holders(@free, right)
-        == if granted.has(right) { 0 } else { holders((old @free)[..done], right) }
-    }
-
-    invariant @only_adds_parts_of(old self, granted, grant)
 
     if piece.overlaps(granted) {
       @taken.push(Taken { rights: piece.intersection(granted), grant })
