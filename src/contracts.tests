@@ -1,6 +1,6 @@
 // Scenes about the contracts that the app sends.
 import tasks
-import server/scenarios { power_loss, start }
+import server/scenarios { power_loss, set_disk_fault, start, wait }
 import ./scenes { add_contract, ask, by_ref, offer, reconnect, send, with_titles }
 
 with scenarios
@@ -126,5 +126,18 @@ test "whatever fails, a confirmed contract is kept" {
     rival = ask("bo", [add_contract(1, "C2", french_audio)])
     expect rival == ["1 refused by contract C1"]
       or (rival == ["1 C2 signed"] and reply != ["1 C1 signed"])
+  })
+}
+
+test "a repeat isn't confirmed, nor a rival refused, on the strength of a contract that's unsaved" {
+  with_titles(() => {
+    set_disk_fault(:slow(10s))
+    expect ask("ann", [add_contract(1, "C1", french_audio)]) == []
+    expect ask("bo", [add_contract(1, each("C1", "C2"), french_audio)]) == []
+
+    set_disk_fault(:ok)
+    wait(10s)
+    expect ask("ann", []) == ["1 C1 signed"]
+    expect ask("bo", []) is ["1 C1 signed"] | ["1 refused by contract C1"]
   })
 }
