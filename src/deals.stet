@@ -1,4 +1,5 @@
 // A deal grants one buyer some of the rights to one title. It's either an offer or a contract.
+import ./rights { Right }
 import ./terms { Terms }
 
 // The agency's own reference for a deal. No two deals have the same one.
@@ -33,6 +34,19 @@ pub data Deal {
 
 // Whether the deal holds its rights.
 pub fn Deal.stands(self) -> Bool { @status is :open(_) | :signed }
+
+// Whether it's a contract, or an offer that's open and not yet at its deadline.
+pub spec fn Deal.is_in_force(self, now: Moment) -> Bool {
+  @status is :signed or (@status is :open(expires) and now < expires)
+}
+
+// Whether the deal holds a right to this title that can't also be sold on the wanted terms.
+pub spec fn Deal.is_in_the_way(self, title: Str, wanted: Terms, now: Moment) -> Bool {
+  @is_in_force(now)
+    and @title == title
+    and (@terms.is_exclusive or wanted.is_exclusive)
+    and any right: Right { @terms.rights.has(right) and wanted.rights.has(right) }
+}
 
 // Whether both are the same request, as when the app sends one again after a lost reply. An offer
 // may have ended since, but an offer's ref can't be sent as a contract until it's signed.

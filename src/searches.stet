@@ -46,10 +46,7 @@ pub fn Search.next_reply(edit self) -> Reply? {
   key = @remaining.next(state) else return Reply.done(replies.Done { titles: @answered })
   title = state.title(key)
 
-  now = Clock.now()
-  deals = state.deals_on(key)
-    .filter(((_, deal)) => deal.status.as_of(now) is not :expired)
-    .sorted_by(((_, deal)) => subtraction_order(deal))
+  deals = state.deals_in_force(key, Clock.now()).sorted_by(((_, deal)) => subtraction_order(deal))
   @answered += 1
 
   // A title with many deals can take a while, and other connections shouldn't wait for it.

@@ -161,42 +161,112 @@ pub fn State.deals_on(self, title: Str) -> List<(Ref, Deal)> {
   @deals.all_with_key(it => it.title, title).to_list()
 }
 
-// Whether the list has all of the saved deals that stand in the wanted one's way, and nothing else.
-spec fn State.are_blockers(self, blockers: [(Ref, Deal)], wanted: Deal) -> Bool {
+// Whether the list has the title's contracts and unexpired offers, and nothing else.
+pub spec fn State.are_in_force(self, listed: [(Ref, Deal)], title: Str, now: Moment) -> Bool {
+  (every found in listed {
+    @deals.row(found.0) is some(saved)
+      and identical(saved, found.1)
+      and saved.title == title
+      and saved.is_in_force(now)
+  })
+    and every ref: Ref {
+      if @deals.row(ref) is some(saved) and saved.title == title and saved.is_in_force(now) {
+        any found in listed { found.0 == ref }
+      }
+    }
+}
+
+// Like `deals_on`, but leaves out an offer whose expiry is due and hasn't been saved yet.
+pub fn State.deals_in_force(self, title: Str, now: Moment) -> List<(Ref, Deal)> {
+  claim @are_in_force(result, title, now)
+
+  var found = @deals_on(title)
+  found.retain(((_, deal)) => deal.status.as_of(now) is not :expired)
+  found
+}
+
+// Whether no saved deal is in the way of these terms.
+pub spec fn State.is_free(self, title: Str, wanted: Terms, now: Moment) -> Bool {
+  every ref: Ref {
+    if @deals.row(ref) is some(saved) { not saved.is_in_the_way(title, wanted, now) }
+  }
+}
+
+// Whether the list has all of the saved deals that are in the wanted one's way, and nothing else.
+spec fn State.are_blockers(self, blockers: [(Ref, Deal)], wanted: Deal, now: Moment) -> Bool {
   (every blocker in blockers {
     @deals.row(blocker.0) is some(saved)
       and identical(saved, blocker.1)
-      and holds_against(saved, wanted)
+      and saved.is_in_the_way(wanted.title, wanted.terms, now)
   })
     and every ref: Ref {
-      if @deals.row(ref) is some(saved) and holds_against(saved, wanted) {
+      if @deals.row(ref) is some(saved) and saved.is_in_the_way(wanted.title, wanted.terms, now) {
         any blocker in blockers { blocker.0 == ref }
       }
     }
 }
 
-fn State.in_the_way(self, wanted: Deal) -> List<(Ref, Deal)> {
-  claim @are_blockers(result, wanted)
+// Whether the deal with this ref is as it was, except that it's expired if it was an offer for this
+// title that had reached its deadline.
+spec fn State.only_expires(self, before: State, ref: Ref, title: Str, now: Moment) -> Bool {
+  was = before.deals.row(ref) else return @deals.row(ref) is none
+  is_due = was.title == title and was.status is :open(expires) and now >= expires
+  @deals.row(ref) is some(saved)
+    and identical(saved, if is_due { Deal { ..was, status: :expired } } else { was })
+}
 
-  @deals_on(wanted.title).filter(((_, deal)) => deal.terms.clashes_with(wanted.terms))
+fn State.in_the_way(self, wanted: Deal, now: Moment) -> List<(Ref, Deal)> {
+  claim @are_blockers(result, wanted, now)
+
+  @deals_in_force(wanted.title, now).filter(((_, deal)) => deal.terms.clashes_with(wanted.terms))
 }
 
 // Returns the deal as it's saved, which is the earlier one if this repeats it.
 pub fn State.add_deal(edit self, ref: Ref, deal: Deal, now: Moment) -> Deal fails Refusal {
-  // A refusal names every deal that's in the way, and no other.
-  claim if fails Refusal.in_the_way(_, blockers) {
-    not blockers.is_empty() and @are_blockers(blockers, deal)
+  spec is_new = (old self).deals.row(ref) is none
+  spec is_free = (old self).is_free(deal.title, deal.terms, now)
+
+  // A new deal with nothing in its way is accepted, unless its title has 1,000 that stand.
+  claim if is_new and is_free {
+    succeeds
+      or (fails Refusal.title_full and @deals.rows_with(it => it.title, deal.title).size() >= 1_000)
+  }
+
+  // Any other new deal is refused. The refusal names every deal that's in the way, and no other.
+  claim (is_new and not is_free) == (fails Refusal.in_the_way(_, _))
+  claim if fails Refusal.in_the_way(wanted, blockers) {
+    identical(wanted, deal.terms) and (old self).are_blockers(blockers, deal, now)
+  }
+
+  // A ref that has been used is accepted again for the same request, and for no other.
+  claim if (old self).deals.row(ref) is some(earlier) {
+    is_same = deal.title == earlier.title
+      and deal.buyer == earlier.buyer
+      and deal.terms == earlier.terms
+      and (deal.status is :open(_) or earlier.status is :signed)
+    if is_same { succeeds } else { fails Refusal.ref_in_use }
+  }
+
+  // The result is what's saved, and a new deal is saved just as it was asked for.
+  claim if succeeds { @deals.row(ref) is some(saved) and identical(saved, result) }
+  claim if succeeds and is_new { identical(result, deal) }
+
+  // No other deal is added or ended, except for the offers whose time is up.
+  claim every other: Ref {
+    (other == ref and is_new and succeeds) or @only_expires(old self, other, deal.title, now)
   }
 
   // An expiry has to be saved before its rights are sold again, since the clock may be set back.
-  for other in @deals.all_with_key(it => it.title, deal.title).keys() { @expire_if_due(other, now) }
+  @expire_due_on(deal.title, now)
 
   if @deals.get(ref) is some(earlier) {
     if not deal.is_repeat_of(earlier) { fail Refusal.ref_in_use }
     return earlier
   }
 
-  blockers = @in_the_way(deal)
+  blockers = @in_the_way(deal, now)
+  prove (old self).are_blockers(blockers, deal, now)
+  prove blockers.is_empty() == is_free
   if not blockers.is_empty() { fail Refusal.in_the_way(deal.terms, blockers) }
   if @deals.count_by(it => it.title, deal.title) >= max_deals_per_title { fail Refusal.title_full }
   @deals.insert(ref, deal)
@@ -209,6 +279,23 @@ pub fn State.act(edit self, ref: Ref, action: Action, now: Moment) -> Deal fails
   deal.status = deal.status.after(action, now)
   @deals.put(ref, deal)
   deal
+}
+
+fn State.expire_due_on(edit self, title: Str, now: Moment) {
+  claim every ref: Ref { @only_expires(old self, ref, title, now) }
+
+  refs = @deals.all_with_key(it => it.title, title).keys()
+  for done, ref in refs {
+    invariant every other: Ref {
+      if refs[..done].has(other) {
+        @only_expires(old self, other, title, now)
+      } else {
+        identical(@deals.row(other), (old self).deals.row(other))
+      }
+    }
+
+    @expire_if_due(ref, now)
+  }
 }
 
 pub fn State.expire_if_due(edit self, ref: Ref, now: Moment) {

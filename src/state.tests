@@ -53,3 +53,17 @@ test "an offer can't be signed late or expired early" {
   expect can_put("offer", sample("German", :expired), deadline)
   expect not can_put("offer", sample("German", :expired), deadline - 1ms)
 }
+
+test "only the deals that stand count toward a title's limit" {
+  var state = State {}
+  shared_deal = sample("non-exclusive French", :signed)
+  for i in 0..999 { state.deals.insert("C{i}", shared_deal) }
+  state.deals.insert("voided", Deal { ..shared_deal, status: :voided })
+  state.deals.insert("elsewhere", Deal { ..shared_deal, title: "emma" })
+
+  early = deadline - 1ms
+  expect state.add_deal("offer", sample("German", :open(deadline)), early) succeeds
+  expect state.add_deal("late", sample("Dutch", :signed), early) fails Refusal.title_full
+  expect state.add_deal("C0", shared_deal, early) == shared_deal
+  expect state.add_deal("late", sample("Dutch", :signed), deadline) succeeds
+}
