@@ -3,9 +3,9 @@ import time
 import server/jobs
 import server/rules
 import ./deals { Action, Deal, Ref, Status }
-import ./names { Name }
+import ./names { Name, title_key }
 import ./requests { AddContract, Offer }
-import ./state { database, Refusal, Title }
+import ./state { database, Refusal, State, Title }
 import ./wording
 
 pub fn add_title(name: Name) -> Title {
@@ -13,6 +13,21 @@ pub fn add_title(name: Name) -> Title {
 }
 
 pub fn add_contract(request: AddContract, staff: Str) -> Deal {
+  // The deal that goes to the store is the one that was asked for, and it's the store that answers.
+  claim before State.add_deal(_, ref, deal, _) {
+    ref == request.ref
+      and deal.title == title_key(request.title)
+      and deal.buyer == request.buyer
+      and deal.staff == staff
+      and deal.status is :signed
+      and wording.parse(request.terms, none) returns asked
+      and identical(deal.terms, asked)
+  }
+
+  claim if succeeds {
+    any State.add_deal(_, _, _, _) returned saved { identical(saved, result) }
+  }
+
   // An existing contract didn't start today, so it has to say when it did.
   terms = wording.parse(request.terms, default_start: none)
   database.change(rules.no_caller(), (state, tx) => {
@@ -23,6 +38,21 @@ pub fn add_contract(request: AddContract, staff: Str) -> Deal {
 }
 
 pub fn offer(request: Offer, staff: Str) -> Deal {
+  // As for a contract, and it's held for as long as was asked.
+  claim before State.add_deal(_, ref, deal, now) {
+    ref == request.ref
+      and deal.title == title_key(request.title)
+      and deal.buyer == request.buyer
+      and deal.staff == staff
+      and deal.status == Status.open(now + Duration.from_seconds(request.hold_seconds))
+      and wording.parse(request.terms, time.date(deal.made)) returns asked
+      and identical(deal.terms, asked)
+  }
+
+  claim if succeeds {
+    any State.add_deal(_, _, _, _) returned saved { identical(saved, result) }
+  }
+
   // If an offer is sent again after midnight, "for five years" still means what it did.
   first_sent = database.state().deals.get(request.ref)?.made else Clock.now()
   terms = wording.parse(request.terms, default_start: time.date(first_sent))
@@ -35,6 +65,13 @@ pub fn offer(request: Offer, staff: Str) -> Deal {
 }
 
 pub fn act(ref: Ref, action: Action) -> Deal {
+  // An action is only confirmed if the store has left that deal as it asks.
+  claim before State.act(_, target, taken, _) { target == ref and taken == action }
+  claim if succeeds {
+    result.status == action.goal()
+      and any State.act(_, _, _, _) returned saved { identical(saved, result) }
+  }
+
   deal = database.change(rules.no_caller(), (state, tx) => state.act(ref, action, tx.now))
   if deal.status != action.goal() { fail Refusal.wrong_status(deal.status) }
   deal

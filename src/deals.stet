@@ -71,6 +71,14 @@ pub fn Status.as_of(self, now: Moment) -> Status {
 // Only an open offer can be signed or withdrawn, and only a contract can be voided. Any other deal
 // stays as it is.
 pub fn Status.after(self, action: Action, now: Moment) -> Status {
+  claim result == match (self, action) {
+    (:open(expires), _) if now >= expires => Status.expired
+    (:open(_), :sign) => Status.signed
+    (:open(_), :withdraw) => Status.withdrawn
+    (:signed, :void) => Status.voided
+    else => self
+  }
+
   current = @as_of(now)
   applies = match action {
     :sign | :withdraw => current is :open(_)

@@ -275,6 +275,15 @@ pub fn State.add_deal(edit self, ref: Ref, deal: Deal, now: Moment) -> Deal fail
 
 // Returns the deal as it is afterward. An action that comes too late saves the expiry instead.
 pub fn State.act(edit self, ref: Ref, action: Action, now: Moment) -> Deal fails Refusal {
+  claim succeeds == ((old self).deals.row(ref) is not none)
+  claim @deals.differs_only_at(old @deals, ref)
+  claim if succeeds {
+    @deals.row(ref) is some(saved)
+      and identical(saved, result)
+      and (old self).deals.row(ref) is some(was)
+      and saved.status == was.status.after(action, now)
+  }
+
   var deal = @deal(ref)
   deal.status = deal.status.after(action, now)
   @deals.put(ref, deal)
@@ -299,6 +308,9 @@ fn State.expire_due_on(edit self, title: Str, now: Moment) {
 }
 
 pub fn State.expire_if_due(edit self, ref: Ref, now: Moment) {
+  claim @deals.differs_only_at(old @deals, ref)
+  claim (old self).deals.row(ref) is some(was) and @only_expires(old self, ref, was.title, now)
+
   deal = @deals.get(ref) else panic("a deal is never removed")
   status = deal.status.as_of(now)
   if status != deal.status { @deals.put(ref, Deal { ..deal, status }) }
