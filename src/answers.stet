@@ -40,12 +40,22 @@ spec fn Answer.taken_is_held(self, question: Terms, grants: [Terms]) -> Bool {
   }
 }
 
+// How many of the grants are in the way of some of the question.
+pub spec fn clashes(question: Terms, grants: [Terms]) -> Int {
+  grants.count(grant => grant.clashes_with(question))
+}
+
+// Each grant can cut each free piece into five, and take a sixth from it. So six grants leave at
+// most 19,531 pieces.
+pub spec fn most_pieces(grant_count: Int) -> Int { (5.power(grant_count + 1) - 1) / 4 }
+
 // A right that several grants hold is put down to the first of them. Returns none if the answer has
 // more than `max_pieces` pieces.
 pub fn split(question: Terms, grants: [Terms], max_pieces: Size) -> Answer? {
   claim if result is some(answer) { answer.covers_exactly(question) }
   claim if result is some(answer) { answer.free_can_be_sold(question, grants) }
   claim if result is some(answer) { answer.taken_is_held(question, grants) }
+  claim if most_pieces(clashes(question, grants)) <= max_pieces { result is not none }
 
   var answer = Answer { free: [question.rights] }
   for position, grant in grants {
@@ -53,8 +63,14 @@ pub fn split(question: Terms, grants: [Terms], max_pieces: Size) -> Answer? {
     invariant answer.covers_exactly(question)
     invariant answer.free_can_be_sold(question, grants[..position])
     invariant answer.taken_is_held(question, grants)
+    invariant answer.free.size <= 5.power(clashes(question, grants[..position]))
+    invariant 4 * answer.taken.size < 5.power(clashes(question, grants[..position]))
 
     if grant.clashes_with(question) { answer.subtract(grant.rights, position) }
+    spec so_far = clashes(question, grants[..position + 1])
+    prove so_far <= clashes(question, grants)
+    proof power_grows_with_exponent(5, so_far + 1, clashes(question, grants) + 1)
+    prove answer.free.size + answer.taken.size <= most_pieces(so_far)
     if answer.free.size + answer.taken.size > max_pieces { return none }
   }
 
@@ -69,12 +85,16 @@ fn Answer.subtract(edit self, granted: Rights, grant: Size) {
   }
 
   claim @only_adds_parts_of(old self, granted, grant)
+  claim @free.size <= 5 * (old @free).size
+  claim @taken.size <= (old @taken).size + (old @free).size
 
   pieces = replace(edit @free, [])
   for done, piece in take pieces {
     invariant every right: Right {
       @pieces_with(right) + holders((old @free)[done..], right) == (old self).pieces_with(right)
     }
+
+    invariant @free.size <= 5 * done and @taken.size <= (old @taken).size + done
 
     if piece.overlaps(granted) {
       @taken.push(Taken { rights: piece.intersection(granted), grant })

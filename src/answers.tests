@@ -23,6 +23,11 @@ test "the answer agrees with looking at each right in turn" (
     answer.taken.map(piece => spelled_out(piece.rights).map(right => (right, Int(piece.grant))))
   expect (free + taken).flat_map(piece => piece).sorted() == expected
   expect (free + taken).all(piece => not piece.is_empty())
+
+  // It's only refused if it has more pieces than the limit.
+  size = free.size + taken.size
+  expect split(question, grants, size) == answer
+  if not grants.is_empty() { expect split(question, grants, size - 1) is none }
 }
 
 test "an answer is given whole or not at all" {

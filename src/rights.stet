@@ -79,6 +79,8 @@ pub fn Rights.minus(self, other: Rights) -> List<Rights> {
     holders(result, right) == one_if(@has(right) and not other.has(right))
   }
 
+  claim result.size <= 5
+
   if not @overlaps(other) { return [self] }
   var pieces = List<Rights>(), rest = copy self
 
@@ -110,6 +112,8 @@ fn add_piece(edit pieces: List<Rights>, take piece: Rights) {
   claim every right: Right {
     holders(pieces, right) == holders(old pieces, right) + one_if((old piece).has(right))
   }
+
+  claim pieces.size <= (old pieces).size + 1
 
   if piece.example() is not none { pieces.push(piece) }
 }
