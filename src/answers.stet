@@ -8,7 +8,7 @@ pub data Taken { rights: Rights, grant: Size }
 pub data Answer { free: List<Rights>, taken: List<Taken> = [] }
 
 // Whether a grant stops this right from being sold as the question asks.
-spec fn blocks(grant: Terms, question: Terms, right: Right) -> Bool {
+pub spec fn blocks(grant: Terms, question: Terms, right: Right) -> Bool {
   (grant.is_exclusive or question.is_exclusive) and grant.rights.has(right)
 }
 
@@ -18,12 +18,12 @@ spec fn Answer.pieces_with(self, right: Right) -> Int {
 }
 
 // Each right that was asked about is in just one piece, and no other right is in any.
-spec fn Answer.covers_exactly(self, question: Terms) -> Bool {
+pub spec fn Answer.covers_exactly(self, question: Terms) -> Bool {
   every right: Right { @pieces_with(right) == one_if(question.rights.has(right)) }
 }
 
 // No grant stands in the way of a right that's shown as free.
-spec fn Answer.free_can_be_sold(self, question: Terms, grants: [Terms]) -> Bool {
+pub spec fn Answer.free_can_be_sold(self, question: Terms, grants: [Terms]) -> Bool {
   every right: Right {
     if holders(@free, right) > 0 {
       every grant in grants { not blocks(grant, question, right) }
@@ -32,7 +32,7 @@ spec fn Answer.free_can_be_sold(self, question: Terms, grants: [Terms]) -> Bool 
 }
 
 // The grant that a taken piece names stands in the way of all of it.
-spec fn Answer.taken_is_held(self, question: Terms, grants: [Terms]) -> Bool {
+pub spec fn Answer.taken_is_held(self, question: Terms, grants: [Terms]) -> Bool {
   every piece in @taken {
     piece.grant < grants.size and every right: Right {
       if piece.rights.has(right) { blocks(grants[piece.grant], question, right) }

@@ -53,7 +53,17 @@ pub data Taken { terms: Text, held_by: Holder }
 pub data Holder { kind: Kind, ref: Text, buyer: Text, staff: Text, expires: Moment? }
 pub type Kind = contract | offer
 
+// Whether this names the deal, and says truly what kind it is, whose it is and when it expires.
+pub spec fn Holder.names(self, ref: Ref, deal: Deal) -> Bool {
+  (@ref, @buyer, @staff) == (ref, deal.buyer, deal.staff) and match deal.status {
+    :open(expires) => @kind is :offer and @expires == expires
+    else => @kind is :contract and @expires is none
+  }
+}
+
 pub fn taken(part: Terms, ref: Ref, holder: Deal) -> Taken {
+  claim wording.says(result.terms, part) and result.held_by.names(ref, holder)
+
   expires = holder.status.deadline()
   kind: Kind = if expires is not none { :offer } else { :contract }
   held_by = Holder { kind, ref, buyer: holder.buyer, staff: holder.staff, expires }

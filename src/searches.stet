@@ -2,10 +2,11 @@
 // moment that its turn comes.
 import cores
 import time
-import ./answers
+import ./answers { Answer }
 import ./deals { Deal, Ref }
-import ./replies { Reply }
+import ./replies { Holder, Reply, TitleRights }
 import ./requests { SearchRequest }
+import ./rights { Right }
 import ./state { database, State, Title }
 import ./terms { Terms }
 import ./wording
@@ -42,15 +43,72 @@ fn Remaining.next(edit self, state: State) -> Text? {
 
 // Returns the answer for the next title, or else `:done`. It returns none if the task was canceled.
 pub fn Search.next_reply(edit self) -> Reply? {
+  // It's the search's own question that's answered, as of now, and that answer is what's returned.
+  claim before look_up(_, _, question, now) {
+    identical(question, old @question) and last Clock.now returned now
+  }
+
+  claim result is some(:done(_))
+    or any look_up(_, _, _, _) returned reply { identical(reply, result) }
+
   state = database.state()
   key = @remaining.next(state) else return Reply.done(replies.Done { titles: @answered })
-  title = state.title(key)
-
-  deals = state.deals_in_force(key, Clock.now()).sorted_by(((_, deal)) => subtraction_order(deal))
   @answered += 1
+  look_up(state, key, @question, Clock.now())
+}
+
+// Answers the question for one title. It returns none if the task was canceled.
+fn look_up(state: State, key: Str, question: Terms, now: Moment) -> Reply? {
+  // The answer is true of what's saved.
+  claim if result is some(:rights(reply)) {
+    (state.titles.row(key) is some(title) and reply.title == title.name) and any pieces: Answer {
+      puts_into_words(reply, pieces, question)
+        and pieces.covers_exactly(question)
+        and (every rights in pieces.free { state.is_free(key, Terms { ..question, rights }, now) })
+        and every i, piece in pieces.taken {
+          part = Terms { ..question, rights: piece.rights }
+          holds_all_of(state, reply.taken[i].held_by, key, part, now)
+        }
+    }
+  }
+
+  // There's always an answer, unless more than six deals are in the way.
+  claim result is none | some(:rights(_) | :too_many_pieces(_))
+  claim if result is some(:too_many_pieces(_)) {
+    state.deals_in_force(key, now).count(((_, deal)) => deal.terms.clashes_with(question)) > 6
+  }
+
+  title = state.title(key)
+  deals = state.deals_in_force(key, now).sorted_by(((_, deal)) => subtraction_order(deal))
+  prove state.are_in_force(deals, key, now)
 
   // A title with many deals can take a while, and other connections shouldn't wait for it.
-  cores.compute(() => answer(@question, title, deals))
+  reply = try cores.compute(() => answer(question, title, deals))
+  prove reply is :rights(_) | :too_many_pieces(_)
+  reply
+}
+
+// Whether the reply lists just these pieces, as exclusive or not as the question is.
+spec fn puts_into_words(reply: TitleRights, pieces: Answer, question: Terms) -> Bool {
+  (reply.free.size, reply.taken.size) == (pieces.free.size, pieces.taken.size)
+    and (every i, rights in pieces.free {
+      wording.says(reply.free[i], Terms { ..question, rights })
+    })
+    and every i, piece in pieces.taken {
+      wording.says(reply.taken[i].terms, Terms { ..question, rights: piece.rights })
+    }
+}
+
+// Whether the holder is a contract or an unexpired offer for the title, which stands in the way of
+// every right in this part.
+spec fn holds_all_of(state: State, holder: Holder, key: Str, part: Terms, now: Moment) -> Bool {
+  deal = state.deals.row(holder.ref) else return false
+  holder.names(holder.ref, deal)
+    and deal.title == key
+    and deal.is_in_force(now)
+    and every right: Right {
+      if part.rights.has(right) { answers.blocks(deal.terms, part, right) }
+    }
 }
 
 // Contracts come first, so that an offer is only named for rights that no contract holds. Then
@@ -62,6 +120,22 @@ fn subtraction_order(deal: Deal) -> (Bool, Int, Int) {
 }
 
 fn answer(question: Terms, title: Title, deals: [(Ref, Deal)]) -> Reply {
+  spec grants = deals.map(((_, deal)) => deal.terms)
+  claim if result is :rights(reply) {
+    reply.title == title.name and any pieces: Answer {
+      puts_into_words(reply, pieces, question)
+        and pieces.covers_exactly(question)
+        and pieces.free_can_be_sold(question, grants)
+        and pieces.taken_is_held(question, grants)
+        and every i, piece in pieces.taken {
+          deals.get(piece.grant) is some((ref, deal)) and reply.taken[i].held_by.names(ref, deal)
+        }
+    }
+  }
+
+  claim result is :rights(_)
+    or (result is :too_many_pieces(_) and answers.clashes(question, grants) > 6)
+
   pieces = answers.split(question, deals.map(((_, deal)) => deal.terms), max_pieces)
     else return :too_many_pieces(replies.TitleReply { title: title.name })
 

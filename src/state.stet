@@ -145,6 +145,7 @@ pub fn State.deal(self, ref: Ref) -> Deal fails Refusal {
 
 // Returns a title's contracts and open offers.
 pub fn State.deals_on(self, title: Str) -> List<(Ref, Deal)> {
+  claim has_no_repeats(result)
   claim every found in result {
     @deals.row(found.0) is some(saved)
       and identical(saved, found.1)
@@ -159,6 +160,12 @@ pub fn State.deals_on(self, title: Str) -> List<(Ref, Deal)> {
   }
 
   @deals.all_with_key(it => it.title, title).to_list()
+}
+
+spec fn has_no_repeats(listed: [(Ref, Deal)]) -> Bool {
+  every i in 0..listed.size {
+    every j in 0..i { listed[j].0 != listed[i].0 }
+  }
 }
 
 // Whether the list has the title's contracts and unexpired offers, and nothing else.
@@ -178,7 +185,7 @@ pub spec fn State.are_in_force(self, listed: [(Ref, Deal)], title: Str, now: Mom
 
 // Like `deals_on`, but leaves out an offer whose expiry is due and hasn't been saved yet.
 pub fn State.deals_in_force(self, title: Str, now: Moment) -> List<(Ref, Deal)> {
-  claim @are_in_force(result, title, now)
+  claim @are_in_force(result, title, now) and has_no_repeats(result)
 
   var found = @deals_on(title)
   found.retain(((_, deal)) => deal.status.as_of(now) is not :expired)
@@ -216,7 +223,7 @@ spec fn State.only_expires(self, before: State, ref: Ref, title: Str, now: Momen
 }
 
 fn State.in_the_way(self, wanted: Deal, now: Moment) -> List<(Ref, Deal)> {
-  claim @are_blockers(result, wanted, now)
+  claim @are_blockers(result, wanted, now) and has_no_repeats(result)
 
   @deals_in_force(wanted.title, now).filter(((_, deal)) => deal.terms.clashes_with(wanted.terms))
 }
@@ -232,10 +239,13 @@ pub fn State.add_deal(edit self, ref: Ref, deal: Deal, now: Moment) -> Deal fail
       or (fails Refusal.title_full and @deals.rows_with(it => it.title, deal.title).size() >= 1_000)
   }
 
-  // Any other new deal is refused. The refusal names every deal that's in the way, and no other.
+  // Any other new deal is refused. The refusal names each deal that's in the way once, and no
+  // other.
   claim (is_new and not is_free) == (fails Refusal.in_the_way(_, _))
   claim if fails Refusal.in_the_way(wanted, blockers) {
-    identical(wanted, deal.terms) and (old self).are_blockers(blockers, deal, now)
+    identical(wanted, deal.terms)
+      and (old self).are_blockers(blockers, deal, now)
+      and has_no_repeats(blockers)
   }
 
   // A ref that has been used is accepted again for the same request, and for no other.

@@ -53,6 +53,11 @@ pub fn describe(terms: Terms) -> Text {
   "{prefix}{languages}{gap}{formats}, {territories}, from {first} {end}"
 }
 
+// Whether the text is how these terms are written.
+pub spec fn says(text: Str, terms: Terms) -> Bool {
+  describe(terms) returns _ and describe(terms) == text
+}
+
 type Reader { words: List<Text>, at: Size = 0 } where at <= words.size
 
 fn Reader.peek(self) -> Text? { @words.get(@at) }
