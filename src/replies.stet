@@ -3,6 +3,7 @@ import format { Flat }
 import json { Json }
 import ./deals { Deal, Ref }
 import ./requests { CallId }
+import ./rights { Right, Rights }
 import ./state { Refusal, Title }
 import ./terms { Terms }
 import ./wording
@@ -74,7 +75,22 @@ pub data TitleRights { title: Text, free: List<Text>, taken: List<Taken> }
 pub data Done { titles: Int }
 pub data Refused { in_the_way: List<Taken> }
 
+// Whether this names the blocker, and gives just the wanted rights that it has.
+spec fn Taken.is_part_held(self, wanted: Terms, ref: Ref, blocker: Deal) -> Bool {
+  @held_by.names(ref, blocker) and any part: Rights {
+    wording.says(@terms, Terms { ..wanted, rights: part }) and every right: Right {
+      part.has(right) == (wanted.rights.has(right) and blocker.terms.rights.has(right))
+    }
+  }
+}
+
 pub fn refusal(reason: Refusal) -> Reply {
+  claim if reason is :in_the_way(wanted, blockers) {
+    result is :refused(Refused { in_the_way })
+      and in_the_way.size == blockers.size
+      and every i, blocker in blockers { in_the_way[i].is_part_held(wanted, blocker.0, blocker.1) }
+  }
+
   match reason {
     :in_the_way(wanted, blockers) => refused(wanted, blockers)
     :unknown_title(name) => error(:unknown_title, "there's no title called \"{name}\"")
