@@ -17,6 +17,8 @@
 5. An offer holds its rights until it's signed, withdrawn or expired. It ends once, for good, and
    can't be signed after its deadline.
 6. What the server has confirmed isn't lost or altered, even by a crash or a power failure.
+7. A question, a deal or a piece has all of the unlisted languages or none of them, and the same goes
+   for formats and territories. There are no words for just some of them.
 
 ## Other rules
 - Any member of staff may see, sign, withdraw or void any deal. A deal records only who first sent it.

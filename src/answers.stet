@@ -1,6 +1,7 @@
 // Splits a question into the pieces that are free and those that are taken.
 import ./rights { holders, one_if, Right, Rights }
 import ./terms { Terms }
+import ./vocabulary { has_words }
 
 // `grant` is the position of the grant that holds these rights.
 pub data Taken { rights: Rights, grant: Size }
@@ -40,6 +41,12 @@ pub spec fn Answer.taken_is_held(self, question: Terms, grants: [Terms]) -> Bool
   }
 }
 
+// Every piece can be put into words.
+pub spec fn Answer.has_words(self) -> Bool {
+  (every rights in @free { has_words(rights) })
+    and every piece in @taken { has_words(piece.rights) }
+}
+
 // How many of the grants are in the way of some of the question.
 pub spec fn clashes(question: Terms, grants: [Terms]) -> Int {
   grants.count(grant => grant.clashes_with(question))
@@ -56,6 +63,9 @@ pub fn split(question: Terms, grants: [Terms], max_pieces: Size) -> Answer? {
   claim if result is some(answer) { answer.free_can_be_sold(question, grants) }
   claim if result is some(answer) { answer.taken_is_held(question, grants) }
   claim if most_pieces(clashes(question, grants)) <= max_pieces { result is not none }
+  spec is_given_in_words = has_words(question.rights)
+    and every grant in grants { has_words(grant.rights) }
+  claim if is_given_in_words and result is some(answer) { answer.has_words() }
 
   var answer = Answer { free: [question.rights] }
   for position, grant in grants {
@@ -63,6 +73,7 @@ pub fn split(question: Terms, grants: [Terms], max_pieces: Size) -> Answer? {
     invariant answer.covers_exactly(question)
     invariant answer.free_can_be_sold(question, grants[..position])
     invariant answer.taken_is_held(question, grants)
+    invariant if is_given_in_words { answer.has_words() }
     invariant answer.free.size <= 5.power(clashes(question, grants[..position]))
     invariant 4 * answer.taken.size < 5.power(clashes(question, grants[..position]))
 
@@ -85,6 +96,7 @@ fn Answer.subtract(edit self, granted: Rights, grant: Size) {
   }
 
   claim @only_adds_parts_of(old self, granted, grant)
+  claim if (old self).has_words() and has_words(granted) { @has_words() }
   claim @free.size <= 5 * (old @free).size
   claim @taken.size <= (old @taken).size + (old @free).size
 
@@ -94,6 +106,7 @@ fn Answer.subtract(edit self, granted: Rights, grant: Size) {
       @pieces_with(right) + holders((old @free)[done..], right) == (old self).pieces_with(right)
     }
 
+    invariant if (old self).has_words() and has_words(granted) { @has_words() }
     invariant @free.size <= 5 * done and @taken.size <= (old @taken).size + done
 
     if piece.overlaps(granted) {

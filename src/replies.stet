@@ -6,6 +6,7 @@ import ./requests { CallId }
 import ./rights { Right, Rights }
 import ./state { Refusal, Title }
 import ./terms { Terms }
+import ./vocabulary { has_words }
 import ./wording
 
 pub type Reply =
@@ -78,9 +79,11 @@ pub data Refused { in_the_way: List<Taken> }
 // Whether this names the blocker, and gives just the wanted rights that it has.
 spec fn Taken.is_part_held(self, wanted: Terms, ref: Ref, blocker: Deal) -> Bool {
   @held_by.names(ref, blocker) and any part: Rights {
-    wording.says(@terms, Terms { ..wanted, rights: part }) and every right: Right {
-      part.has(right) == (wanted.rights.has(right) and blocker.terms.rights.has(right))
-    }
+    wording.says(@terms, Terms { ..wanted, rights: part })
+      and (if has_words(wanted.rights) and has_words(blocker.terms.rights) { has_words(part) })
+      and every right: Right {
+        part.has(right) == (wanted.rights.has(right) and blocker.terms.rights.has(right))
+      }
   }
 }
 

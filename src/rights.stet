@@ -2,6 +2,7 @@
 // only numbers here.
 import bitset { BitSet }
 import time { DayNumber }
+import ./vocabulary { has_words }
 
 // The smallest thing that can be sold. Only claims and tests go down to this level.
 pub data Right { language: Int, format: Int, territory: Int, day: Int }
@@ -61,6 +62,7 @@ pub fn Rights.overlaps(self, other: Rights) -> Bool {
 
 pub fn Rights.intersection(self, other: Rights) -> Rights {
   claim every right: Right { result.has(right) == (@has(right) and other.has(right)) }
+  claim if has_words(self) and has_words(other) { has_words(result) }
 
   var common = copy self
   common.languages.retain_all(other.languages)
@@ -80,6 +82,9 @@ pub fn Rights.minus(self, other: Rights) -> List<Rights> {
   }
 
   claim result.size <= 5
+  claim if has_words(self) and has_words(other) {
+    every piece in result { has_words(piece) }
+  }
 
   if not @overlaps(other) { return [self] }
   var pieces = List<Rights>(), rest = copy self
@@ -113,7 +118,7 @@ fn add_piece(edit pieces: List<Rights>, take piece: Rights) {
     holders(pieces, right) == holders(old pieces, right) + one_if((old piece).has(right))
   }
 
-  claim pieces.size <= (old pieces).size + 1
+  claim identical(pieces, old pieces) or identical(pieces, old pieces + [old piece])
 
   if piece.example() is not none { pieces.push(piece) }
 }

@@ -9,6 +9,7 @@ import ./requests { SearchRequest }
 import ./rights { Right }
 import ./state { database, State, Title }
 import ./terms { Terms }
+import ./vocabulary { has_words }
 import ./wording
 
 // Contracts that cut across each other in every direction multiply the pieces, so this bounds the
@@ -19,6 +20,7 @@ const max_pieces = 20_000
 type Remaining = all(after: Text?) | listed(Deque<Text>)
 
 pub type Search { question: Terms, remaining: Remaining, answered: Size = 0 }
+  claim has_words(@question.rights)
 
 pub fn start(request: SearchRequest) -> Search {
   question = wording.parse(request.terms, default_start: time.date(Clock.now()))
@@ -59,10 +61,13 @@ pub fn Search.next_reply(edit self) -> Reply? {
 
 // Answers the question for one title. It returns none if the task was canceled.
 fn look_up(state: State, key: Str, question: Terms, now: Moment) -> Reply? {
+  proved require has_words(question.rights)
+
   // The answer is true of what's saved.
   claim if result is some(:rights(reply)) {
     (state.titles.row(key) is some(title) and reply.title == title.name) and any pieces: Answer {
       puts_into_words(reply, pieces, question)
+        and (if state.has_words() { pieces.has_words() })
         and pieces.covers_exactly(question)
         and (every rights in pieces.free { state.is_free(key, Terms { ..question, rights }, now) })
         and every i, piece in pieces.taken {
@@ -120,10 +125,13 @@ fn subtraction_order(deal: Deal) -> (Bool, Int, Int) {
 }
 
 fn answer(question: Terms, title: Title, deals: [(Ref, Deal)]) -> Reply {
+  proved require has_words(question.rights)
+
   spec grants = deals.map(((_, deal)) => deal.terms)
   claim if result is :rights(reply) {
     reply.title == title.name and any pieces: Answer {
       puts_into_words(reply, pieces, question)
+        and (if every grant in grants { has_words(grant.rights) } { pieces.has_words() })
         and pieces.covers_exactly(question)
         and pieces.free_can_be_sold(question, grants)
         and pieces.taken_is_held(question, grants)

@@ -5,6 +5,7 @@ import ./deals { Action, Deal, Ref, Status }
 import ./names { title_key }
 import ./rights { Right }
 import ./terms { Terms }
+import ./vocabulary { has_words }
 
 // A change reads all of its title's deals, so this bounds how long other changes wait for it.
 const max_deals_per_title = 1_000
@@ -87,6 +88,7 @@ pub State is saved_state.Stored {
 
     if not tx.skips_proof {
       proved require if before.sells_nothing_twice() { after.sells_nothing_twice() }
+      proved require if before.has_words() { after.has_words() }
     }
   }
 }
@@ -113,7 +115,15 @@ spec fn holds_against(holder: Deal, wanted: Deal) -> Bool {
     }
 }
 
+// Every saved deal can be put into words.
+pub spec fn State.has_words(self) -> Bool {
+  every ref: Ref {
+    if @deals.row(ref) is some(deal) { has_words(deal.terms.rights) }
+  }
+}
+
 pub proof fn a_new_store_sells_nothing_twice() { claim State {}.sells_nothing_twice() }
+pub proof fn a_new_store_has_words() { claim State {}.has_words() }
 
 // ## Titles
 

@@ -8,6 +8,7 @@
 // country that's added later is already covered by the worldwide deals that were made before.
 import bitset { BitSet }
 import unicode
+import ./rights { Rights }
 
 pub type Vocabulary {
   pub readonly noun: Text,
@@ -17,6 +18,29 @@ pub type Vocabulary {
   names: List<Text> = [],
   meanings: Map<List<Text>, BitSet> = Map(),  // by the words of each spelling
   max_words: Size = 0,
+}
+  claim every _, meaning in @meanings { is_whole(meaning, @names.size, @size) }
+
+// Whether the set has all of the unlisted numbers or none of them, and nothing beyond them.
+spec fn is_whole(set: BitSet, first_unlisted: Int, size: Int) -> Bool {
+  every n: Int {
+    if first_unlisted <= n < size {
+      set.has(n) == set.has(first_unlisted)
+    } else if set.has(n) {
+      0 <= n < size
+    }
+  }
+}
+
+// There are no words for just some of what's unlisted.
+pub spec fn Vocabulary.has_words_for(self, set: BitSet) -> Bool {
+  is_whole(set, @names.size, @size)
+}
+
+pub spec fn has_words(rights: Rights) -> Bool {
+  languages.has_words_for(rights.languages)
+    and formats.has_words_for(rights.formats)
+    and territories.has_words_for(rights.territories)
 }
 
 const language_lines: [u8] = embed "words/languages.txt"
@@ -61,6 +85,7 @@ fn Vocabulary.with_lines(take self, lines: [u8]) -> Vocabulary {
         meaning.add_all(@meanings.get(words_of(member)) else panic("a group's members come first"))
       }
     } else {
+      if @names.size + 1 >= @size { panic("there has to be a number left for what's unlisted") }
       meaning.add(@names.size)
       @names.push(spellings[0])
     }
@@ -68,13 +93,14 @@ fn Vocabulary.with_lines(take self, lines: [u8]) -> Vocabulary {
     for spelling in spellings { @define(spelling, meaning) }
   }
 
-  if @names.size >= @size { panic("there has to be a number left for what's unlisted") }
   @define(@everything, numbers_between(0, @size))
   @define(@unlisted, numbers_between(@names.size, @size))
   self
 }
 
 fn Vocabulary.define(edit self, spelling: Str, meaning: BitSet) {
+  proved require @has_words_for(meaning)
+
   words = words_of(spelling)
   if @meanings.has(words) { panic("a spelling has two meanings") }
   @max_words = max(@max_words, words.size)
@@ -82,8 +108,10 @@ fn Vocabulary.define(edit self, spelling: Str, meaning: BitSet) {
 }
 
 fn numbers_between(from: Size, to: Size) -> BitSet {
+  claim every n: Int { result.has(n) == (from <= n < to) }
+
   var numbers = BitSet.new()
-  _ = numbers.add_range(from, to)
+  for number in from..to { numbers.add(number) }
   numbers
 }
 
@@ -93,6 +121,8 @@ pub data Match { meaning: BitSet, word_count: Size }
 
 // Finds the longest name that the words begin with, so "Trinidad and Tobago" is one territory.
 pub fn Vocabulary.match_start(self, words: [Text]) -> Match? {
+  claim if result is some(found) { @has_words_for(found.meaning) }
+
   for word_count in reverse 1..min(words.size, @max_words) + 1 {
     if @meanings.get(words[..word_count]) is some(meaning) { return Match { meaning, word_count } }
   }
@@ -102,11 +132,18 @@ pub fn Vocabulary.match_start(self, words: [Text]) -> Match? {
 
 // Lists what's in the set, or what's missing from it if that's shorter.
 pub fn Vocabulary.describe(self, set: BitSet) -> Text {
+  // The first unlisted number speaks for all of them, so any other set would be misreported.
+  require not @splits_unlisted(set)
+
   present = set.count_in(0, @names.size + 1)
   missing = @names.size + 1 - present
   if missing == 0 { return @everything }
   if present <= missing { return @list(set) }
   "{@everything} except {@list(set.complement(@size))}"
+}
+
+fn Vocabulary.splits_unlisted(self, set: BitSet) -> Bool {
+  0 < set.count_in(@names.size, @size) < @size - @names.size
 }
 
 fn Vocabulary.list(self, set: BitSet) -> Text {

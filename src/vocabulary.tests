@@ -33,6 +33,23 @@ test "a large set is described by what it lacks" {
   expect formats.describe(set) == "all formats except audio and unlisted formats"
 }
 
+test "a set with only some of what's unlisted is noticed" {
+  first_unlisted = formats.names.size
+  expect formats.splits_unlisted(BitSet.of([0, each(first_unlisted, formats.size - 1)]))
+  expect formats.splits_unlisted(numbers_between(0, formats.size - 1))
+  expect not formats.splits_unlisted(numbers_between(0, each(first_unlisted, formats.size)))
+}
+
+test "a name that's added later belongs to the sets that had what was unlisted" {
+  colors = Vocabulary { noun: "color", everything: "all colors", unlisted: "other colors", size: 8 }
+  before = colors.with_lines("red\ngreen")
+  after = colors.with_lines("red\ngreen\nblue")
+  restated =
+    each(("all colors", "all colors"), ("other colors", "blue and other colors"), ("red", "red"))
+  expect before.match_start(words_of(restated.0)) is some(found)
+    and after.describe(found.meaning) == restated.1
+}
+
 // Saved deals hold these numbers. If this fails, put the names back in their order.
 test "the names keep their numbers" {
   expect (languages.size, formats.size, territories.size) == (256, 64, 320)

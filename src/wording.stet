@@ -17,6 +17,8 @@ const number_words: List<Text> = vocabulary.words_of(
 
 // A period that doesn't say when it starts begins on `default_start`, and is refused without one.
 pub fn parse(text: Str, default_start: Date?) -> Terms fails BadTerms {
+  claim if succeeds { vocabulary.has_words(result.rights) }
+
   var reader = Reader { words: vocabulary.words_of(text.trim().trim_suffix(".")) }
   is_exclusive = reader.skip("exclusive") or not reader.skip("non-exclusive")
   languages = reader.selection(vocabulary.languages)
@@ -77,6 +79,8 @@ fn Reader.expected(self, what: Str) -> BadTerms {
 // ## Languages, formats and territories
 
 fn Reader.selection(edit self, known: Vocabulary) -> BitSet fails BadTerms {
+  claim if succeeds { known.has_words_for(result) }
+
   var chosen = @names(known)
   if @skip("except") {
     // "The EU except Malta, and Norway" is meant to add Norway, so it mustn't pass for an
@@ -98,8 +102,12 @@ fn Reader.selection(edit self, known: Vocabulary) -> BitSet fails BadTerms {
 
 // Reads a list such as "Spain, Andorra and Mexico", and any comma after it.
 fn Reader.names(edit self, known: Vocabulary) -> BitSet fails BadTerms {
+  claim if succeeds { known.has_words_for(result) }
+
   var all = BitSet.new()
   loop {
+    invariant known.has_words_for(all)
+
     @skip("the")
     found = known.match_start(@words[@at..]) else fail @expected("a {known.noun}")
     all.add_all(found.meaning)
