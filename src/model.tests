@@ -1,93 +1,71 @@
 // Runs generated steps on the server and on a plain model, and compares what they say. The model
-// lists rights one by one, and reads the server's words without its parser.
+// lists rights one by one, in the small world of world.tests.
 import json
+import random
 import server/scenarios { move_clock, power_loss, start, wait }
-import ./scenes { add_contract, ask, by_ref, offer, reconnect, search, send, with_titles }
+import ./scenes { add_contract, ask, brief, by_ref, offer, reconnect, search, send, with_titles }
+import ./world { Block, Right, Scope }
 
-type Choice = first | second | both
-data Scope { is_exclusive: Bool, language: Choice, format: Choice, territory: Choice, year: Choice }
-type Ref = a | b | c | d
+type Ref = a | b | c | d | e | f | g | h | i | j
 type Title = dune | emma
-data Wanted { ref: Ref, title: Title, scope: Scope }
+type Kind = contract | offer | brief_offer
 type Ending = sign | withdraw | void
 
 type Step =
-  | contract(Wanted)
-  | offer(Wanted, is_brief: Bool)
+  | deal(Kind, Ref, Title, Scope)
+  | again(Kind, Ref)                     // with the terms as the server said them back
+  | free_piece(Kind, Ref, position: u8)  // of the answer for Dune
   | end(Ref, Ending)
   | an_hour_passes
   | power_fails
 
 type Steps = List<Step> where it.size <= 16
 
-// ## Words
-
-fn Choice.words(self, first: Str, second: Str) -> Text {
-  match self {
-    :first => first
-    :second => second
-    :both => "{first} and {second}"
-  }
-}
-
-fn Scope.text(self) -> Text {
-  [
-    if @is_exclusive { "exclusive " } else { "non-exclusive " },
-    "{@language.words("French", "German")} {@format.words("audio", "ebook")}, ",
-    "{@territory.words("Canada", "Haiti")}, ",
-    if @year is :second { "from 2031-01-01 " } else { "from 2030-01-01 " },
-    if @year is :first { "through 2030-12-31" } else { "through 2031-12-31" },
-  ].join("")
-}
-
-// Lists the single rights in some terms, as in "French audio Haiti 2030".
-fn rights_in(terms: Str) -> List<Text> {
-  var all = List<Text>()
-  for language in ["French", "German"] {
-    for format in ["audio", "ebook"] {
-      for territory in ["Canada", "Haiti"] {
-        for year in ["2030", "2031"] {
-          words = [language, format, territory, year]
-          if words.all(word => terms.contains(word)) { all.push(words.join(" ")) }
-        }
-      }
-    }
-  }
-
-  all
-}
-
 // ## The model
 
-data Row { wanted: Wanted, status: Text, is_brief: Bool }
+data Row { ref: Ref, title: Title, block: Block, status: Text, is_brief: Bool }
 type Model { rows: List<Row> = [] }
 
-fn Row.name(self) -> Text {
-  "{if @status == "open" { "offer" } else { "contract" }} {@wanted.ref.name}"
+fn Row.new(kind: Kind, ref: Ref, title: Title, block: Block) -> Row {
+  status = if kind is :contract { "signed" } else { "open" }
+  Row { ref, title, block, status, is_brief: kind is :brief_offer }
 }
 
-fn Row.blocks(self, title: Title, scope: Scope, right: Str) -> Bool {
+fn Row.name(self) -> Text {
+  "{if @status == "open" { "offer" } else { "contract" }} {@ref.name}"
+}
+
+fn Row.blocks(self, title: Title, wanted: Block, right: Right) -> Bool {
   @status is "open" | "signed"
-    and @wanted.title == title
-    and (scope.is_exclusive or @wanted.scope.is_exclusive)
-    and rights_in(@wanted.scope.text()).has(right)
+    and @title == title
+    and (wanted.is_exclusive or @block.is_exclusive)
+    and @block.has(right)
+}
+
+fn Row.part_held(self, wanted: Row) -> List<Right> {
+  wanted.block.rights().filter(right => @blocks(wanted.title, wanted.block, right))
 }
 
 fn Row.reply(self) -> Text {
-  "{@wanted.ref.name} {@status}{if @status == "open" { "…" } else { "" }}"
+  "{@ref.name} {@status}{if @status == "open" { "…" } else { "" }}"
+}
+
+fn Model.row(self, ref: Ref) -> Row? { @rows.first_where(row => row.ref == ref) }
+
+fn Model.blockers(self, new: Row) -> List<Row> {
+  @rows.filter(row => not row.part_held(new).is_empty()).sorted_by(row => Int(row.ref))
 }
 
 fn Model.add(edit self, new: Row) -> Text {
-  if @rows.first_where(row => row.wanted.ref == new.wanted.ref) is some(known) {
-    is_repeat = known.wanted == new.wanted and (new.status == "open" or known.status == "signed")
+  if @row(new.ref) is some(known) {
+    is_repeat = (known.title, known.block) == (new.title, new.block)
+      and (new.status == "open" or known.status == "signed")
     return if is_repeat { known.reply() } else { "ref_in_use" }
   }
 
-  Wanted { title, scope, .. } = new.wanted
-  blockers =
-    @rows.filter(row => rights_in(scope.text()).any(right => row.blocks(title, scope, right)))
+  blockers = @blockers(new)
   if not blockers.is_empty() {
-    return "refused by {blockers.sorted_by(row => Int(row.wanted.ref)).map(row => row.name()).join(", ")}"
+    return "refused by {blockers.map(row => row.name()).join(", ")}"
   }
 
   @rows.push(new)
@@ -95,7 +73,7 @@ fn Model.add(edit self, new: Row) -> Text {
 }
 
 fn Model.end(edit self, ref: Ref, ending: Ending) -> Text {
-  edit row = @rows.first_where(each_row => each_row.wanted.ref == ref) else return "unknown_ref"
+  edit row = @rows.first_where(each_row => each_row.ref == ref) else return "unknown_ref"
   (from, to) = match ending {
     :sign => ("open", "signed")
     :withdraw => ("open", "withdrawn")
@@ -108,70 +86,169 @@ fn Model.end(edit self, ref: Ref, ending: Ending) -> Text {
 
 // ## Comparing
 
-fn take_step(edit model: Model, id: Int, step: Step) {
-  (request, expected) = match step {
-    :contract(wanted) => (
-      add_contract(id, wanted.ref.name, wanted.scope.text(), wanted.title.name),
-      model.add(Row { wanted, status: "signed", is_brief: false }),
-    )
-    :offer(wanted, is_brief) => (
-      offer(
+// The model, and what the server has said that a later step can send back.
+type Run { model: Model = Model {}, said: Map<Ref, Text> = Map(), free: List<Text> = [] }
+
+fn Run.take_step(edit self, id: Int, step: Step) {
+  match step {
+    :deal(kind, ref, title, scope) =>
+      @add(id, kind, Row(kind, ref, title, scope.block()), scope.text())
+    :again(kind, ref) => if @model.row(ref) is some(known) {
+      @add(
         id,
-        wanted.ref.name,
-        wanted.scope.text(),
-        wanted.title.name,
-        if is_brief { 1h } else { 24h },
-      ),
-      model.add(Row { wanted, status: "open", is_brief }),
-    )
-    :end(ref, ending) => (by_ref(id, ending.name, ref.name), model.end(ref, ending))
+        kind,
+        Row(kind, ref, known.title, known.block),
+        @said.get(ref) else panic("it was accepted"),
+      )
+    }
+    :free_piece(kind, ref, position) => if not @free.is_empty() {
+      terms = copy @free[position % @free.size]
+      @add(id, kind, Row(kind, ref, :dune, world.read(terms)), terms)
+    }
+    :end(ref, ending) => {
+      expect brief(reply_to(id, by_ref(id, ending.name, ref.name)))
+        == "{id} {@model.end(ref, ending)}"
+    }
     :an_hour_passes => {
-      for edit row in model.rows {
+      for edit row in @model.rows {
         if row.status == "open" and row.is_brief { row.status = "expired" }
       }
 
-      return move_clock(1h)
+      move_clock(1h)
     }
     :power_fails => {
       power_loss()
       start([])
       reconnect("ann")
-      return reconnect("bo")
+      reconnect("bo")
     }
   }
-
-  // The other lines end earlier offers' calls.
-  expect ask("ann", [request]).filter(line => line.starts_with("{id} ")) == ["{id} {expected}"]
 }
 
-fn compare_answers(model: Model, title: Title, scope: Scope) {
-  answer = json.parse(send("bo", [search(1, scope.text(), [title.name])])[0])
-  var covered = List<Text>()
+fn reply_to(id: Int, request: Text) -> Text {
+  // The other lines end earlier offers' calls.
+  lines = send("ann", [request]).filter(line => json.parse(line).at("id").int() == id)
+  expect lines.size == 1
+  lines[0]
+}
+
+fn Run.add(edit self, id: Int, kind: Kind, new: Row, take terms: Text) {
+  line = reply_to(id, match kind {
+    :contract => add_contract(id, new.ref.name, terms, new.title.name)
+    :offer => offer(id, new.ref.name, terms, new.title.name, 1000h)
+    :brief_offer => offer(id, new.ref.name, terms, new.title.name, 1h)
+  })
+
+  expect brief(line) == "{id} {@model.add(new)}"
+  reply = json.parse(line)
+  match reply.at("type").text() {
+    "deal" => {
+      expect world.read(reply.at("terms").text()) == new.block
+      @said[new.ref] = reply.at("terms").text()
+    }
+    "refused" => {
+      parts = reply.at("in_the_way").items().map(part => rights_in(part.at("terms"), new.block))
+      expect parts == @model.blockers(new).map(row => row.part_held(new))
+    }
+    else => {}
+  }
+}
+
+// Lists the single rights in a piece of what was wanted.
+fn rights_in(terms: json.Node, wanted: Block) -> List<Right> {
+  piece = world.read(terms.text())
+  expect piece.is_exclusive == wanted.is_exclusive
+  piece.rights()
+}
+
+fn Run.compare_answers(edit self, question: Scope) {
+  lines = send("bo", [search(1, question.text())])
+  expect lines.size == 3
+  for title in Title.all {
+    @model.compare_answer(title, question.block(), lines[Int(title)])
+  }
+
+  @free = json.parse(lines[0]).at("free").items().map(piece => Text(piece.text()))
+}
+
+fn Model.compare_answer(self, title: Title, question: Block, line: Str) {
+  answer = json.parse(line)
+  expect answer.at("title").text().lower_ascii() == title.name
+  var covered = List<Right>()
   for piece in answer.at("free").items() {
-    for right in rights_in(piece.text()) {
-      expect not model.rows.any(row => row.blocks(title, scope, right))
+    for right in rights_in(piece, question) {
+      expect not @rows.any(row => row.blocks(title, question, right))
       covered.push(right)
     }
   }
 
   for piece in answer.at("taken").items() {
-    holder = "{piece.at("held_by").at("kind").text()} {piece.at("held_by").at("ref").text()}"
-    for right in rights_in(piece.at("terms").text()) {
-      expect model.rows.any(row => row.name() == holder and row.blocks(title, scope, right))
+    name = "{piece.at("held_by").at("kind").text()} {piece.at("held_by").at("ref").text()}"
+    holder = @rows.first_where(row => row.name() == name) else panic("there's no {name}")
+    for right in rights_in(piece.at("terms"), question) {
+      expect holder.blocks(title, question, right)
+
+      // An offer is only named for a right that no contract holds.
+      expect holder.status == "signed"
+        or not @rows.any(row => row.status == "signed" and row.blocks(title, question, right))
       covered.push(right)
     }
   }
 
-  expect covered.sorted() == rights_in(scope.text())
+  expect covered.sorted() == question.rights()
+}
+
+// Takes each step, and then asks its question.
+fn compare(steps: [(Step, Scope)]) {
+  with_titles(() => {
+    var run = Run {}
+    for id, (step, question) in steps {
+      {
+        run.take_step(id, step)
+        run.compare_answers(question)
+      } catch e {
+        panic("a bad reply: {e}")
+      }
+    }
+  })
 }
 
 test "the server agrees with a plain model" (steps: Steps, question: Scope) with scenarios {
   set_time_limit(120s)
-  with_titles(() => {
-    var model = Model {}
-    for id, step in steps {
-      take_step(edit model, id, step)
-      compare_answers(model, :dune, question) catch e { panic("a bad answer: {e}") }
-    }
-  })
+  compare(steps.map(step => (step, question)))
+}
+
+// Generated steps are few and alike, so they seldom pile up deals that cut across each other.
+test "the server agrees with a plain model over longer runs" with scenarios {
+  set_time_limit(120s)
+  var rng = random.new(each(0..24))
+  compare(List.filled_by(40, _ => (draw_step(edit rng), draw_scope(edit rng))))
+}
+
+fn draw<T: Copy>(edit rng: random.Rng, choices: [T]) -> T {
+  rng.choice(choices) else panic("there's a choice")
+}
+
+fn draw_scope(edit rng: random.Rng) -> Scope {
+  Scope {
+    is_exclusive: rng.chance(0.6),
+    language: rng.below(8),
+    format: rng.below(8),
+    territory: rng.below(8),
+    period: rng.below(8),
+  }
+}
+
+fn draw_step(edit rng: random.Rng) -> Step {
+  kind = draw(edit rng, Kind.all)
+  ref = draw(edit rng, Ref.all)
+  match rng.below(20) {
+    0..=8 => :deal(kind, ref, :dune, draw_scope(edit rng))
+    9 => :deal(kind, ref, :emma, draw_scope(edit rng))
+    10..=11 => :again(kind, ref)
+    12..=13 => :free_piece(kind, ref, u8(rng.below(256)))
+    14..=17 => :end(ref, draw(edit rng, Ending.all))
+    18 => :an_hour_passes
+    else => :power_fails
+  }
 }

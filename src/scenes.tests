@@ -76,7 +76,7 @@ pub fn ask(connection: Str, lines: [Text]) -> List<Text> {
   send(connection, lines).map(line => brief(line) catch e { panic("a bad reply: {e}") })
 }
 
-fn brief(line: Str) -> Text {
+pub fn brief(line: Str) -> Text {
   reply = json.parse(line)
   kind = reply.at("type").text()
   if kind == "closing" { return "closing {reply.at("reason").text()}" }
