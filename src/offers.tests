@@ -153,7 +153,58 @@ test "whatever fails while an offer is signed, its rights stay held, and a signa
   })
 }
 
+test "whatever fails, a confirmed offer keeps its rights" {
+  with_titles(() => {
+    heard = simulate(() => ask("ann", [offer(1, "O1", french_audio)]))
+    power_loss()
+    start([])
+    reconnect("bo")
+    rival = ask("bo", [offer(1, "O2", french_audio)])
+    expect rival == ["1 refused by offer O1"]
+      or (rival == ["1 O2 open…"] and not heard.has("1 O1 open…"))
+  })
+}
+
+test "whatever fails, a deal that's confirmed as ended never comes back" {
+  with_offer(() => {
+    (action, before, after) = each(("withdraw", "open…", "withdrawn"), ("void", "signed", "voided"))
+    if action == "void" { _ = ask("bo", [by_ref(1, "sign", "O1")]) }
+    heard = simulate(() => ask("ann", [by_ref(2, action, "O1")]))
+    power_loss()
+    start([])
+    reconnect("bo")
+    found = ask("bo", [by_ref(1, "follow", "O1")])
+    was_confirmed = heard.any(line => line.ends_with(after))
+    expect found == ["1 O1 {after}"] or (found == ["1 O1 {before}"] and not was_confirmed)
+  })
+}
+
 // ## Expiry
+
+test "at the deadline, either the signature wins or a rival does, and everyone hears the same" {
+  with_titles(() => {
+    opened = send("ann", [offer(1, "O1", french_audio, hold: 60s)])
+    deadline = json.parse(opened[0]).at("expires").decode<Moment>()
+    early_by = each(50ms, 2ms, 1ms, 0ms, -50ms)
+    wait(deadline - Moment.from_ms(checkpoint().at) - early_by)
+    (ann, bo) = simulate(
+      only: [],
+      () => tasks.all(
+        () => ask("ann", [by_ref(2, "sign", "O1")]),
+        () => ask("bo", [add_contract(1, "C1", dated)]),
+      ),
+    )
+
+    // A rival that comes just too early is refused, whatever then becomes of the offer.
+    heard = (ann + ask("ann", [])).sorted()
+    if heard == ["1 O1 signed", "2 O1 signed"] {
+      expect early_by > 0ms and bo is ["1 refused by offer O1"] | ["1 refused by contract O1"]
+    } else {
+      expect heard == ["1 O1 expired", "2 wrong_status"]
+      expect bo == ["1 C1 signed"] or (early_by > 0ms and bo == ["1 refused by offer O1"])
+    }
+  })
+}
 
 test "an offer's call ends at its deadline, and its rights are free again" {
   with_titles(() => {
