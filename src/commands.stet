@@ -39,12 +39,13 @@ pub fn add_contract(request: AddContract, staff: Str) -> Deal {
 
 pub fn offer(request: Offer, staff: Str) -> Deal {
   // As for a contract, and it's held for as long as was asked.
-  claim before State.add_deal(_, ref, deal, now) {
+  claim before State.add_deal(state, ref, deal, now) {
     ref == request.ref
       and deal.title == title_key(request.title)
       and deal.buyer == request.buyer
       and deal.staff == staff
       and deal.status == Status.open(now + Duration.from_seconds(request.hold_seconds))
+      and deal.made == (state.deals.row(ref)?.made else now)
       and wording.parse(request.terms, time.date(deal.made)) returns asked
       and identical(deal.terms, asked)
   }
@@ -53,10 +54,11 @@ pub fn offer(request: Offer, staff: Str) -> Deal {
     any State.add_deal(_, _, _, _) returned saved { identical(saved, result) }
   }
 
-  // If an offer is sent again after midnight, "for five years" still means what it did.
-  first_sent = database.state().deals.get(request.ref)?.made else Clock.now()
-  terms = wording.parse(request.terms, default_start: time.date(first_sent))
   database.change(rules.no_caller(), (state, tx) => {
+    // If an offer is sent again after midnight, "for five years" still means what it did. Only a
+    // change can see a first offer that's still being saved.
+    first_sent = state.deals.get(request.ref)?.made else tx.now
+    terms = wording.parse(request.terms, default_start: time.date(first_sent))
     title = state.find_title(request.title)
     status = Status.open(tx.now + Duration.from_seconds(request.hold_seconds))
     deal = Deal { title, buyer: request.buyer, terms, staff, made: first_sent, status }

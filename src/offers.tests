@@ -91,6 +91,20 @@ test "an offer outlasts its connection and a power failure, and sending it again
   })
 }
 
+test "an offer that's sent again after midnight is a repeat, even if the first is still unsaved" {
+  with_titles(() => {
+    move_clock(15h - 15s)  // to a few seconds before midnight
+    set_disk_fault(:slow(20s))
+    expect ask("ann", [offer(1, "O1", french_audio)]) == []
+    wait(15s)
+    expect ask("bo", [offer(1, "O1", french_audio)]) == []
+
+    set_disk_fault(:ok)
+    wait(1m)
+    expect ask(each("ann", "bo"), []) == ["1 O1 open…"]
+  })
+}
+
 test "a shutdown doesn't wait for an open offer, or end it" {
   with_offer(() => {
     since = checkpoint()
