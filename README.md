@@ -82,23 +82,58 @@ offers. If cutting up a title's answer gives over 20,000 pieces, that title gets
 place of `rights`, and needs a narrower question.
 
 ## What's proved
-The proofs take the store's and the bit sets' libraries at their word.
-- No change leaves two contracts or open offers for a title holding the same right, if either is
-  exclusive. Each change is also checked for this before it's saved.
-- When a question is split by a list of grants, each right that was asked about is in exactly one
-  piece, and no other right is in any. None of those grants stands in the way of a free piece, and a
-  taken piece is held by the grant that it points to.
-- When a deal is refused for a clash, the deals that are found to be in its way are exactly the
-  contracts and open offers that it clashes with, and there's at least one.
+The proofs take the store's and the bit sets' libraries at their word. They start from terms that
+have been read, and stop at the reply, before it's written as JSON. They show which rights each
+piece's words are made from, but not that the words are right.
+
+**Every change to what's saved**
+- Nothing is sold twice: starting from an empty store, no two contracts or open offers for a title
+  ever hold the same right if either is exclusive. This proof doesn't lean on the check that's made
+  at run time, and passes with that check taken out.
 - A saved deal is never removed, and only its status changes. An offer ends only once. It can't be
   signed or withdrawn from its deadline on, or be saved as expired before it. A contract can only be
-  voided.
+  voided. A title is never changed or removed.
+
+**Contracts and offers**
+- A deal with a new ref, for a title that has been added, is accepted if no contract or unexpired
+  offer is in its way, unless the title has 1,000 deals that stand. It's saved with the title, buyer,
+  terms and hold that were asked for. No other deal changes, except for offers whose time is up.
+- If any are in its way, it's refused. The refusal names each of them once and no others, each with
+  exactly the wanted rights that it holds.
+- A ref that has been used is accepted again for the same title, buyer and terms, and for no others.
+  An offer's ref is accepted as a contract only while it's signed.
+- Signing or withdrawing an open offer before its deadline takes effect, and so does voiding a
+  contract. Each is confirmed only if the deal is left with that status.
+
+**A search's answer for a title**
+- Each right that was asked about is in exactly one piece, and no other right is in any.
+- No contract or unexpired offer for the title is in the way of a free piece. That's the same test
+  that a new deal has to pass.
+- A taken piece names a contract or an unexpired offer for that title, which stands in the way of all
+  of it. Its ref, kind, buyer, staff and deadline are that deal's.
+- A title never gets `too_many_pieces` if six deals or fewer are in the question's way. With more,
+  the proof doesn't say when it does.
+
+**What's unlisted**
+- Terms that are read have all of the unlisted languages or none of them, and likewise for formats
+  and territories. Starting from an empty store, so does every saved deal, every piece of an answer
+  and every part in a refusal.
+
+## What's checked at run time
+- Before a change is saved, each deal that it touches is checked for a clash with the title's other
+  deals, and the other rules for changes are checked too. If one fails, nothing is saved. Data that's
+  already on disk isn't checked for clashes when the server starts.
+- Before a set is put into words, it's checked to have all of what's unlisted or none of it.
 
 ## What's only tested
-- Reading terms, and writing pieces and refusals as words and JSON.
-- That a search hands the right deals to the splitting, reaches every title, and gets an answer
-  within the limit, and that a deal with nothing in its way is accepted. The whole server is compared
-  with a plain model that lists rights one by one.
+- Reading terms, writing them as words, and JSON. The whole server is compared with a plain model
+  that lists rights one by one, and reads replies without the server's parser. It meets exceptions,
+  groups, what's unlisted, perpetuity and grants in the middle of a period.
+- That each request reaches its command, that a title is found by its name, and that the reply to an
+  accepted deal says what was saved.
+- That a search reads the latest saved state and reaches every title, that no piece is empty, and
+  that a contract is named before an offer.
+- That `too_many_pieces` is only given past the limit of 20,000.
 - Sign-in, that offers do expire, and that each open call hears its ending.
 - That confirmed changes survive crashes and power failures, and that clients who act at the same
   time agree on what happened.
