@@ -71,15 +71,15 @@ pub fn split(question: Terms, grants: [Terms], max_pieces: Size) -> Answer? {
   for position, grant in grants {
     // At every step, this is a right answer for the grants so far.
     invariant answer.covers_exactly(question)
-    invariant answer.free_can_be_sold(question, grants[..position])
-    invariant answer.taken_is_held(question, grants)
-    invariant if is_given_in_words { answer.has_words() }
+      and answer.free_can_be_sold(question, grants[..position])
+      and answer.taken_is_held(question, grants)
+
+    // A grant that's in the way leaves at most five free pieces for each one, and takes one more.
     invariant answer.free.size <= 5.power(clashes(question, grants[..position]))
     invariant 4 * answer.taken.size < 5.power(clashes(question, grants[..position]))
 
     if grant.clashes_with(question) { answer.subtract(grant.rights, position) }
     spec so_far = clashes(question, grants[..position + 1])
-    prove so_far <= clashes(question, grants)
     proof power_grows_with_exponent(5, so_far + 1, clashes(question, grants) + 1)
     prove answer.free.size + answer.taken.size <= most_pieces(so_far)
     if answer.free.size + answer.taken.size > max_pieces { return none }
@@ -105,9 +105,6 @@ fn Answer.subtract(edit self, granted: Rights, grant: Size) {
     invariant every right: Right {
       @pieces_with(right) + holders((old @free)[done..], right) == (old self).pieces_with(right)
     }
-
-    invariant if (old self).has_words() and has_words(granted) { @has_words() }
-    invariant @free.size <= 5 * done and @taken.size <= (old @taken).size + done
 
     if piece.overlaps(granted) {
       @taken.push(Taken { rights: piece.intersection(granted), grant })

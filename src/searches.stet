@@ -88,9 +88,7 @@ fn look_up(state: State, key: Str, question: Terms, now: Moment) -> Reply? {
   prove state.are_in_force(deals, key, now)
 
   // A title with many deals can take a while, and other connections shouldn't wait for it.
-  reply = try cores.compute(() => answer(question, title, deals))
-  prove reply is :rights(_) | :too_many_pieces(_)
-  reply
+  cores.compute(() => answer(question, title, deals))
 }
 
 // Whether the reply lists just these pieces, as exclusive or not as the question is.

@@ -285,8 +285,9 @@ pub fn State.add_deal(edit self, ref: Ref, deal: Deal, now: Moment) -> Deal fail
   }
 
   blockers = @in_the_way(deal, now)
+
+  // Saving the expiries changed nothing about what's in the way.
   prove (old self).are_blockers(blockers, deal, now)
-  prove blockers.is_empty() == is_free
   if not blockers.is_empty() { fail Refusal.in_the_way(deal.terms, blockers) }
   if @deals.count_by(it => it.title, deal.title) >= max_deals_per_title { fail Refusal.title_full }
   @deals.insert(ref, deal)

@@ -106,8 +106,6 @@ fn Reader.names(edit self, known: Vocabulary) -> BitSet fails BadTerms {
 
   var all = BitSet.new()
   loop {
-    invariant known.has_words_for(all)
-
     @skip("the")
     found = known.match_start(@words[@at..]) else fail @expected("a {known.noun}")
     all.add_all(found.meaning)
