@@ -94,7 +94,7 @@ piece's words are made from, but not that the words are right.
   signed or withdrawn from its deadline on, or be saved as expired before it. A contract can only be
   voided. A title is never changed or removed.
 
-**Contracts and offers**
+**Contracts and offers,** when the disk can save them
 - A deal with a new ref, for a title that has been added, is accepted if no contract or unexpired
   offer is in its way, unless the title has 1,000 deals that stand. It's saved with the title, buyer,
   terms and hold that were asked for. No other deal changes, except for offers whose time is up.
@@ -129,11 +129,11 @@ piece's words are made from, but not that the words are right.
 - Reading terms, writing them as words, and JSON. The whole server is compared with a plain model
   that lists rights one by one, and reads replies without the server's parser. It meets exceptions,
   groups, what's unlisted, perpetuity and grants in the middle of a period.
-- That each request reaches its command, that a title is found by its name, and that the reply to an
-  accepted deal says what was saved.
+- That each request reaches the store and its outcome is sent back, that a title is found by its name,
+  and that the reply to an accepted deal says what was saved.
 - That a search reads the latest saved state and reaches every title, that no piece is empty, and
   that a contract is named before an offer.
-- That `too_many_pieces` is only given past the limit of 20,000.
+- That `too_many_pieces` is only given when the pieces pass their limit.
 - Sign-in, that offers do expire, and that each open call hears its ending.
 - That confirmed changes survive crashes and power failures, and that clients who act at the same
   time agree on what happened.
