@@ -88,7 +88,11 @@ fn look_up(state: State, key: Str, question: Terms, now: Moment) -> Reply? {
   prove state.are_in_force(deals, key, now)
 
   // A title with many deals can take a while, and other connections shouldn't wait for it.
-  cores.compute(() => answer(question, title, deals))
+  reply = try cores.compute(() => answer(question, title, deals))
+
+  // What comes back from the helper thread is `answer`'s result.
+  prove reply is :rights(_) | :too_many_pieces(_)
+  reply
 }
 
 // Whether the reply lists just these pieces, as exclusive or not as the question is.
