@@ -294,3 +294,18 @@ test "on a full disk, searches see an expiry at once, and its call ends when it'
     expect ask("ann", []) == ["1 O1 expired"]
   })
 }
+
+test "a search doesn't show rights as free while a signature that beat the deadline is being saved" {
+  with_titles(() => {
+    expect ask("ann", [offer(1, "O1", dated, hold: 10s)]) == ["1 O1 open…"]
+    set_disk_fault(:slow(20s))
+    expect ask("ann", [by_ref(2, "sign", "O1")]) == []
+    wait(10s)
+    early = ask("bo", [search(1, dated, ["Dune"])])
+
+    set_disk_fault(:ok)
+    wait(30s)
+    expect ask("ann", []) == ["2 O1 signed", "1 O1 signed"]
+    expect early + ask("bo", []) == ["1 Dune [contract O1]…", "1 done"]
+  })
+}
