@@ -3,6 +3,7 @@ import json
 import tasks
 import server/scenarios {
   checkpoint, close, kill, move_clock, power_loss, send_sigterm, set_disk_fault, start, wait,
+  write_bytes,
 }
 import ./scenes { add_contract, ask, by_ref, offer, reconnect, search, send, with_titles }
 
@@ -195,12 +196,22 @@ test "whatever fails, a deal that's confirmed as ended never comes back" {
 
 // ## Expiry
 
-test "at the deadline, either the signature wins or a rival does, and everyone hears the same" {
+// Starts the server with Ann's offer O1 open, and waits until its deadline is this near.
+fn with_deadline_in(time_left: Duration, scene: fn()) {
   with_titles(() => {
     opened = send("ann", [offer(1, "O1", french_audio, hold: 60s)])
-    deadline = json.parse(opened[0]).at("expires").decode<Moment>()
-    early_by = each(50ms, 2ms, 1ms, 0ms, -50ms)
-    wait(deadline - Moment.from_ms(checkpoint().at) - early_by)
+    deadline = json.parse(opened[0]).at("expires").decode<Moment>() catch e {
+      panic("a bad reply: {e}")
+    }
+
+    wait(deadline - Moment.from_ms(checkpoint().at) - time_left)
+    scene()
+  })
+}
+
+test "at the deadline, either the signature wins or a rival does, and everyone hears the same" {
+  early_by = each(50ms, 2ms, 1ms, 0ms, -50ms)
+  with_deadline_in(early_by, () => {
     (ann, bo) = simulate(
       only: [],
       () => tasks.all(
@@ -307,5 +318,43 @@ test "a search doesn't show rights as free while a signature that beat the deadl
     wait(30s)
     expect ask("ann", []) == ["2 O1 signed", "1 O1 signed"]
     expect early + ask("bo", []) == ["1 Dune [contract O1]…", "1 done"]
+  })
+}
+
+test "however slow the disk is, a search near the deadline agrees with how the offer ends" {
+  (action, early_by, gap) = (each("sign", "withdraw"), each(200ms, 5ms, -5ms), each(10ms, 250ms))
+  with_deadline_in(early_by, () => {
+    set_disk_fault(:slow(each(1ms, 100ms, 5s)))
+    _ = write_bytes("ann", by_ref(2, action, "O1") + "\n", 0s)
+    wait(gap)
+    early = ask("bo", [search(1, dated, ["Dune"])])
+
+    set_disk_fault(:ok)
+    wait(20s)
+    shown = (early + ask("bo", []))[0]
+    is_signed = action == "sign" and early_by > 0ms
+    expect ask("ann", []).has("2 O1 signed") == is_signed
+    expect shown == (if is_signed { "1 Dune [contract O1]…" } else { "1 Dune free []…" })
+      or (shown == "1 Dune [offer O1]…" and gap < early_by)
+  })
+}
+
+test "however the disk fails, an offer whose rights were shown as free is never a contract" {
+  with_deadline_in(200ms, () => {
+    set_disk_fault(each(:slow(3s), :error, :full))
+    _ = write_bytes("ann", by_ref(2, "sign", "O1") + "\n", 0s)
+    wait(250ms)
+    early = ask("bo", [search(1, dated, ["Dune"])])
+    wait(10s)
+    shown = early + ask("bo", [])
+    expect shown is [_, "1 done"]
+
+    if each(true, false) { kill() } else { power_loss() }
+    set_disk_fault(:ok)
+    start([])
+    reconnect("bo")
+    if shown[0] == "1 Dune free []…" {
+      expect ask("bo", [by_ref(1, "sign", "O1")]) == ["1 wrong_status"]
+    }
   })
 }
