@@ -35,8 +35,9 @@
   after it. Titles come in the order listed, or else in the order of their lower-case names' bytes.
 - A right that several non-exclusive deals hold is put down to one of them, and to a contract before
   an offer. A refusal lists them all.
-- A search shows an offer's rights as free from its deadline on. Its call ends once the expiry is
-  saved, which a full disk can delay.
+- A search shows an offer's rights as free from its deadline on. It first waits for any change that's
+  still being saved, which may be that offer's signature, and shows them as taken if a failing disk
+  can't say. The offer's call ends once the expiry is saved, which a full disk can delay.
 - A client that closes only its sending side still gets the rest of its searches, but not the endings
   of its offers.
 - A client that has signed in may stay silent for any time. Otherwise it has a minute, as it has to

@@ -79,6 +79,12 @@ pub fn act(ref: Ref, action: Action) -> Deal {
   deal
 }
 
+// Waits until every change so far is on disk, and returns the time that they reach to, or none if
+// they may not be. It writes nothing, so it works on a full disk.
+pub fn wait_for_saves() -> Moment? {
+  database.change(rules.no_caller(), (_, tx) => some(tx.now)) catch _ { none }
+}
+
 // Saves each offer's expiry when its time comes, which ends its calls. It runs until it's canceled.
 pub fn expire_offers() {
   jobs.when_due(

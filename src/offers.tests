@@ -358,3 +358,17 @@ test "however the disk fails, an offer whose rights were shown as free is never 
     }
   })
 }
+
+test "an offer that may have been signed keeps its rights past its deadline, until the disk can say" {
+  with_deadline_in(1s, () => {
+    set_disk_fault(:error)
+    expect ask("ann", [by_ref(2, "sign", "O1")]) == ["2 maybe_saved"]
+    wait(1s)
+    expect ask("bo", [search(1, dated, ["Dune"])]) == ["1 Dune [offer O1]…", "1 done"]
+
+    set_disk_fault(:ok)
+    wait(2m)
+    expect ask("ann", []) == ["1 O1 expired"]
+    expect ask("bo", [search(1, dated, ["Dune"])]) == ["1 Dune free []…", "1 done"]
+  })
+}

@@ -3,6 +3,7 @@
 import cores
 import time
 import ./answers { Answer }
+import ./commands
 import ./deals { Deal, Ref }
 import ./replies { Holder, Reply, TitleRights }
 import ./requests { SearchRequest }
@@ -15,6 +16,8 @@ import ./wording
 // Contracts that cut across each other in every direction multiply the pieces, so this bounds the
 // time and memory that one title takes.
 const max_pieces = 20_000
+
+const before_any_deadline: Moment = Moment.epoch()
 
 // The keys of the titles that are still to come.
 type Remaining = all(after: Text?) | listed(Deque<Text>)
@@ -46,17 +49,32 @@ fn Remaining.next(edit self, state: State) -> Text? {
 // Returns the answer for the next title, or else `:done`. It returns none if the task was canceled.
 pub fn Search.next_reply(edit self) -> Reply? {
   // It's the search's own question that's answered, as of now, and that answer is what's returned.
-  claim before look_up(_, _, question, now) {
-    identical(question, old @question) and last Clock.now returned now
+  claim before look_up(_, key, question, now) {
+    identical(question, old @question)
+      and ((last now_unless_expiry_due(key) returned some(now))
+        or (last commands.wait_for_saves returned saved
+          and now == (saved else before_any_deadline)))
   }
 
   claim result is some(:done(_))
     or any look_up(_, _, _, _) returned reply { identical(reply, result) }
 
-  state = database.state()
-  key = @remaining.next(state) else return Reply.done(replies.Done { titles: @answered })
+  key = @remaining.next(database.state()) else return Reply.done(replies.Done { titles: @answered })
   @answered += 1
-  look_up(state, key, @question, Clock.now())
+
+  // An offer that's past its deadline may have a signature that's still on its way to the disk. If
+  // the disk can't say, the offer keeps its rights.
+  now = now_unless_expiry_due(key) else commands.wait_for_saves() else before_any_deadline
+  look_up(database.state(), key, @question, now)
+}
+
+fn now_unless_expiry_due(key: Str) -> Moment? {
+  claim last Clock.now returned now
+    and last State.has_expiry_due(_, key, now) returned is_due
+    and if is_due { result is none } else { result == now }
+
+  now = Clock.now()
+  if database.state().has_expiry_due(key, now) { none } else { now }
 }
 
 // Answers the question for one title. It returns none if the task was canceled.

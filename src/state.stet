@@ -202,6 +202,18 @@ pub fn State.deals_in_force(self, title: Str, now: Moment) -> List<(Ref, Deal)> 
   found
 }
 
+// Whether the title has an offer whose expiry is due and hasn't been saved yet.
+pub fn State.has_expiry_due(self, title: Str, now: Moment) -> Bool {
+  claim result == any ref: Ref {
+    @deals.row(ref) is some(saved)
+      and saved.title == title
+      and saved.status is :open(expires)
+      and now >= expires
+  }
+
+  @deals_on(title).any(((_, deal)) => deal.status.as_of(now) is :expired)
+}
+
 // Whether no saved deal is in the way of these terms.
 pub spec fn State.is_free(self, title: Str, wanted: Terms, now: Moment) -> Bool {
   every ref: Ref {
