@@ -68,6 +68,14 @@ test "an ending can be repeated, but not changed" {
   })
 }
 
+test "a signature that's sent again on a full disk is confirmed" {
+  with_offer(() => {
+    expect ask("bo", [by_ref(1, "sign", "O1")]) == ["1 O1 signed"]
+    set_disk_fault(:full, optional: true)
+    expect ask("bo", [by_ref(1, "sign", "O1")]) == ["1 O1 signed"]
+  })
+}
+
 test "an offer's ref can be sent as a contract only once it's signed" {
   with_offer(() => {
     expect ask("bo", [
