@@ -317,9 +317,11 @@ pub fn State.act(edit self, ref: Ref, action: Action, now: Moment) -> Deal fails
       and saved.status == was.status.after(action, now)
   }
 
-  var deal = @deal(ref)
-  deal.status = deal.status.after(action, now)
-  @deals.put(ref, deal)
+  earlier = @deal(ref)
+  deal = Deal { ..earlier, status: earlier.status.after(action, now) }
+
+  // A repeat writes nothing, so that it's confirmed even on a full disk.
+  if deal.status != earlier.status { @deals.put(ref, deal) }
   deal
 }
 
