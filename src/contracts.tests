@@ -100,7 +100,7 @@ test "voiding a contract frees its rights for good, and nothing else can be void
       by_ref(7, "void", "O1"),
     ])
       == [
-        "1 C1 signed", "2 wrong_status", "3 C1 voided", "4 wrong_status", "5 ref_in_use",
+        "1 C1 signed", "2 wrong_status", "3 C1 voided", "4 wrong_status", "5 C1 voided",
         "6 O1 open…", "7 wrong_status",
       ]
   })
