@@ -87,3 +87,17 @@ pub fn Status.after(self, action: Action, now: Moment) -> Status {
 
   if applies { action.goal() } else { current }
 }
+
+// An offer or a contract is a repeat of the deal that it made, whatever becomes of that deal.
+pub proof fn a_request_can_always_be_sent_again(
+  request: Deal,
+  saved: Deal,
+  action: Action,
+  now: Moment,
+) {
+  claim if request.status is :open(_) | :signed { request.is_repeat_of(request) }
+  claim if request.is_repeat_of(saved) {
+    request.is_repeat_of(Deal { ..saved, status: saved.status.after(action, now) })
+      and request.is_repeat_of(Deal { ..saved, status: saved.status.as_of(now) })
+  }
+}
