@@ -49,8 +49,9 @@ interleaved. Here `>` is sent and `<` is received:
 | `cancel` | `call`, the id of an open call | `canceled` for that call, and `ok`. An offer stays open. |
 
 A deal's `status` is `open`, `signed`, `withdrawn`, `expired` or `voided`. Its `ref` is the agency's
-own, and makes any request safe to send again after a lost reply. Sending an offer again, or
-following it, resumes its call on a new connection.
+own, and makes any request safe to send again after a lost reply. A contract or an offer that's sent
+again gets the deal as it is now, so check its `status`. Sending an offer again, or following it,
+resumes its call on a new connection.
 
 A call can also end with an `error`, which has a `message` and one of these as its `code`:
 `bad_request`, `bad_terms`, `unknown_title`, `unknown_ref`, `ref_in_use`, `wrong_status`,
@@ -101,7 +102,8 @@ piece's words are made from, but not that the words are right.
 - If any are in its way, it's refused. The refusal names each of them once and no others, each with
   exactly the wanted rights that it holds.
 - A ref that has been used is accepted again for the same title, buyer and terms, and for no others.
-  An offer's ref is accepted as a contract only while it's signed.
+  That still holds once its deal has ended, and doesn't bring the deal back. An offer's ref is accepted
+  as a contract only if the offer has been signed.
 - Signing or withdrawing an open offer before its deadline takes effect, and so does voiding a
   contract. Each is confirmed only if the deal is left with that status.
 

@@ -48,13 +48,13 @@ pub spec fn Deal.is_in_the_way(self, title: Str, wanted: Terms, now: Moment) -> 
     and any right: Right { @terms.rights.has(right) and wanted.rights.has(right) }
 }
 
-// Whether both are the same request, as when the app sends one again after a lost reply. An offer
-// may have ended since, but an offer's ref can't be sent as a contract until it's signed.
+// Whether both are the same request, as when the app sends one again after a lost reply. The deal
+// may have ended since, but an offer's ref can't be sent as a contract unless it has been signed.
 pub fn Deal.is_repeat_of(self, earlier: Deal) -> Bool {
   @title == earlier.title
     and @buyer == earlier.buyer
     and @terms == earlier.terms
-    and (@status is :open(_) or earlier.status is :signed)
+    and (@status is :open(_) or earlier.status is :signed | :voided)
 }
 
 pub table Action.goal(self) -> Status {

@@ -59,7 +59,7 @@ fn Model.blockers(self, new: Row) -> List<Row> {
 fn Model.add(edit self, new: Row) -> Text {
   if @row(new.ref) is some(known) {
     is_repeat = (known.title, known.block) == (new.title, new.block)
-      and (new.status == "open" or known.status == "signed")
+      and (new.status == "open" or known.status is "signed" | "voided")
     return if is_repeat { known.reply() } else { "ref_in_use" }
   }
 

@@ -275,7 +275,7 @@ pub fn State.add_deal(edit self, ref: Ref, deal: Deal, now: Moment) -> Deal fail
     is_same = deal.title == earlier.title
       and deal.buyer == earlier.buyer
       and deal.terms == earlier.terms
-      and (deal.status is :open(_) or earlier.status is :signed)
+      and (deal.status is :open(_) or earlier.status is :signed | :voided)
     if is_same { succeeds } else { fails Refusal.ref_in_use }
   }
 
