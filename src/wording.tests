@@ -43,6 +43,11 @@ test "a period includes its first and last days" {
   expect period("for one month from 2027-01-28") == "from 2027-01-28 through 2027-02-27"
 }
 
+test "a period can end on the calendar's last day" {
+  expect period("from 9999 for one year") == period("from 9999 through 9999")
+  expect period("from 9999-01-02 for one year") == "the period ends after 9999"
+}
+
 test "a bad period is refused" {
   expect period("from 2030 through 2029") == "the period ends before it starts"
   expect period("for 9999 years") == "the period ends after 9999"
