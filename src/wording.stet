@@ -184,6 +184,22 @@ fn parse_count(word: Str) -> Count? {
 // A period ends on the day before its anniversary. If that month is too short to have one, as when
 // it starts on February 29, it ends with the month.
 fn last_day_of(first: Date, months: Int) -> Date? {
+  proved require months >= 1
+
+  // It's refused only if it would reach into the year 10000.
+  claim (result is none) == is_before_anniversary(10_000, 1, 1, first, months)
+  claim if result is some(last) {
+    every date: Date {
+      (date <= last) == is_before_anniversary(date.year, date.month, date.day, first, months)
+    }
+  }
+
   anniversary = try first.plus_months(months)
   if anniversary.day < first.day { anniversary } else { anniversary.plus_days(-1) }
+}
+
+// Whether this day comes before the one that's so many months after `first`, which needn't exist.
+spec fn is_before_anniversary(year: Int, month: Int, day: Int, first: Date, months: Int) -> Bool {
+  months_since = 12 * (year - first.year) + month - first.month
+  months_since < months or (months_since == months and day < first.day)
 }
