@@ -120,7 +120,8 @@ fn Reader.names(edit self, known: Vocabulary) -> BitSet fails BadTerms {
 
 // ## Periods
 
-type End = after_months(Int) | on(Date)
+type Months = Int where it >= 1
+type End = after_months(Months) | on(Date)
 
 // Returns the first day and the last.
 fn Reader.period(edit self, default_start: Date?) -> (Date, Date) fails BadTerms {
@@ -183,9 +184,7 @@ fn parse_count(word: Str) -> Count? {
 
 // A period ends on the day before its anniversary. If that month is too short to have one, as when
 // it starts on February 29, it ends with the month.
-fn last_day_of(first: Date, months: Int) -> Date? {
-  proved require months >= 1
-
+fn last_day_of(first: Date, months: Months) -> Date? {
   // It's refused only if it would reach into the year 10000.
   claim (result is none) == is_before_anniversary(10_000, 1, 1, first, months)
   claim if result is some(last) {
@@ -194,8 +193,9 @@ fn last_day_of(first: Date, months: Int) -> Date? {
     }
   }
 
-  anniversary = try first.plus_months(months)
-  if anniversary.day < first.day { anniversary } else { anniversary.plus_days(-1) }
+  // `with_day` stops at the month's end.
+  if first.day == 1 { return (try first.plus_months(months - 1)).with_day(31) }
+  (try first.plus_months(months)).with_day(first.day - 1)
 }
 
 // Whether this day comes before the one that's so many months after `first`, which needn't exist.
