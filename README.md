@@ -83,9 +83,13 @@ offers. If cutting up a title's answer gives over 20,000 pieces, that title gets
 place of `rights`, and needs a narrower question.
 
 ## What's proved
-The proofs take the store's and the bit sets' libraries at their word. They start from terms that
-have been read, and stop at the reply, before it's written as JSON. They show which rights each
-piece's words are made from, but not that the words are right.
+The proofs take the libraries for the store, bit sets, dates and tokens at their word. They start
+from terms that have been read, and stop at the reply, before it's written as JSON. They show which
+rights each piece's words are made from, but not that the words are right.
+
+**Calls**
+- No request is run for a client until it has sent a valid token.
+- A call only signs, withdraws or voids a deal if it asked for that action on that ref.
 
 **Every change to what's saved**
 - Nothing is sold twice: starting from an empty store, no two contracts or open offers for a title
@@ -116,6 +120,10 @@ piece's words are made from, but not that the words are right.
 - A title never gets `too_many_pieces` if six deals or fewer are in the question's way. With more,
   the proof doesn't say when it does.
 
+**Periods**
+- Once its start and length have been read, a period of years or months ends on the last day before
+  its anniversary. It's too long only if it would reach into the year 10000.
+
 **What's unlisted**
 - Terms that are read have all of the unlisted languages or none of them, and likewise for formats
   and territories. Starting from an empty store, so does every saved deal, every piece of an answer
@@ -131,11 +139,12 @@ piece's words are made from, but not that the words are right.
 - Reading terms, writing them as words, and JSON. The whole server is compared with a plain model
   that lists rights one by one, and reads replies without the server's parser. It meets exceptions,
   groups, what's unlisted, perpetuity and grants in the middle of a period.
-- That each request reaches the store and its outcome is sent back, that a title is found by its name,
-  and that the reply to an accepted deal says what was saved.
+- That each request reaches the store with the right time, that its outcome is sent back, and which
+  spellings are the same title.
 - That a search reads the latest saved state and reaches every title, that no piece is empty, and
   that a contract is named before an offer.
+- That an offer which is signed in time is never shown as free while its signature is being saved.
 - That `too_many_pieces` is only given when the pieces pass their limit.
-- Sign-in, that offers do expire, and that each open call hears its ending.
+- That a valid token is accepted, that offers do expire, and that each open call hears its ending.
 - That confirmed changes survive crashes and power failures, and that clients who act at the same
   time agree on what happened.

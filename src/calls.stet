@@ -55,6 +55,15 @@ pub fn Calls.start(edit self, id: CallId, line: [u8]) -> Text {
 }
 
 fn Calls.run(edit self, id: CallId, request: Request) -> Text {
+  // A deal is only signed, withdrawn or voided by a request for just that.
+  claim before commands.act(ref, action) {
+    match (request, action) {
+      (:sign(asked), :sign) | (:withdraw(asked), :withdraw) | (:void(asked), :void) =>
+        asked.ref == ref
+      else => false
+    }
+  }
+
   match request {
     :add_title(new) => replies.last_line(id, replies.title(commands.add_title(new.title)))
     :add_contract(contract) => @report(id, contract.ref, commands.add_contract(contract, @staff))

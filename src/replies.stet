@@ -39,6 +39,12 @@ pub data DealReply {
 }
 
 pub fn deal(ref: Ref, book: Title, saved: Deal) -> Reply {
+  claim result is :deal(reply)
+    and (reply.ref, reply.title, reply.buyer, reply.staff)
+      == (ref, book.name, saved.buyer, saved.staff)
+    and wording.says(reply.terms, saved.terms)
+    and (reply.status, reply.expires) == (saved.status.word(), saved.status.deadline())
+
   :deal(DealReply {
     ref,
     title: book.name,

@@ -26,6 +26,12 @@ pub type Search { question: Terms, remaining: Remaining, answered: Size = 0 }
   claim has_words(@question.rights)
 
 pub fn start(request: SearchRequest) -> Search {
+  claim if succeeds {
+    last Clock.now returned now
+      and wording.parse(request.terms, time.date(now)) returns asked
+      and identical(result.question, asked)
+  }
+
   question = wording.parse(request.terms, default_start: time.date(Clock.now()))
   names = request.titles else return Search { question, remaining: :all(none) }
 
@@ -56,6 +62,7 @@ pub fn Search.next_reply(edit self) -> Reply? {
           and now == (saved else before_any_deadline)))
   }
 
+  claim identical(@question, old @question)
   claim result is some(:done(_))
     or any look_up(_, _, _, _) returned reply { identical(reply, result) }
 

@@ -142,6 +142,9 @@ pub fn State.title(self, key: Str) -> Title {
 // Returns a title's key. An unknown title is refused, or a misspelled one would seem to be all
 // free.
 pub fn State.find_title(self, name: Str) -> Text fails Refusal {
+  claim succeeds == (@titles.row(title_key(name)) is not none)
+  claim if succeeds { result == title_key(name) }
+
   key = title_key(name)
   if not @titles.has(key) { fail Refusal.unknown_title(name) }
   key

@@ -21,7 +21,9 @@ pub const options: listener.Options = listener.Options {
 
 pub fn handle_connection(edit connection: listener.Connection, tokens: config.Tokens) {
   // No request is read, let alone run, for a client without a valid token.
-  claim before serve_calls(_, _) { sign_in returned some(_) }
+  claim before serve_calls(_, name) {
+    any sign_in(_, known) returned some(owner) { identical(known, tokens) and owner == name }
+  }
 
   staff = sign_in(edit connection, tokens)
     else return connection.send(replies.closing_line(:not_signed_in))
@@ -33,6 +35,14 @@ pub fn handle_connection(edit connection: listener.Connection, tokens: config.To
 
 // Returns the name of the member of staff whose token the client sent.
 fn sign_in(edit connection: listener.Connection, tokens: config.Tokens) -> Text? {
+  claim if succeeds and result is some(name) {
+    any auth_throttle.verify_token_text(_, token, known) returned :valid(owner) {
+      identical(known, tokens)
+        and owner == name
+        and any requests.parse_sign_in(_) returned some(sent) { sent.token == token }
+    }
+  }
+
   connection.mark_idle()
   call = try requests.parse_sign_in(connection.read_line(max_sign_in_size))
   :valid(staff) =
