@@ -7,6 +7,16 @@
   license's rights left out.
 - **Does an offer end when its connection drops?** SPEC.md lists only signing, withdrawal and expiry,
   so here it doesn't. It keeps its rights through a dropped connection or a restart.
+- **Should a book be known by an id, and not by its title?** SPEC.md doesn't say, and here it's the
+  title. So two books with one title share their rights. And if "Ender's Game" is added again with a
+  curly apostrophe, a doubled space or an invisible character, it's a second book whose rights can all
+  be sold again. The agency's own id for each book would settle both.
+- **Is "worldwide except the EU, and Ireland" meant to include Ireland?** Here every name after
+  "except" is left out, so Ireland stays free, and only the reply's terms show that. The alternative
+  is to refuse such terms, along with a harmless "except the EU and Ireland".
+- **May a title's answer be refused as too large?** SPEC.md has no limit. Here it's 20,000 pieces,
+  which nine deals can pass if each takes a different scatter of half the languages and territories.
+  The alternative is to send one title's answer in several replies.
 
 ## Rules that must always hold
 1. Nothing is sold twice. Two contracts or open offers for a title never share a right if either is
@@ -23,10 +33,13 @@
 ## Other rules
 - Any member of staff may see, sign, withdraw or void any deal. A deal records only who first sent it.
 - A title has to be added before it's used, so that a misspelled one never seems to be all free.
-- Titles are the same if they differ only in case, and are never renamed or removed. Refs and buyers
+- Titles are the same if they differ only in case, and are never renamed or removed. Case follows
+  Unicode's default rules, so "Maße" is "Masse", and the Turkish "IŞIK" isn't "Işık". Refs and buyers
   are compared exactly.
 - A ref is never reused, even after its deal ends. A refused request doesn't use up its ref.
 - A repeated offer keeps its first deadline and start. A hold can't be extended.
+- A connection's other calls wait while its change is saved. A signature counts from when its turn
+  comes, so on a slow disk one that was sent in time can be too late.
 - Terms are exclusive unless they say otherwise. A non-exclusive question is only blocked by
   exclusive deals.
 - An exception has to be part of the list before it, so "the EU except Norway" is refused.
@@ -41,4 +54,4 @@
 - A client that closes only its sending side still gets the rest of its searches, but not the endings
   of its offers.
 - A client that has signed in may stay silent for any time. Otherwise it has a minute, as it has to
-  finish a line.
+  finish a line. One that reads nothing for a minute while its replies are backed up is disconnected.

@@ -59,6 +59,9 @@ A call can also end with an `error`, which has a `message` and one of these as i
 sends `closing` if it can, whose `reason` is `not_signed_in`, `not_a_call`, `id_in_use`, `too_long`,
 `timed_out`, `full` or `shutdown`.
 
+`not_saved` only says that this call changed nothing, and not whether an earlier one did. So after a
+lost reply or `maybe_saved`, send the request again until the reply is neither of those errors.
+
 ### Terms
 
     [non-exclusive] LANGUAGES FORMATS, TERRITORIES, PERIOD
