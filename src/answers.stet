@@ -81,6 +81,8 @@ pub fn split(question: Terms, grants: [Terms], max_pieces: Size) -> Answer? {
     if grant.clashes_with(question) { answer.subtract(grant.rights, position) }
     spec so_far = clashes(question, grants[..position + 1])
     proof power_grows_with_exponent(5, so_far + 1, clashes(question, grants) + 1)
+
+    // So the limit is only passed here if the bound for all of the grants passes it too.
     prove answer.free.size + answer.taken.size <= most_pieces(so_far)
     if answer.free.size + answer.taken.size > max_pieces { return none }
   }
