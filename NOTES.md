@@ -1,26 +1,11 @@
 # Notes
 
 ## Open questions
-- **Can an exclusive grant overlap a non-exclusive one?** SPEC.md only rules out two exclusive ones.
-  Here it can't, whichever came first, since the exclusive buyer wouldn't get what they paid for. So
-  an old exclusive contract that was sold "subject to" an earlier license has to be sent with that
-  license's rights left out.
-- **Does an offer end when its connection drops?** SPEC.md lists only signing, withdrawal and expiry,
-  so here it doesn't. It keeps its rights through a dropped connection or a restart.
-- **Should a book be known by an id, and not by its title?** SPEC.md doesn't say, and here it's the
-  title. So two books with one title share their rights. And if "Ender's Game" is added again with a
-  curly apostrophe, a doubled space or an invisible character, it's a second book whose rights can all
-  be sold again. The agency's own id for each book would settle both.
-- **Is "worldwide except the EU, and Ireland" meant to include Ireland?** Here every name after
-  "except" is left out, so Ireland stays free, and only the reply's terms show that. The alternative
-  is to refuse such terms, along with a harmless "except the EU and Ireland".
-- **May a title's answer be refused as too large?** SPEC.md has no limit. Here it's 20,000 pieces,
-  which nine deals can pass if each takes a different scatter of half the languages and territories.
-  The alternative is to send one title's answer in several replies.
+None.
 
 ## Rules that must always hold
 1. Nothing is sold twice. Two contracts or open offers for a title never share a right if either is
-   exclusive.
+   exclusive, whichever came first.
 2. The free and taken pieces of an answer cover the question exactly, with no overlap.
 3. What's shown as free can be sold, and what's shown as taken is held by the deal that it names.
 4. A refusal names the contracts and open offers that stand in the way, and no others.
@@ -36,12 +21,15 @@
 - Titles are the same if they differ only in case, and are never renamed or removed. Case follows
   Unicode's default rules, so "Maße" is "Masse", and the Turkish "IŞIK" isn't "Işık". Refs and buyers
   are compared exactly.
+- An offer outlasts its connection, and a restart.
 - A ref is never reused, even after its deal ends. A refused request doesn't use up its ref.
 - A repeated offer keeps its first deadline and start. A hold can't be extended.
 - A connection's other calls wait while its change is saved. A signature counts from when its turn
   comes, so on a slow disk one that was sent in time can be too late.
 - Terms are exclusive unless they say otherwise. A non-exclusive question is only blocked by
   exclusive deals.
+- An old exclusive contract that was sold "subject to" an earlier license has to be sent with that
+  license's rights left out.
 - An exception has to be part of the list before it, so "the EU except Norway" is refused.
 - A period that starts on a day that its last month lacks, such as February 29, ends with that month.
 - A search answers for each title as it is when its turn comes, so it may see calls that were sent

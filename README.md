@@ -62,6 +62,10 @@ sends `closing` if it can, whose `reason` is `not_signed_in`, `not_a_call`, `id_
 `not_saved` only says that this call changed nothing, and not whether an earlier one did. So after a
 lost reply or `maybe_saved`, send the request again until the reply is neither of those errors.
 
+### Titles
+A book is known by its title, and has no id. To keep two books with one title apart, add the author,
+as in "Emma (Austen)".
+
 ### Terms
 
     [non-exclusive] LANGUAGES FORMATS, TERRITORIES, PERIOD
