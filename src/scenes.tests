@@ -4,9 +4,14 @@ import json
 import server/scenarios { close, write_bytes }
 import ./main
 
-pub fn with_server(scene: fn()) {
+pub fn with_server(scene: fn()) { with_data([], scene) }
+
+// Starts the server with these files in its data folder.
+pub fn with_data(saved: [(Str, [u8])], scene: fn()) {
+  paths = saved.map(file => "data/{file.0}")
+  files = List.filled_by(saved.size, i => (paths[i][..], saved[i].1))
   tokens = "TOKENS=ann:{token_of("ann")},bo:{token_of("bo")}"
-  scenarios.run(main.main, settings: ["--listen", "127.0.0.1:8090", tokens], () => {
+  scenarios.run(main.main, settings: ["--listen", "127.0.0.1:8090", tokens], files: files, () => {
     connect("ann")
     connect("bo")
     scene()

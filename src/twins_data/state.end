@@ -1,0 +1,2 @@
+
+2950166434 2162 10 2 1583
