@@ -4,6 +4,7 @@ import json
 import random
 import server/scenarios { move_clock, power_loss, start, wait }
 import ./scenes { add_contract, ask, brief, by_ref, offer, reconnect, search, send, with_titles }
+import ./typing { draw, retyped }
 import ./world { Block, Right, Scope }
 
 type Ref = a | b | c | d | e | f | g | h | i | j
@@ -133,10 +134,12 @@ fn reply_to(id: Int, request: Text) -> Text {
 }
 
 fn Run.add(edit self, id: Int, kind: Kind, new: Row, take terms: Text) {
+  var rng = random.new(id)
+  title = retyped(new.title.name, edit rng)
   line = reply_to(id, match kind {
-    :contract => add_contract(id, new.ref.name, terms, new.title.name)
-    :offer => offer(id, new.ref.name, terms, new.title.name, 1000h)
-    :brief_offer => offer(id, new.ref.name, terms, new.title.name, 1h)
+    :contract => add_contract(id, new.ref.name, terms, title)
+    :offer => offer(id, new.ref.name, terms, title, 1000h)
+    :brief_offer => offer(id, new.ref.name, terms, title, 1h)
   })
 
   expect brief(line) == "{id} {@model.add(new)}"
@@ -223,10 +226,6 @@ test "the server agrees with a plain model over longer runs" with scenarios {
   set_time_limit(120s)
   var rng = random.new(each(0..24))
   compare(List.filled_by(40, _ => (draw_step(edit rng), draw_scope(edit rng))))
-}
-
-fn draw<T: Copy>(edit rng: random.Rng, choices: [T]) -> T {
-  rng.choice(choices) else panic("there's a choice")
 }
 
 fn draw_scope(edit rng: random.Rng) -> Scope {

@@ -1,9 +1,12 @@
 // Scenes about which spellings are the same title.
 import json
+import random
+import tasks
 import server/scenarios { power_loss, start }
 import ./scenes {
   add_contract, add_title, ask, by_ref, offer, reconnect, search, send, with_data, with_server,
 }
+import ./typing { retyped }
 
 with scenarios
 
@@ -107,6 +110,76 @@ test "refs and buyers are compared exactly" {
       by_ref(1, "follow", "C1\u{200b}"),
       add_contract(2, "C1", terms, "Ender's Game").replace("Lizzie", "Liz\u{ad}zie"),
     ]) == ["1 unknown_ref", "2 ref_in_use"]
+  })
+}
+
+// No two of these are the same title, though many are close.
+const books: List<Text> = [
+  "Ender's Game",
+  "Enders Game",
+  "Ender'sGame",
+  `Ender"s Game`,
+  "Ender''s Game",
+  "Catch-22",
+  "Catch 22",
+  "Catch--22",
+  "Catch - 22",
+  "Catch22",
+  "Wait",
+  "Wait.",
+  "Wait...",
+  "Wait....",
+  "Wait . . .",
+  `"Émile"`,
+  "Émile",
+  "Emile",
+  "Die Maße",
+  "Gee ŉ Kans",
+  "Việt Nam",
+  "三体",
+]
+
+test "however books are typed, each is one title, and every call finds its deals" (seed: Int) {
+  var rng = random.new(seed)
+  with_server(() => {
+    chosen = rng.sample(books, 8)
+    first_typed = chosen.map(book => retyped(book, edit rng))
+    for i, title in first_typed {
+      expect added(title) == title
+      expect ask("ann", [add_contract(1, "C{i}", terms, title)]) == ["1 C{i} signed"]
+    }
+
+    for i, book in chosen {
+      expect added(retyped(book, edit rng)) == first_typed[i]
+      expect ask("bo", [
+        add_contract(1, "C{i}", terms, retyped(book, edit rng)),
+        add_contract(2, "rival", terms, retyped(book, edit rng)),
+        offer(3, "rival", terms, retyped(book, edit rng)),
+        search(4, terms, [retyped(book, edit rng), retyped(book, edit rng)]),
+      ])
+        == [
+          "1 C{i} signed",
+          "2 refused by contract C{i}",
+          "3 refused by contract C{i}",
+          "4 {first_typed[i]} [contract C{i}]…",
+          "4 done",
+        ]
+    }
+
+    expect send("bo", [search(1, terms)]).last() == `{"type":"done","id":1,"titles":8}`
+  })
+}
+
+test "two spellings that are added at once are one book, which is sold once" {
+  with_server(() => {
+    replies = simulate(only: [], () => {
+      tasks.map([("ann", "Catch-22"), ("bo", "Catch–22")], ((staff, title)) => {
+        ask(staff, [add_title(1, title), add_contract(2, staff, terms, title)])
+      })
+    })
+
+    expect replies == [["1 title", "2 ann signed"], ["1 title", "2 refused by contract ann"]]
+      or replies == [["1 title", "2 refused by contract bo"], ["1 title", "2 bo signed"]]
   })
 }
 
