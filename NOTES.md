@@ -14,13 +14,16 @@ None.
 6. What the server has confirmed isn't lost or altered, even by a crash or a power failure.
 7. A question, a deal or a piece has all of the unlisted languages or none of them, and the same goes
    for formats and territories. There are no words for just some of them.
+8. Typing a title in any of the ways that README.md lists never makes a second book, or hides a deal
+   on the first.
+9. Every title and deal that's already saved can still be reached, and that includes twins.
 
 ## Other rules
 - Any member of staff may see, sign, withdraw or void any deal. A deal records only who first sent it.
 - A title has to be added before it's used, so that a misspelled one never seems to be all free.
-- Titles are the same if they differ only in case, and are never renamed or removed. Case follows
-  Unicode's default rules, so "Maße" is "Masse", and the Turkish "IŞIK" isn't "Işık". Refs and buyers
-  are compared exactly.
+- Titles are never renamed or removed. Case follows Unicode's default rules, so "Maße" is "Masse", and
+  the Turkish "IŞIK" isn't "Işık". Refs and buyers are compared exactly.
+- All titles of which nothing is left look alike. So if old data has just one, any of them finds it.
 - An offer outlasts its connection, and a restart.
 - A ref is never reused, even after its deal ends. A refused request doesn't use up its ref.
 - A repeated offer keeps its first deadline and start. A hold can't be extended.

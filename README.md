@@ -66,6 +66,21 @@ lost reply or `maybe_saved`, send the request again until the reply is neither o
 A book is known by its title, and has no id. To keep two books with one title apart, add the author,
 as in "Emma (Austen)".
 
+Wherever a call takes a title, two spellings are the same title if they differ only in case, in how an
+accent was typed, or in these:
+- ‘ ’ and ʼ (U+02BC) count as ', and “ ” „ count as ".
+- U+2010 to U+2015 and U+2212 count as -, and … counts as three full stops.
+- U+00AD, U+200B to U+200D, U+2060 and U+FEFF count as nothing.
+- Then any run of spaces, of any kind, counts as one space, and as nothing at either end.
+
+Replies give the title as it was first added. A title of which nothing is left gets `bad_request`,
+unless it's already saved. So does one that's sent with a space at either end, or a control character.
+
+Data from an earlier version may have twins, such as "Ender's Game" and "Ender’s Game". They stay
+separate titles, each with its own deals, so a deal on one doesn't stop a sale on the other. Each is
+found by its own spelling, in any case and however its accents are typed. Any other spelling that
+fits more than one of them gets `bad_request`, with a message that names them.
+
 ### Terms
 
     [non-exclusive] LANGUAGES FORMATS, TERRITORIES, PERIOD

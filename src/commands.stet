@@ -3,7 +3,7 @@ import time
 import server/jobs
 import server/rules
 import ./deals { Action, Deal, Ref, Status }
-import ./names { Name, title_key }
+import ./names { Name }
 import ./requests { AddContract, Offer }
 import ./state { database, Refusal, State, Title }
 import ./wording
@@ -14,9 +14,9 @@ pub fn add_title(name: Name) -> Title {
 
 pub fn add_contract(request: AddContract, staff: Str) -> Deal {
   // The deal that goes to the store is the one that was asked for, and it's the store that answers.
-  claim before State.add_deal(_, ref, deal, _) {
+  claim before State.add_deal(state, ref, deal, _) {
     ref == request.ref
-      and deal.title == title_key(request.title)
+      and state.is_called(deal.title, request.title)
       and deal.buyer == request.buyer
       and deal.staff == staff
       and deal.status is :signed
@@ -41,7 +41,7 @@ pub fn offer(request: Offer, staff: Str) -> Deal {
   // As for a contract, and it's held for as long as was asked.
   claim before State.add_deal(state, ref, deal, now) {
     ref == request.ref
-      and deal.title == title_key(request.title)
+      and state.is_called(deal.title, request.title)
       and deal.buyer == request.buyer
       and deal.staff == staff
       and deal.status == Status.open(now + Duration.from_seconds(request.hold_seconds))

@@ -103,6 +103,11 @@ pub fn refusal(reason: Refusal) -> Reply {
   match reason {
     :in_the_way(wanted, blockers) => refused(wanted, blockers)
     :unknown_title(name) => error(:unknown_title, "there's no title called \"{name}\"")
+    :blank_title => error(:bad_request, "a title needs more than spaces and invisible characters")
+    :unclear_title(twins) => {
+      names = twins.map(twin => "\"{twin.name}\"")
+      error(:bad_request, "this title could be {names.join(" or ")}, so spell it as it was added")
+    }
     :unknown_ref => error(:unknown_ref, "no deal has this ref")
     :wrong_status(status) => error(:wrong_status, "this deal is {status.word()}")
     :ref_in_use => error(:ref_in_use, "another deal has this ref")

@@ -2,7 +2,7 @@
 import server/saved_state
 import server/store
 import ./deals { Action, Deal, Ref, Status }
-import ./names { title_key }
+import ./names { look_of, title_key }
 import ./rights { Right }
 import ./terms { Terms }
 import ./vocabulary { has_words }
@@ -11,6 +11,13 @@ import ./vocabulary { has_words }
 const max_deals_per_title = 1_000
 
 pub data Title { name: Text }
+
+// This isn't unique, since old data may have twins, which are separate titles that look alike.
+pub data TitleIndexes { look: store.Index<Text> }
+
+pub TitleIndexes is store.Indexes<Text, Title> {
+  fn add_keys(edit self, _key: Text, title: Title) { @look.add(look_of(title.name)) }
+}
 
 // Only the deals that stand are found by their title.
 pub data DealIndexes { title: store.Index<Text>, expires: store.Due }
@@ -26,13 +33,16 @@ pub DealIndexes is store.Indexes<Ref, Deal> {
 pub type Refusal =
   | in_the_way(wanted: Terms, blockers: List<(Ref, Deal)>)
   | unknown_title(Text)
+  | blank_title
+  | unclear_title(twins: List<Title>)
   | unknown_ref
   | ref_in_use
   | wrong_status(Status)
   | title_full
 
 pub type State {
-  pub readonly titles: store.Table<Text, Title> = store.Table(),  // by `title_key`
+  // by `title_key`
+  pub readonly titles: store.Table<Text, Title, store.InMemory, TitleIndexes> = store.Table(),
   pub readonly deals: store.Table<Ref, Deal, store.InMemory, DealIndexes> = store.Table(),
 }
 
@@ -128,10 +138,9 @@ pub proof fn a_new_store_has_words() { claim State {}.has_words() }
 // ## Titles
 
 // Adds a title unless it's there already, and returns it as it was first spelled.
-pub fn State.add_title(edit self, name: Text) -> Title {
-  key = title_key(name)
-  if @titles.get(key) is some(title) { return title }
-  @titles.insert(key, Title { name })
+pub fn State.add_title(edit self, name: Text) -> Title fails Refusal {
+  if @saved_key(name) is some(key) { return @title(key) }
+  @titles.insert(title_key(name), Title { name })
   Title { name }
 }
 
@@ -142,12 +151,45 @@ pub fn State.title(self, key: Str) -> Title {
 // Returns a title's key. An unknown title is refused, or a misspelled one would seem to be all
 // free.
 pub fn State.find_title(self, name: Str) -> Text fails Refusal {
-  claim succeeds == (@titles.row(title_key(name)) is not none)
-  claim if succeeds { result == title_key(name) }
+  claim succeeds == any key: Text { @is_called(key, name) }
+  claim if succeeds { @is_called(result, name) }
+
+  @saved_key(name) else fail Refusal.unknown_title(name)
+}
+
+// Returns the key of the title that this spelling stands for, or none if it would be a new one.
+fn State.saved_key(self, name: Str) -> Text? fails Refusal {
+  claim (succeeds and result is not none) == any key: Text { @is_called(key, name) }
+  claim if succeeds and result is some(key) { @is_called(key, name) }
 
   key = title_key(name)
-  if not @titles.has(key) { fail Refusal.unknown_title(name) }
-  key
+  if @titles.has(key) { return key }
+
+  look = look_of(name)
+  keys = @titles.all_with_key(it => it.look, look).keys()
+  prove every other: Text { keys.has(other) == @looks_like(other, name) }
+  prove if keys.size > 1 {
+    keys[0] != keys[1] and @looks_like(keys[0], name) and @looks_like(keys[1], name)
+  }
+
+  match keys {
+    [] => if look.is_empty() { fail Refusal.blank_title } else { none }
+    [only] => only
+    twins => fail Refusal.unclear_title(twins.map(twin => @title(twin)))
+  }
+}
+
+// A spelling stands for the title that's saved under its key, or else for the only one that looks
+// like it.
+pub spec fn State.is_called(self, key: Str, name: Str) -> Bool {
+  if @titles.row(title_key(name)) is not none { return key == title_key(name) }
+  @looks_like(key, name) and every other: Text {
+    if @looks_like(other, name) { other == key }
+  }
+}
+
+spec fn State.looks_like(self, key: Str, name: Str) -> Bool {
+  @titles.row(key) is some(title) and look_of(title.name) == look_of(name)
 }
 
 // ## Deals
