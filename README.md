@@ -120,6 +120,13 @@ rights each piece's words are made from, but not that the words are right.
 - A saved deal is never removed, and only its status changes. An offer ends only once. It can't be
   signed or withdrawn from its deadline on, or be saved as expired before it. A contract can only be
   voided. A title is never changed or removed.
+- A new title never looks like one that's saved.
+
+**Titles,** given which spellings look alike, which is only tested
+- A spelling finds the title that it matches in all but case and how accents were typed, or else the
+  only one that looks like it. Otherwise it finds none.
+- Adding a spelling that finds a title gives that title, and changes nothing. One that looks like no
+  saved title is added as it was typed, unless nothing is left of it.
 
 **Contracts and offers,** when the disk can save them
 - A deal with a new ref, for a title that has been added, is accepted if no contract or unexpired
@@ -162,7 +169,7 @@ rights each piece's words are made from, but not that the words are right.
   that lists rights one by one, and reads replies without the server's parser. It meets exceptions,
   groups, what's unlisted, perpetuity and grants in the middle of a period.
 - That each request reaches the store with the right time, that its outcome is sent back, and which
-  spellings are the same title.
+  spellings look alike. Also which error a title gets, and that old data with twins opens.
 - That a search reads the latest saved state and reaches every title, that no piece is empty, and
   that a contract is named before an offer.
 - That an offer which is signed in time is never shown as free while its signature is being saved.

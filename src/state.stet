@@ -57,6 +57,17 @@ pub State is saved_state.Stored {
     kept_titles_are_fixed = tx.keeps_rule("a title is never changed or removed", titles_are_fixed)
     proved require kept_titles_are_fixed
 
+    no_twin_is_added = after.titles.all_changes(before.titles, (key, _, added) => {
+      title = added else return true
+      after.titles
+        .all_with_key(it => it.look, look_of(title.name))
+        .keys()
+        .all(other => other == key)
+    })
+
+    kept_no_twin_is_added = tx.keeps_rule("a new title looks like no other", no_twin_is_added)
+    proved require kept_no_twin_is_added
+
     nothing_is_sold_twice = after.deals.all_changes(before.deals, (ref, _, changed) => {
       deal = changed else return true
       if not deal.stands() { return true }
@@ -139,6 +150,21 @@ pub proof fn a_new_store_has_words() { claim State {}.has_words() }
 
 // Adds a title unless it's there already, and returns it as it was first spelled.
 pub fn State.add_title(edit self, name: Text) -> Title fails Refusal {
+  // A spelling that stands for a saved title gets that title.
+  claim every key: Text {
+    if (old self).is_called(key, name) { succeeds and (old self).titles.row(key) == result }
+  }
+
+  // Any other is added, if there's something left of it and it looks like no saved title.
+  spec is_new = (old self).titles.row(title_key(name)) is none
+    and not look_of(name).is_empty()
+    and every key: Text { not (old self).looks_like(key, name) }
+  claim if is_new {
+    succeeds and result.name == name and @titles.row(title_key(name)) == result
+  } else {
+    identical(self, old self)
+  }
+
   if @saved_key(name) is some(key) { return @title(key) }
   @titles.insert(title_key(name), Title { name })
   Title { name }

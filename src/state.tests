@@ -44,6 +44,14 @@ test "a title or a deal can't be removed or altered" {
   expect not can_put("offer", sample("Greek", :signed))
 }
 
+test "a new title can't look like another" {
+  expect not is_allowed(Moment.epoch(), state => state.titles.insert("x", Title {
+    name: "Du\u{ad}ne",
+  }))
+
+  expect is_allowed(Moment.epoch(), state => state.titles.insert("x", Title { name: "Du ne" }))
+}
+
 test "an ending can't be undone, and a hold can't be extended" {
   expect not can_put("ended", sample("Dutch", each(Status.signed, Status.open(deadline))))
   expect not can_put("contract", sample("French", :withdrawn))
