@@ -1,7 +1,7 @@
 // Scenes about the contracts that the app sends.
 import tasks
 import server/scenarios { power_loss, set_disk_fault, start, wait }
-import ./scenes { add_contract, ask, by_ref, offer, reconnect, send, with_titles }
+import ./scenes { add_contract, ask, by_ref, offer, reconnect, search, send, with_titles }
 
 with scenarios
 
@@ -85,6 +85,18 @@ test "a contract needs a known title and a start" {
       add_contract(1, "C1", french_audio, "Dnue"),
       add_contract(2, "C1", "French audio, France, for five years"),
     ]) == ["1 unknown_title", "2 bad_terms"]
+  })
+}
+
+test "an unclear exception is refused in any call, and doesn't use up its ref" {
+  with_titles(() => {
+    unclear = "English audio, worldwide except the EU, and Ireland, from 2028 through 2032"
+    expect ask("ann", [
+      add_contract(1, "C2", unclear),
+      offer(2, "C2", unclear),
+      search(3, unclear),
+      add_contract(4, "C2", unclear.replace(", and Ireland", "")),
+    ]) == ["1 bad_terms", "2 bad_terms", "3 bad_terms", "4 C2 signed"]
   })
 }
 

@@ -78,6 +78,40 @@ test "an exception has to take something away" {
     == `a territory after "except" isn't among those before it`
 }
 
+test "an exception that another one covers is refused, naming both" {
+  (rights, inner, outer) = each(
+    ("English audio, worldwide except the EU, and Ireland", "Ireland", "the EU"),
+    ("French audio, worldwide except Ireland and the EU", "Ireland", "the EU"),
+    ("French audio, worldwide except the UK and United Kingdom", "United Kingdom", "the UK"),
+    ("French all formats except print, and paperback, France", "paperback", "print"),
+    (
+      "all languages except Chinese and Simplified Chinese audio, France",
+      "Simplified Chinese",
+      "Chinese",
+    ),
+  )
+  expect parse("{rights}, from 2028 through 2032", none) fails BadTerms { message }
+    and message.contains("\"{inner}\"")
+    and message.contains("\"{outer}\"")
+}
+
+test "every other name after \"except\" is left out, and those before it may overlap" {
+  (territories, meaning) = each(
+    ("worldwide except France, Spain, and Italy", "worldwide except France, Italy and Spain"),
+    ("worldwide except Guinea and Guinea-Bissau", "worldwide except Guinea and Guinea-Bissau"),
+    ("the EU except Ireland, and Malta", most_of_the_eu),
+    ("Ireland and the EU", "{most_of_the_eu}, Ireland and Malta"),
+    ("Ireland and the EU except Ireland", "{most_of_the_eu} and Malta"),
+  )
+  expect parse("French audio, {territories}, from 2028 through 2032", none)
+    == parse("French audio, {meaning}, from 2028 through 2032", none)
+}
+
+const most_of_the_eu =
+  "Austria, Belgium, Bulgaria, Croatia, Cyprus, Czechia, Denmark, Estonia, Finland, France,"
+    + " Germany, Greece, Hungary, Italy, Latvia, Lithuania, Luxembourg, Netherlands, Poland,"
+    + " Portugal, Romania, Slovakia, Slovenia, Spain, Sweden"
+
 data Picks { first: u8, others: List<u8>, are_exceptions: Bool }
 
 // A pick past the last name stands for all that's unlisted.
