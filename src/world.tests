@@ -203,3 +203,76 @@ test "terms are said back with the meaning that they were given" {
   scope = Scope { is_exclusive, language: pick, format: other, territory: pick, period: other }
   expect read(wording.describe(wording.parse(scope.text(), none))) == scope.block()
 }
+
+// ## Exceptions
+
+// Terms with a gap for a list of exceptions, all of the cells there, and names to leave out of
+// them.
+data Gap { terms: Text, cells: Text, names: Phrases }
+
+const gaps: List<Gap> = [
+  Gap {
+    terms: "all languages except _ audio, Canada",
+    cells: "CFOSU",
+    names: [
+      ("French", "F"),
+      ("Chinese", "CS"),
+      ("Complex Chinese", "C"),
+      ("Traditional Chinese", "C"),
+      ("Simplified Chinese", "S"),
+      ("unlisted languages", "U"),
+      ("all languages", "CFOSU"),
+    ],
+  },
+  Gap {
+    terms: "French all formats except _, Canada",
+    cells: "AHOPU",
+    names: [
+      ("audio", "A"),
+      ("audiobook", "A"),
+      ("print", "HP"),
+      ("paperback", "P"),
+      ("unlisted formats", "U"),
+      ("all formats", "AHOPU"),
+    ],
+  },
+  Gap {
+    terms: "French audio, worldwide except _",
+    cells: "CEMOU",
+    names: [
+      ("Canada", "C"),
+      ("Malta", "M"),
+      ("the EU", "EM"),
+      ("European Union", "EM"),
+      ("unlisted territories", "U"),
+      ("worldwide", "CEMOU"),
+    ],
+  },
+]
+
+test "a list of exceptions is refused if one name covers another, or else is all left out" {
+  (position, joint) = (each(0..gaps.size), each(", ", " and ", ", and "))
+  gap = gaps[position]
+  names = List.filled_by(each(1..=3), _ => gap.names[each(0..gap.names.size)])
+  text = "{gap.terms.replace("_", names.map(name => name.0).join(joint))}, from 2029 through 2029"
+
+  var covered = List<(Text, Text)>()
+  for i, inner in names {
+    for j, outer in names {
+      if i != j and inner.1.bytes.all(cell => outer.1.bytes.has(cell)) {
+        covered.push((inner.0, outer.0))
+      }
+    }
+  }
+
+  left = gap.cells.bytes.filter(cell => not names.any(name => name.1.bytes.has(cell)))
+  if not covered.is_empty() {
+    expect wording.parse(text, none) fails wording.BadTerms { message }
+      and covered.any(pair => message.contains("\"{pair.0}\"") and message.contains("\"{pair.1}\""))
+  } else if left.is_empty() {
+    expect wording.parse(text, none) fails wording.BadTerms { .. }
+  } else {
+    block = read(wording.describe(wording.parse(text, none)))
+    expect [block.languages, block.formats, block.territories][position].bytes == left
+  }
+}
