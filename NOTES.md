@@ -17,6 +17,7 @@ None.
 8. Typing a title in any of the ways that README.md lists never makes a second book, or hides a deal
    on the first.
 9. Every title and deal that's already saved can still be reached, and that includes twins.
+10. Terms in a reply can be sent back as they are.
 
 ## Other rules
 - Any member of staff may see, sign, withdraw or void any deal. A deal records only who first sent it.
@@ -34,6 +35,9 @@ None.
 - An old exclusive contract that was sold "subject to" an earlier license has to be sent with that
   license's rights left out.
 - An exception has to be part of the list before it, so "the EU except Norway" is refused.
+- A name that's given twice after "except" covers itself, so it's refused.
+- Unclear exceptions are refused even in a repeat of a deal that an earlier version saved. `follow`
+  still gets that deal, and its terms as they're given there can be sent again.
 - A period that starts on a day that its last month lacks, such as February 29, ends with that month.
 - A search answers for each title as it is when its turn comes, so it may see calls that were sent
   after it. Titles come in the order listed, or else in the order of their lower-case names' bytes.

@@ -93,6 +93,9 @@ fits more than one of them gets `bad_request`, with a message that names them.
   languages`, `all formats` and `worldwide`. Each may be followed by `except` and another list.
   Whatever has no name there counts as `unlisted languages`, `unlisted formats` or `unlisted
   territories`.
+- Every name after `except` is left out, so `the EU except Ireland, and Malta` has neither of them.
+  If one of those names wholly covers another, as in `worldwide except the EU, and Ireland`, the terms
+  get `bad_terms`, with a message that names both. Names before `except` may overlap.
 - A period is `for N years`, `for N months`, `through DAY` or `in perpetuity`, with `from DAY` before
   or after it. Both end days are included, and a year by itself means all of that year. Without
   `from`, a search or an offer starts today in UTC, and a contract is refused.

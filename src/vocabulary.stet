@@ -16,10 +16,12 @@ pub type Vocabulary {
   unlisted: Text,
   size: Size,  // how many numbers there are, with or without a name
   names: List<Text> = [],
-  meanings: Map<List<Text>, BitSet> = Map(),  // by the words of each spelling
+  entries: Map<List<Text>, Entry> = Map(),  // by the words of each spelling
   max_words: Size = 0,
 }
-  claim every _, meaning in @meanings { is_whole(meaning, @names.size, @size) }
+  claim every _, entry in @entries { is_whole(entry.meaning, @names.size, @size) }
+
+data Entry { spelling: Text, meaning: BitSet }
 
 // Whether the set has all of the unlisted numbers or none of them, and nothing beyond them.
 spec fn is_whole(set: BitSet, first_unlisted: Int, size: Int) -> Bool {
@@ -82,7 +84,8 @@ fn Vocabulary.with_lines(take self, lines: [u8]) -> Vocabulary {
     var meaning = BitSet.new()
     if members is some(group) {
       for member in group.split(',') {
-        meaning.add_all(@meanings.get(words_of(member)) else panic("a group's members come first"))
+        entry = @entries.get(words_of(member)) else panic("a group's members come first")
+        meaning.add_all(entry.meaning)
       }
     } else {
       if @names.size + 1 >= @size { panic("there has to be a number left for what's unlisted") }
@@ -102,9 +105,9 @@ fn Vocabulary.define(edit self, spelling: Str, meaning: BitSet) {
   proved require @has_words_for(meaning)
 
   words = words_of(spelling)
-  if @meanings.has(words) { panic("a spelling has two meanings") }
+  if @entries.has(words) { panic("a spelling has two meanings") }
   @max_words = max(@max_words, words.size)
-  @meanings[words] = meaning
+  @entries[words] = Entry { spelling, meaning }
 }
 
 fn numbers_between(from: Size, to: Size) -> BitSet {
@@ -117,14 +120,16 @@ fn numbers_between(from: Size, to: Size) -> BitSet {
 
 // ## Reading and writing
 
-pub data Match { meaning: BitSet, word_count: Size }
+pub data Match { spelling: Text, meaning: BitSet, word_count: Size }
 
 // Finds the longest name that the words begin with, so "Trinidad and Tobago" is one territory.
 pub fn Vocabulary.match_start(self, words: [Text]) -> Match? {
   claim if result is some(found) { @has_words_for(found.meaning) }
 
   for word_count in reverse 1..min(words.size, @max_words) + 1 {
-    if @meanings.get(words[..word_count]) is some(meaning) { return Match { meaning, word_count } }
+    if @entries.get(words[..word_count]) is some(Entry { spelling, meaning }) {
+      return Match { spelling, meaning, word_count }
+    }
   }
 
   none

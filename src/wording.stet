@@ -81,11 +81,14 @@ fn Reader.expected(self, what: Str) -> BadTerms {
 fn Reader.selection(edit self, known: Vocabulary) -> BitSet fails BadTerms {
   claim if succeeds { known.has_words_for(result) }
 
-  var chosen = @names(known)
+  var chosen = union(@names(known))
   if @skip("except") {
+    excepted = @names(known)
+    refuse_covered(excepted)
+
     // "The EU except Malta, and Norway" is meant to add Norway, so it mustn't pass for an
     // exception.
-    exceptions = @names(known)
+    exceptions = union(excepted)
     if not chosen.has_all(exceptions) {
       fail BadTerms { message: "a {known.noun} after \"except\" isn't among those before it" }
     }
@@ -100,15 +103,58 @@ fn Reader.selection(edit self, known: Vocabulary) -> BitSet fails BadTerms {
   chosen
 }
 
-// Reads a list such as "Spain, Andorra and Mexico", and any comma after it.
-fn Reader.names(edit self, known: Vocabulary) -> BitSet fails BadTerms {
-  claim if succeeds { known.has_words_for(result) }
+// "Worldwide except the EU, and Ireland" may be meant to include Ireland, or to leave it out.
+fn refuse_covered(exceptions: [Named]) fails BadTerms {
+  claim succeeds == every i in 0..exceptions.size {
+    every j in 0..exceptions.size { i == j or not exceptions[i].covers(exceptions[j]) }
+  }
+
+  // This stops at a repeated name, so it never gets far into a long list.
+  for at, later in exceptions {
+    for earlier in exceptions[..at] {
+      if earlier.meaning.has_all(later.meaning) { fail covered(later, earlier) }
+      if later.meaning.has_all(earlier.meaning) { fail covered(earlier, later) }
+    }
+  }
+}
+
+fn covered(inner: Named, outer: Named) -> BadTerms {
+  BadTerms {
+    message: "it's unclear whether \"{inner.name}\" is left out, since \"{outer.name}\" is also"
+      + " after \"except\" and covers it",
+  }
+}
+
+// One of the names in a list.
+data Named { name: Text, meaning: BitSet }
+
+spec fn Named.covers(self, other: Named) -> Bool {
+  every n: Int {
+    if other.meaning.has(n) { @meaning.has(n) }
+  }
+}
+
+fn union(list: [Named]) -> BitSet {
+  claim every n: Int {
+    result.has(n) == any named in list { named.meaning.has(n) }
+  }
 
   var all = BitSet.new()
+  for named in list { all.add_all(named.meaning) }
+  all
+}
+
+// Reads a list such as "Spain, Andorra and Mexico", and any comma after it.
+fn Reader.names(edit self, known: Vocabulary) -> List<Named> fails BadTerms {
+  claim if succeeds {
+    every named in result { known.has_words_for(named.meaning) }
+  }
+
+  var all = List<Named>()
   loop {
-    @skip("the")
+    article = if @skip("the") { "the " } else { "" }
     found = known.match_start(@words[@at..]) else fail @expected("a {known.noun}")
-    all.add_all(found.meaning)
+    all.push(Named { name: "{article}{found.spelling}", meaning: found.meaning })
     @at += found.word_count
 
     has_comma = @skip(",")
