@@ -34,6 +34,18 @@ test "a search covers just the titles that it lists, once each and in their orde
   })
 }
 
+test "a question can be pasted from a contract" {
+  with_titles(() => {
+    pasted = "non\u{2011}exclusive French\u{a0}audio, Guinea\u{2013}Bissau,"
+      + " from 2028\u{2011}06\u{2011}01 for 5\u{202f}years"
+    expect send("ann", [search(1, pasted, ["Dune"])]) == [
+      `{"type":"rights","id":1,"more":true,"title":"Dune","free":["non-exclusive French audio,`
+        + ` Guinea-Bissau, from 2028-06-01 through 2033-05-31"],"taken":[]}`,
+      `{"type":"done","id":1,"titles":1}`,
+    ]
+  })
+}
+
 test "a non-exclusive contract only takes rights from an exclusive question" {
   with_titles(() => {
     _ = ask("bo", [

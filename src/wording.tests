@@ -48,6 +48,11 @@ test "a period can end on the calendar's last day" {
   expect period("from 9999-01-02 for one year") == "the period ends after 9999"
 }
 
+test "terms can be pasted from a contract" {
+  expect period("from 2028 for 5\u{a0}years") == "from 2028-01-01 through 2032-12-31"
+  expect period("from 2028 for 5 years.\u{a0}\u{200b}") == "from 2028-01-01 through 2032-12-31"
+}
+
 test "a bad period is refused" {
   expect period("from 2030 through 2029") == "the period ends before it starts"
   expect period("for 9999 years") == "the period ends after 9999"
