@@ -133,13 +133,14 @@ fn reply_to(id: Int, request: Text) -> Text {
   lines[0]
 }
 
-fn Run.add(edit self, id: Int, kind: Kind, new: Row, take terms: Text) {
+fn Run.add(edit self, id: Int, kind: Kind, new: Row, terms: Text) {
   var rng = random.new(id)
   title = retyped(new.title.name, edit rng)
+  typed = retyped(terms, edit rng)
   line = reply_to(id, match kind {
-    :contract => add_contract(id, new.ref.name, terms, title)
-    :offer => offer(id, new.ref.name, terms, title, 1000h)
-    :brief_offer => offer(id, new.ref.name, terms, title, 1h)
+    :contract => add_contract(id, new.ref.name, typed, title)
+    :offer => offer(id, new.ref.name, typed, title, 1000h)
+    :brief_offer => offer(id, new.ref.name, typed, title, 1h)
   })
 
   expect brief(line) == "{id} {@model.add(new)}"

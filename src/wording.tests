@@ -1,3 +1,6 @@
+import random
+import ./typing { retyped }
+
 const today: Date = Date { year: 2027, month: 3, day: 1 }
 
 // Returns the terms as the server would say them back, or why they're refused.
@@ -130,7 +133,8 @@ fn Picks.set(self, name_count: Size, size: Size) -> BitSet {
   if @are_exceptions and set.count() < size { set.complement(size) } else { set }
 }
 
-test "any terms read back from their description" (
+test "any terms read back from their description, however it's typed" (
+  seed: Int,
   is_exclusive: Bool,
   picks: (Picks, Picks, Picks),
   days: (time.DayNumber, time.DayNumber),
@@ -145,6 +149,21 @@ test "any terms read back from their description" (
 
   terms = Terms { is_exclusive, rights }
   expect parse(describe(terms), none) == terms
+
+  var rng = random.new(seed)
+  expect parse(retyped(describe(terms), edit rng), none) == terms
+}
+
+test "how terms are typed changes neither what they mean nor why they're refused" {
+  text = each(
+    "non-exclusive Māori e-book, Côte d'Ivoire and Timor-Leste, from 2028-06-01 for 18 months.",
+    "French audio, worldwide except the EU, and Ireland, for five years",
+    "French audio, Guinea - Bissau, for five years",
+    `French audio, "France", for five years`,
+    "French audio, France, for five years...",
+  )
+  var rng = random.new(each(0..50))
+  expect restated(retyped(text, edit rng)) == restated(text)
 }
 
 test "no text makes the parser panic" (text: Text, cut_at: u8) {
