@@ -99,6 +99,8 @@ fits more than one of them gets `bad_request`, with a message that names them.
 - A period is `for N years`, `for N months`, `through DAY` or `in perpetuity`, with `from DAY` before
   or after it. Both end days are included, and a year by itself means all of that year. Without
   `from`, a search or an offer starts today in UTC, and a contract is refused.
+- Case, accents and the characters that are listed under Titles count as they do in a title, so terms
+  can be pasted from a contract.
 - Terms in a reply can be sent back as they are, so a free piece can be offered directly.
 
 ### Limits
@@ -156,6 +158,10 @@ rights each piece's words are made from, but not that the words are right.
 - Once its start and length have been read, a period of years or months ends on the last day before
   its anniversary. It's too long only if it would reach into the year 10000.
 
+**Exceptions**
+- Once the names in a list of exceptions have been read, the check on them fails just when one wholly
+  covers another. That every such list is checked, and what the message names, are only tested.
+
 **What's unlisted**
 - Terms that are read have all of the unlisted languages or none of them, and likewise for formats
   and territories. Starting from an empty store, so does every saved deal, every piece of an answer
@@ -170,7 +176,8 @@ rights each piece's words are made from, but not that the words are right.
 ## What's only tested
 - Reading terms, writing them as words, and JSON. The whole server is compared with a plain model
   that lists rights one by one, and reads replies without the server's parser. It meets exceptions,
-  groups, what's unlisted, perpetuity and grants in the middle of a period.
+  groups, what's unlisted, perpetuity and grants in the middle of a period, and deals whose titles
+  and terms are typed in other ways.
 - That each request reaches the store with the right time, that its outcome is sent back, and which
   spellings look alike. Also which error a title gets, and that old data with twins opens.
 - That a search reads the latest saved state and reaches every title, that no piece is empty, and

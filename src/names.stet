@@ -1,4 +1,4 @@
-// The names that people give to things.
+// The names that people give to things, and which ways of typing them are the same.
 import unicode
 
 const max_name_size = 300

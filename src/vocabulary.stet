@@ -7,7 +7,7 @@
 // The numbers that have no name yet go together as "unlisted". They're part of "worldwide", so a
 // country that's added later is already covered by the worldwide deals that were made before.
 import bitset { BitSet }
-import unicode
+import ./names { look_of }
 import ./rights { Rights }
 
 pub type Vocabulary {
@@ -70,9 +70,9 @@ pub const territories: Vocabulary = Vocabulary {
   size: 320,
 }.with_lines(territory_lines)
 
-// Splits a text into words in lower case. A comma is a word of its own.
+// Splits a text into plainly typed words in lower case. A comma is a word of its own.
 pub fn words_of(text: Str) -> List<Text> {
-  unicode.name_key(text).replace(",", " , ").words().map(word => Text(word))
+  look_of(text).replace(",", " , ").words().map(word => Text(word))
 }
 
 // ## Building

@@ -10,6 +10,7 @@ test "a name is found in any case and by any of its spellings" {
   expect first_name(formats, "E-Book, worldwide") == "ebook"
   expect first_name(territories, each("uk", "United   Kingdom")) == "United Kingdom"
   expect first_name(territories, each("Réunion", "Re\u{301}union", "Reunion")) == "Réunion"
+  expect first_name(territories, each("Côte d’Ivoire", "Cote d’Ivoire")) == "Côte d'Ivoire"
   expect first_name(territories, each("Narnia", "", "United", "United, Kingdom")) is none
 }
 

@@ -2,6 +2,7 @@
 // years". README.md has the grammar.
 import bitset { BitSet }
 import time { Date }
+import ./names { look_of }
 import ./rights { Rights }
 import ./terms { Terms }
 import ./vocabulary { Vocabulary }
@@ -19,7 +20,7 @@ const number_words: List<Text> = vocabulary.words_of(
 pub fn parse(text: Str, default_start: Date?) -> Terms fails BadTerms {
   claim if succeeds { vocabulary.has_words(result.rights) }
 
-  var reader = Reader { words: vocabulary.words_of(text.trim().trim_suffix(".")) }
+  var reader = Reader { words: vocabulary.words_of(look_of(text).trim_suffix(".")) }
   is_exclusive = reader.skip("exclusive") or not reader.skip("non-exclusive")
   languages = reader.selection(vocabulary.languages)
   formats = reader.selection(vocabulary.formats)

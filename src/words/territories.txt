@@ -51,7 +51,7 @@ Colombia
 Comoros
 Cook Islands
 Costa Rica
-Côte d'Ivoire | Côte d’Ivoire | Ivory Coast | Cote d'Ivoire
+Côte d'Ivoire | Ivory Coast | Cote d'Ivoire
 Croatia
 Cuba
 Curaçao | Curacao
