@@ -17,6 +17,7 @@ fn main() {
   race_for_one_right(port)
   fill_a_title(port)
   half_close(port)
+  send_the_longest_lists(port)
 
   _ = exec.stop(server, :kill, 10s)
   restarted = start_server(port)
@@ -120,6 +121,16 @@ fn half_close(port: net.Port) {
     client.next() == `{"type":"done","id":1,"titles":1001}`,
     "a half-closed search was cut short",
   )
+}
+
+// Each list fills a line. Exceptions are compared in pairs, which mustn't hold up the server.
+fn send_the_longest_lists(port: net.Port) {
+  var client = connect(port)
+  names = "UK,".repeat(21_000)
+  plain = client.ask(contract(1, "long", "Book 1", "Zulu film, {names} from 2030 for 1 year"))
+  check(plain.contains(`"signed"`), "a long list was refused")
+  unclear = client.ask(search(1, "Zulu film, worldwide except {names} for 1 year").finish())
+  check(unclear.contains("bad_terms"), "a repeated exception was accepted")
 }
 
 // ## Helpers
