@@ -74,7 +74,8 @@ accent was typed, or in these:
 - Then any run of spaces, of any kind, counts as one space, and as nothing at either end.
 
 Replies give the title as it was first added. A title of which nothing is left gets `bad_request`,
-unless it's already saved. So does one that's sent with a space at either end, or a control character.
+unless it's already saved. One that's sent with a space at either end, or with a control character,
+always gets `bad_request`.
 
 Data from an earlier version may have twins, such as "Ender's Game" and "Ender’s Game". They stay
 separate titles, each with its own deals, so a deal on one doesn't stop a sale on the other. Each is
@@ -129,7 +130,8 @@ rights each piece's words are made from, but not that the words are right.
 
 **Titles,** given which spellings look alike, which is only tested
 - A spelling finds the title that it matches in all but case and how accents were typed, or else the
-  only one that looks like it. Otherwise it finds none.
+  only one that looks like it. Otherwise it finds none. A contract or an offer is for the title that
+  its spelling finds. That a search looks up its titles in this way is only tested.
 - Adding a spelling that finds a title gives that title, and changes nothing. One that looks like no
   saved title is added as it was typed, unless nothing is left of it.
 

@@ -17,7 +17,7 @@ fn is_name(text: Str) -> Bool {
 // titles and deals hold these keys, and they're all that tells twins apart, so it mustn't change.
 pub fn title_key(title: Str) -> Text { unicode.name_key(title) }
 
-// Two spellings look alike if this is the same for both. It's empty if there's nothing to see.
+// Two spellings look alike if this is the same for both.
 pub fn look_of(text: Str) -> Text {
   // An invisible character can part a letter from its accent, so it has to go first. But folding
   // the case of "ŉ" makes a new apostrophe, so that takes a second pass.
