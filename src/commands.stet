@@ -21,7 +21,7 @@ pub fn add_contract(request: AddContract, staff: Str) -> Deal {
       and deal.staff == staff
       and deal.status is :signed
       and wording.parse(request.terms, none) returns asked
-      and identical(deal.terms, asked)
+      and identical(deal.grants, [asked])
   }
 
   claim if succeeds {
@@ -32,7 +32,15 @@ pub fn add_contract(request: AddContract, staff: Str) -> Deal {
   terms = wording.parse(request.terms, default_start: none)
   database.change(rules.no_caller(), (state, tx) => {
     title = state.find_title(request.title)
-    deal = Deal { title, buyer: request.buyer, terms, staff, made: tx.now, status: :signed }
+    deal = Deal {
+      title,
+      buyer: request.buyer,
+      grants: [terms],
+      staff,
+      made: tx.now,
+      status: :signed,
+    }
+
     state.add_deal(request.ref, deal, tx.now)
   })
 }
@@ -47,7 +55,7 @@ pub fn offer(request: Offer, staff: Str) -> Deal {
       and deal.status == Status.open(now + Duration.from_seconds(request.hold_seconds))
       and deal.made == (state.deals.row(ref)?.made else now)
       and wording.parse(request.terms, time.date(deal.made)) returns asked
-      and identical(deal.terms, asked)
+      and identical(deal.grants, [asked])
   }
 
   claim if succeeds {
@@ -61,7 +69,7 @@ pub fn offer(request: Offer, staff: Str) -> Deal {
     terms = wording.parse(request.terms, default_start: time.date(first_sent))
     title = state.find_title(request.title)
     status = Status.open(tx.now + Duration.from_seconds(request.hold_seconds))
-    deal = Deal { title, buyer: request.buyer, terms, staff, made: first_sent, status }
+    deal = Deal { title, buyer: request.buyer, grants: [terms], staff, made: first_sent, status }
     state.add_deal(request.ref, deal, tx.now)
   })
 }

@@ -1,6 +1,8 @@
 // A deal grants one buyer some of the rights to one title. It's either an offer or a contract.
-import ./rights { Right }
+import server/store
+import ./grants { Grants }
 import ./terms { Terms }
+import ./vocabulary { has_words }
 
 // The agency's own reference for a deal. No two deals have the same one.
 pub type Ref = Text
@@ -26,14 +28,36 @@ pub type Action = sign | withdraw | void
 pub data Deal {
   title: Text,  // its `title_key`
   buyer: Text,
-  terms: Terms,
+  grants: Grants,
   staff: Text,  // who sent it
   made: Moment,
   status: Status,
 }
 
+pub Deal is store.Row {
+  version = 2
+  fn upgrade(take old: DealV1) -> Deal {
+    Deal {
+      title: old.title,
+      buyer: old.buyer,
+      grants: [old.terms],
+      staff: old.staff,
+      made: old.made,
+      status: old.status,
+    }
+  }
+}
+
+// A deal as it was saved when each had just one grant.
+data DealV1 { title: Text, buyer: Text, terms: Terms, staff: Text, made: Moment, status: Status }
+pub DealV1 is store.Row
+
 // Whether the deal holds its rights.
 pub fn Deal.stands(self) -> Bool { @status is :open(_) | :signed }
+
+pub spec fn Deal.has_words(self) -> Bool {
+  every grant in @grants { has_words(grant.rights) }
+}
 
 // Whether it's a contract, or an offer that's open and not yet at its deadline.
 pub spec fn Deal.is_in_force(self, now: Moment) -> Bool {
@@ -42,10 +66,7 @@ pub spec fn Deal.is_in_force(self, now: Moment) -> Bool {
 
 // Whether the deal holds a right to this title that can't also be sold on the wanted terms.
 pub spec fn Deal.is_in_the_way(self, title: Str, wanted: Terms, now: Moment) -> Bool {
-  @is_in_force(now)
-    and @title == title
-    and (@terms.is_exclusive or wanted.is_exclusive)
-    and any right: Right { @terms.rights.has(right) and wanted.rights.has(right) }
+  @is_in_force(now) and @title == title and any grant in @grants { grant.rules_out(wanted) }
 }
 
 // Whether both are the same request, as when the app sends one again after a lost reply. The deal
@@ -53,7 +74,7 @@ pub spec fn Deal.is_in_the_way(self, title: Str, wanted: Terms, now: Moment) -> 
 pub fn Deal.is_repeat_of(self, earlier: Deal) -> Bool {
   @title == earlier.title
     and @buyer == earlier.buyer
-    and @terms == earlier.terms
+    and grants.are_same(@grants, earlier.grants)
     and (@status is :open(_) or earlier.status is :signed | :voided)
 }
 

@@ -1,6 +1,7 @@
 // What the server sends, which is one JSON object on each line.
 import format { Flat }
 import json { Json }
+import ./clashes
 import ./deals { Deal, Ref }
 import ./requests { CallId }
 import ./rights { Right, Rights }
@@ -32,24 +33,37 @@ pub data DealReply {
   ref: Text,
   title: Text,
   buyer: Text,
-  terms: Text,
+  terms: Text?,         // if it has one grant
+  grants: List<Text>?,  // if it has more
   staff: Text,
   status: Text,
   expires: Moment?,
+}
+
+spec fn DealReply.says(self, grants: [Terms]) -> Bool {
+  match (@terms, @grants) {
+    (some(text), none) => grants.size == 1 and wording.says(text, grants[0])
+    (none, some(texts)) => texts.size == grants.size
+      and grants.size > 1
+      and every i, grant in grants { wording.says(texts[i], grant) }
+    else => false
+  }
 }
 
 pub fn deal(ref: Ref, book: Title, saved: Deal) -> Reply {
   claim result is :deal(reply)
     and (reply.ref, reply.title, reply.buyer, reply.staff)
       == (ref, book.name, saved.buyer, saved.staff)
-    and wording.says(reply.terms, saved.terms)
+    and reply.says(saved.grants)
     and (reply.status, reply.expires) == (saved.status.word(), saved.status.deadline())
 
+  texts = saved.grants.map(grant => wording.describe(grant))
   :deal(DealReply {
     ref,
     title: book.name,
     buyer: saved.buyer,
-    terms: wording.describe(saved.terms),
+    terms: if texts is [only] { only } else { none },
+    grants: if texts.size > 1 { texts } else { none },
     staff: saved.staff,
     status: saved.status.word(),
     expires: saved.status.deadline(),
@@ -82,22 +96,26 @@ pub data TitleRights { title: Text, free: List<Text>, taken: List<Taken> }
 pub data Done { titles: Int }
 pub data Refused { in_the_way: List<Taken> }
 
-// Whether this names the blocker, and gives just the wanted rights that it has.
-spec fn Taken.is_part_held(self, wanted: Terms, ref: Ref, blocker: Deal) -> Bool {
+// Whether this names the blocker, and gives just the wanted rights that its grant has.
+spec fn Taken.is_part_held(self, wanted: Terms, held: Terms, ref: Ref, blocker: Deal) -> Bool {
   @held_by.names(ref, blocker) and any part: Rights {
     wording.says(@terms, Terms { ..wanted, rights: part })
-      and (if has_words(wanted.rights) and has_words(blocker.terms.rights) { has_words(part) })
+      and (if has_words(wanted.rights) and has_words(held.rights) { has_words(part) })
       and every right: Right {
-        part.has(right) == (wanted.rights.has(right) and blocker.terms.rights.has(right))
+        part.has(right) == (wanted.rights.has(right) and held.rights.has(right))
       }
   }
 }
 
 pub fn refusal(reason: Refusal) -> Reply {
+  // There's one entry for each pair of a wanted grant and a held one that clash.
   claim if reason is :in_the_way(wanted, blockers) {
     result is :refused(Refused { in_the_way })
-      and in_the_way.size == blockers.size
-      and every i, blocker in blockers { in_the_way[i].is_part_held(wanted, blocker.0, blocker.1) }
+      and in_the_way.size == clashes.find(blockers, wanted).size
+      and every i, clash in clashes.find(blockers, wanted) {
+        (ref, blocker) = blockers[clash.deal]
+        in_the_way[i].is_part_held(wanted[clash.wanted], blocker.grants[clash.held], ref, blocker)
+      }
   }
 
   match reason {
@@ -111,14 +129,16 @@ pub fn refusal(reason: Refusal) -> Reply {
     :unknown_ref => error(:unknown_ref, "no deal has this ref")
     :wrong_status(status) => error(:wrong_status, "this deal is {status.word()}")
     :ref_in_use => error(:ref_in_use, "another deal has this ref")
-    :title_full => error(:title_full, "this title has as many deals as it can hold")
+    :title_full => error(:title_full, "this title would have more grants than it can hold")
   }
 }
 
-fn refused(wanted: Terms, blockers: [(Ref, Deal)]) -> Reply {
-  in_the_way = blockers.map(((ref, blocker)) => {
-    overlap = wanted.rights.intersection(blocker.terms.rights)
-    taken(Terms { ..wanted, rights: overlap }, ref, blocker)
+fn refused(wanted: [Terms], blockers: [(Ref, Deal)]) -> Reply {
+  in_the_way = clashes.find(blockers, wanted).map(clash => {
+    (ref, blocker) = blockers[clash.deal]
+    grant = wanted[clash.wanted]
+    overlap = grant.rights.intersection(blocker.grants[clash.held].rights)
+    taken(Terms { ..grant, rights: overlap }, ref, blocker)
   })
 
   :refused(Refused { in_the_way })

@@ -3,6 +3,7 @@
 import cores
 import time
 import ./answers { Answer }
+import ./clashes { Clash }
 import ./commands
 import ./deals { Deal, Ref }
 import ./replies { Holder, Reply, TitleRights }
@@ -102,15 +103,14 @@ fn look_up(state: State, key: Str, question: Terms, now: Moment) -> Reply? {
     }
   }
 
-  // There's always an answer, unless more than six deals are in the way.
+  // There's always an answer, unless more than six grants are in the way.
   claim result is none | some(:rights(_) | :too_many_pieces(_))
   claim if result is some(:too_many_pieces(_)) {
-    state.deals_in_force(key, now).count(((_, deal)) => deal.terms.clashes_with(question)) > 6
+    clashes.find(state.deals_in_force(key, now), [question]).size > 6
   }
 
   title = state.title(key)
-  deals = state.deals_in_force(key, now).sorted_by(((_, deal)) => subtraction_order(deal))
-  prove state.are_in_force(deals, key, now)
+  deals = state.deals_in_force(key, now)
 
   // A title with many deals can take a while, and other connections shouldn't wait for it.
   reply = try cores.compute(() => answer(question, title, deals))
@@ -138,47 +138,57 @@ spec fn holds_all_of(state: State, holder: Holder, key: Str, part: Terms, now: M
   holder.names(holder.ref, deal)
     and deal.title == key
     and deal.is_in_force(now)
-    and every right: Right {
-      if part.rights.has(right) { answers.blocks(deal.terms, part, right) }
+    and blocks_all_of(deal, part)
+}
+
+spec fn blocks_all_of(deal: Deal, part: Terms) -> Bool {
+  any grant in deal.grants {
+    every right: Right {
+      if part.rights.has(right) { answers.blocks(grant, part, right) }
     }
+  }
 }
 
 // Contracts come first, so that an offer is only named for rights that no contract holds. Then
-// broad deals come before narrow ones, or a film deal for all languages would be listed once for
+// broad grants come before narrow ones, or a film deal for all languages would be listed once for
 // each language that has a publisher.
-fn subtraction_order(deal: Deal) -> (Bool, Int, Int) {
-  rights = deal.terms.rights
+fn subtraction_order(clash: Clash, deals: [(Ref, Deal)]) -> (Bool, Int, Int) {
+  (_, deal) = deals[clash.deal]
+  rights = deal.grants[clash.held].rights
   (deal.status is :open(_), -rights.languages.count(), -rights.territories.count())
 }
 
 fn answer(question: Terms, title: Title, deals: [(Ref, Deal)]) -> Reply {
   proved require has_words(question.rights)
 
-  spec grants = deals.map(((_, deal)) => deal.terms)
   claim if result is :rights(reply) {
     reply.title == title.name and any pieces: Answer {
       puts_into_words(reply, pieces, question)
-        and (if every grant in grants { has_words(grant.rights) } { pieces.has_words() })
+        and (if every found in deals { found.1.has_words() } { pieces.has_words() })
         and pieces.covers_exactly(question)
-        and pieces.free_can_be_sold(question, grants)
-        and pieces.taken_is_held(question, grants)
+        and (every found in deals { pieces.free_can_be_sold(question, found.1.grants) })
         and every i, piece in pieces.taken {
-          deals.get(piece.grant) is some((ref, deal)) and reply.taken[i].held_by.names(ref, deal)
+          any found in deals {
+            reply.taken[i].held_by.names(found.0, found.1)
+              and blocks_all_of(found.1, Terms { ..question, rights: piece.rights })
+          }
         }
     }
   }
 
   claim result is :rights(_)
-    or (result is :too_many_pieces(_) and answers.clashes(question, grants) > 6)
+    or (result is :too_many_pieces(_) and clashes.find(deals, [question]).size > 6)
 
-  pieces = answers.split(question, deals.map(((_, deal)) => deal.terms), max_pieces)
+  in_the_way = clashes.find(deals, [question]).sorted_by(clash => subtraction_order(clash, deals))
+  grants = in_the_way.map(clash => deals[clash.deal].1.grants[clash.held])
+  pieces = answers.split(question, grants, max_pieces)
     else return :too_many_pieces(replies.TitleReply { title: title.name })
 
   :rights(replies.TitleRights {
     title: title.name,
     free: pieces.free.map(rights => wording.describe(Terms { ..question, rights })),
     taken: pieces.taken.map(piece => {
-      (ref, deal) = deals[piece.grant]
+      (ref, deal) = deals[in_the_way[piece.grant].deal]
       replies.taken(Terms { ..question, rights: piece.rights }, ref, deal)
     }),
   })

@@ -2,13 +2,12 @@
 import server/saved_state
 import server/store
 import ./deals { Action, Deal, Ref, Status }
+import ./grants { any_clash, Grants }
 import ./names { look_of, title_key }
-import ./rights { Right }
 import ./terms { Terms }
-import ./vocabulary { has_words }
 
-// A change reads all of its title's deals, so this bounds how long other changes wait for it.
-const max_deals_per_title = 1_000
+// A change reads all of its title's grants, so this bounds how long other changes wait for it.
+const max_grants_per_title = 1_000
 
 pub data Title { name: Text }
 
@@ -31,7 +30,7 @@ pub DealIndexes is store.Indexes<Ref, Deal> {
 
 // Why a request changed nothing.
 pub type Refusal =
-  | in_the_way(wanted: Terms, blockers: List<(Ref, Deal)>)
+  | in_the_way(wanted: Grants, blockers: List<(Ref, Deal)>)
   | unknown_title(Text)
   | blank_title
   | unclear_title(twins: List<Title>)
@@ -72,7 +71,7 @@ pub State is saved_state.Stored {
       deal = changed else return true
       if not deal.stands() { return true }
       after.deals_on(deal.title)
-        .all(((other_ref, other)) => other_ref == ref or not other.terms.clashes_with(deal.terms))
+        .all(((other_ref, other)) => other_ref == ref or not any_clash(other.grants, deal.grants))
     })
 
     tx.guard_rule("nothing is sold twice", nothing_is_sold_twice)
@@ -130,16 +129,15 @@ spec fn State.sells_nothing_twice(self) -> Bool {
 spec fn holds_against(holder: Deal, wanted: Deal) -> Bool {
   holder.status is :open(_) | :signed
     and holder.title == wanted.title
-    and (holder.terms.is_exclusive or wanted.terms.is_exclusive)
-    and any right: Right {
-      holder.terms.rights.has(right) and wanted.terms.rights.has(right)
+    and any held in holder.grants {
+      any grant in wanted.grants { held.rules_out(grant) }
     }
 }
 
 // Every saved deal can be put into words.
 pub spec fn State.has_words(self) -> Bool {
   every ref: Ref {
-    if @deals.row(ref) is some(deal) { has_words(deal.terms.rights) }
+    if @deals.row(ref) is some(deal) { deal.has_words() }
   }
 }
 
@@ -297,10 +295,13 @@ spec fn State.are_blockers(self, blockers: [(Ref, Deal)], wanted: Deal, now: Mom
   (every blocker in blockers {
     @deals.row(blocker.0) is some(saved)
       and identical(saved, blocker.1)
-      and saved.is_in_the_way(wanted.title, wanted.terms, now)
+      and saved.is_in_force(now)
+      and holds_against(saved, wanted)
   })
     and every ref: Ref {
-      if @deals.row(ref) is some(saved) and saved.is_in_the_way(wanted.title, wanted.terms, now) {
+      if @deals.row(ref) is some(saved)
+          and saved.is_in_force(now)
+          and holds_against(saved, wanted) {
         any blocker in blockers { blocker.0 == ref }
       }
     }
@@ -318,25 +319,28 @@ spec fn State.only_expires(self, before: State, ref: Ref, title: Str, now: Momen
 fn State.in_the_way(self, wanted: Deal, now: Moment) -> List<(Ref, Deal)> {
   claim @are_blockers(result, wanted, now) and has_no_repeats(result)
 
-  @deals_in_force(wanted.title, now).filter(((_, deal)) => deal.terms.clashes_with(wanted.terms))
+  @deals_in_force(wanted.title, now).filter(((_, deal)) => any_clash(deal.grants, wanted.grants))
+}
+
+fn State.grant_count(self, title: Str) -> Int {
+  @deals_on(title).sum(((_, deal)) => deal.grants.size)
 }
 
 // Returns the deal as it's saved, which is the earlier one if this repeats it.
 pub fn State.add_deal(edit self, ref: Ref, deal: Deal, now: Moment) -> Deal fails Refusal {
   spec is_new = (old self).deals.row(ref) is none
-  spec is_free = (old self).is_free(deal.title, deal.terms, now)
+  spec is_free = every grant in deal.grants { (old self).is_free(deal.title, grant, now) }
 
-  // A new deal with nothing in its way is accepted, unless its title has 1,000 that stand.
+  // A new deal with nothing in its way is accepted, unless its title would have over 1,000 grants.
   claim if is_new and is_free {
-    succeeds
-      or (fails Refusal.title_full and @deals.rows_with(it => it.title, deal.title).size() >= 1_000)
+    succeeds or (fails Refusal.title_full and @grant_count(deal.title) + deal.grants.size > 1_000)
   }
 
   // Any other new deal is refused. The refusal names each deal that's in the way once, and no
   // other.
   claim (is_new and not is_free) == (fails Refusal.in_the_way(_, _))
   claim if fails Refusal.in_the_way(wanted, blockers) {
-    identical(wanted, deal.terms)
+    identical(wanted, deal.grants)
       and (old self).are_blockers(blockers, deal, now)
       and has_no_repeats(blockers)
   }
@@ -345,7 +349,7 @@ pub fn State.add_deal(edit self, ref: Ref, deal: Deal, now: Moment) -> Deal fail
   claim if (old self).deals.row(ref) is some(earlier) {
     is_same = deal.title == earlier.title
       and deal.buyer == earlier.buyer
-      and deal.terms == earlier.terms
+      and grants.are_same(deal.grants, earlier.grants)
       and (deal.status is :open(_) or earlier.status is :signed | :voided)
     if is_same { succeeds } else { fails Refusal.ref_in_use }
   }
@@ -371,8 +375,8 @@ pub fn State.add_deal(edit self, ref: Ref, deal: Deal, now: Moment) -> Deal fail
 
   // Saving the expiries changed nothing about what's in the way.
   prove (old self).are_blockers(blockers, deal, now)
-  if not blockers.is_empty() { fail Refusal.in_the_way(deal.terms, blockers) }
-  if @deals.count_by(it => it.title, deal.title) >= max_deals_per_title { fail Refusal.title_full }
+  if not blockers.is_empty() { fail Refusal.in_the_way(deal.grants, blockers) }
+  if @grant_count(deal.title) + deal.grants.size > max_grants_per_title { fail Refusal.title_full }
   @deals.insert(ref, deal)
   deal
 }

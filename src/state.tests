@@ -6,12 +6,24 @@ import ./wording
 
 const deadline: Moment = Moment.epoch() + 1h
 
-fn sample(language: Str, status: Status) -> Deal {
-  terms = wording.parse("{language} audio, Canada, from 2030 for five years", none) catch e {
-    panic("{e.message}")
-  }
+// There's a grant for each part of `languages`, as in "French+non-exclusive Thai".
+fn grants_in(languages: Str) -> Grants {
+  languages.split('+').map(language => {
+    wording.parse("{language} audio, Canada, from 2030 for five years", none) catch e {
+      panic("{e.message}")
+    }
+  })
+}
 
-  Deal { title: "dune", buyer: "Lizzie", terms, staff: "ann", made: Moment.epoch(), status }
+fn sample(languages: Str, status: Status) -> Deal {
+  Deal {
+    title: "dune",
+    buyer: "Lizzie",
+    grants: grants_in(languages),
+    staff: "ann",
+    made: Moment.epoch(),
+    status,
+  }
 }
 
 // Returns whether the rules allow this edit at that time.
@@ -34,7 +46,7 @@ fn can_put(ref: Ref, deal: Deal, now: Moment = Moment.epoch()) -> Bool {
 
 test "rights that a contract or an open offer holds can't be granted again" {
   status = each(Status.signed, Status.open(deadline))
-  expect not can_put("new", sample(each("French", "German"), status))
+  expect not can_put("new", sample(each("French", "German", "Dutch+German"), status))
   expect can_put("new", sample("Dutch", status))
 }
 
@@ -77,6 +89,21 @@ test "only the deals that stand count toward a title's limit" {
   expect state.add_deal("late", sample("Dutch", :signed), early) fails Refusal.title_full
   expect state.add_deal("C0", shared_deal, early) == shared_deal
   expect state.add_deal("late", sample("Dutch", :signed), deadline) succeeds
+}
+
+test "a title's limit counts grants" {
+  var state = State {}
+  for i in 0..499 {
+    state.deals.insert("C{i}", sample("non-exclusive French+non-exclusive Thai", :signed))
+  }
+
+  expect state.add_deal(
+    "a",
+    sample("Dutch+Greek+Welsh", :signed),
+    deadline,
+  ) fails Refusal.title_full
+  expect state.add_deal("a", sample("Dutch+Greek", :signed), deadline) succeeds
+  expect state.add_deal("b", sample("Welsh", :signed), deadline) fails Refusal.title_full
 }
 
 // Saves titles as the builds did that took look-alikes for different books.
