@@ -3,10 +3,10 @@ import time
 import server/jobs
 import server/rules
 import ./deals { Action, Deal, Ref, Status }
+import ./grants
 import ./names { Name }
-import ./requests { AddContract, Offer }
+import ./requests { AddContract, grant_texts, Offer }
 import ./state { database, Refusal, State, Title }
-import ./wording
 
 pub fn add_title(name: Name) -> Title {
   database.change(rules.no_caller(), (state, _) => state.add_title(name))
@@ -20,8 +20,8 @@ pub fn add_contract(request: AddContract, staff: Str) -> Deal {
       and deal.buyer == request.buyer
       and deal.staff == staff
       and deal.status is :signed
-      and wording.parse(request.terms, none) returns asked
-      and identical(deal.grants, [asked])
+      and grants.parse(grant_texts(request.terms, request.grants), none) returns asked
+      and identical(deal.grants, asked)
   }
 
   claim if succeeds {
@@ -29,13 +29,13 @@ pub fn add_contract(request: AddContract, staff: Str) -> Deal {
   }
 
   // An existing contract didn't start today, so it has to say when it did.
-  terms = wording.parse(request.terms, default_start: none)
+  wanted = grants.parse(grant_texts(request.terms, request.grants), default_start: none)
   database.change(rules.no_caller(), (state, tx) => {
     title = state.find_title(request.title)
     deal = Deal {
       title,
       buyer: request.buyer,
-      grants: [terms],
+      grants: wanted,
       staff,
       made: tx.now,
       status: :signed,
@@ -54,8 +54,11 @@ pub fn offer(request: Offer, staff: Str) -> Deal {
       and deal.staff == staff
       and deal.status == Status.open(now + Duration.from_seconds(request.hold_seconds))
       and deal.made == (state.deals.row(ref)?.made else now)
-      and wording.parse(request.terms, time.date(deal.made)) returns asked
-      and identical(deal.grants, [asked])
+      and grants.parse(
+        grant_texts(request.terms, request.grants),
+        time.date(deal.made),
+      ) returns asked
+      and identical(deal.grants, asked)
   }
 
   claim if succeeds {
@@ -66,10 +69,11 @@ pub fn offer(request: Offer, staff: Str) -> Deal {
     // If an offer is sent again after midnight, "for five years" still means what it did. Only a
     // change can see a first offer that's still being saved.
     first_sent = state.deals.get(request.ref)?.made else tx.now
-    terms = wording.parse(request.terms, default_start: time.date(first_sent))
+    wanted =
+      grants.parse(grant_texts(request.terms, request.grants), default_start: time.date(first_sent))
     title = state.find_title(request.title)
     status = Status.open(tx.now + Duration.from_seconds(request.hold_seconds))
-    deal = Deal { title, buyer: request.buyer, grants: [terms], staff, made: first_sent, status }
+    deal = Deal { title, buyer: request.buyer, grants: wanted, staff, made: first_sent, status }
     state.add_deal(request.ref, deal, tx.now)
   })
 }

@@ -1,6 +1,7 @@
 // What the app sends, which is one JSON object on each line.
 import format { Flat }
 import json { Json }
+import ./grants { max_grants }
 import ./names { Name }
 
 // The app numbers its calls, and each reply carries its call's number. The limit is the largest
@@ -8,6 +9,8 @@ import ./names { Name }
 pub type CallId = Int where 0 <= it < 1 << 53
 
 pub type HoldSeconds = Int where 1 <= it <= 366 * 86_400
+
+pub type GrantTexts = List<Text> where 1 <= it.size <= max_grants
 
 pub type Request =
   | add_title(AddTitle)
@@ -23,11 +26,29 @@ pub type Request =
 pub Request is Json { tag = :member("op") }
 
 pub data AddTitle { title: Name }
-pub data AddContract { ref: Name, title: Name, buyer: Name, terms: Text }
-pub data Offer { ref: Name, title: Name, buyer: Name, terms: Text, hold_seconds: HoldSeconds }
+
+pub data AddContract { ref: Name, title: Name, buyer: Name, terms: Text?, grants: GrantTexts? }
+  where (terms is none) != (grants is none), "must have either terms or grants"
+
+pub data Offer {
+  ref: Name,
+  title: Name,
+  buyer: Name,
+  terms: Text?,
+  grants: GrantTexts?,
+  hold_seconds: HoldSeconds,
+} where (terms is none) != (grants is none), "must have either terms or grants"
+
 pub data ByRef { ref: Name }
 pub data Cancel { call: CallId }
 pub data SearchRequest { terms: Text, titles: List<Name>? }  // With no list, it covers every title.
+
+// `terms` is short for a list of one grant.
+pub fn grant_texts(terms: Text?, listed: GrantTexts?) -> GrantTexts {
+  require terms is not none or listed is not none
+
+  if terms is some(only) { [only] } else { listed else panic("there's one or the other") }
+}
 
 data Call is Json { id: CallId, request: Flat<Request> }
 data Numbered is Json { id: CallId }

@@ -54,18 +54,43 @@ pub fn with_titles(scene: fn()) {
 }
 
 pub fn add_contract(id: Int, ref: Str, terms: Str, title: Str = "Dune") -> Text {
-  deal_request(id, "add_contract", ref, title, terms).finish()
+  deal_request(id, "add_contract", ref, title).put("terms", terms).finish()
 }
 
 pub fn offer(id: Int, ref: Str, terms: Str, title: Str = "Dune", hold: Duration = 24h) -> Text {
-  deal_request(id, "offer", ref, title, terms).put("hold_seconds", hold.seconds()).finish()
+  deal_request(id, "offer", ref, title)
+    .put("terms", terms)
+    .put("hold_seconds", hold.seconds())
+    .finish()
+}
+
+pub fn contract_for(id: Int, ref: Str, grants: [Text], title: Str = "Dune") -> Text {
+  deal_request(id, "add_contract", ref, title).texts("grants", grants).finish()
+}
+
+pub fn offer_for(
+  id: Int,
+  ref: Str,
+  grants: [Text],
+  title: Str = "Dune",
+  hold: Duration = 1h,
+) -> Text {
+  deal_request(id, "offer", ref, title)
+    .texts("grants", grants)
+    .put("hold_seconds", hold.seconds())
+    .finish()
+}
+
+// Gives each of these the same five years.
+pub fn from_2028(grants: [Str]) -> List<Text> {
+  grants.map(grant => "{grant}, from 2028 through 2032")
 }
 
 // A request that only names a deal, such as "sign".
 pub fn by_ref(id: Int, op: Str, ref: Str) -> Text { request(id, op).put("ref", ref).finish() }
 
-fn deal_request(id: Int, op: Str, ref: Str, title: Str, terms: Str) -> json.Writer {
-  request(id, op).put("ref", ref).put("title", title).put("buyer", "Lizzie").put("terms", terms)
+fn deal_request(id: Int, op: Str, ref: Str, title: Str) -> json.Writer {
+  request(id, op).put("ref", ref).put("title", title).put("buyer", "Lizzie")
 }
 
 pub fn cancel(id: Int, call: Int) -> Text { request(id, "cancel").put("call", call).finish() }
