@@ -46,7 +46,7 @@
   release, `refused`, `title_full`.
 - A release cuts each grant by itself, and the pieces aren't joined again. They count toward the
   title's limit, so a release can get `title_full`.
-- An optional field that's `null` counts as left out.
+- An optional field that's `null` counts as left out, except that `sign`'s `revision` can't be `null`.
 - A connection's other calls wait while its change is saved. A signature or an amendment counts from
   when its turn comes, so on a slow disk one that was sent in time can be too late.
 - Terms are exclusive unless they say otherwise. A non-exclusive question is only blocked by

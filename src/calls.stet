@@ -7,7 +7,7 @@ import server/saved_state
 import ./commands
 import ./deals { Deal, Ref }
 import ./replies { Reply }
-import ./requests { ByRef, CallId, Request }
+import ./requests { ByRef, CallId, Request, Sign }
 import ./searches { Search }
 import ./state { database, Refusal, State }
 import ./wording { BadTerms }
@@ -58,11 +58,13 @@ fn Calls.run(edit self, id: CallId, request: Request) -> Text {
   // A deal is only signed, withdrawn or voided by a request for just that.
   claim before commands.act(ref, action) {
     match (request, action) {
-      (:sign(asked), :sign) | (:withdraw(asked), :withdraw) | (:void(asked), :void) =>
-        asked.ref == ref
+      (:sign(asked), :sign(revision)) => asked.ref == ref and asked.revision == revision
+      (:withdraw(asked), :withdraw) | (:void(asked), :void) => asked.ref == ref
       else => false
     }
   }
+
+  claim before commands.amend(made) { request is :amend(asked) and identical(asked, made) }
 
   match request {
     :add_title(new) => replies.last_line(id, replies.title(commands.add_title(new.title)))
@@ -71,7 +73,8 @@ fn Calls.run(edit self, id: CallId, request: Request) -> Text {
       @check_room()
       @report(id, offer.ref, commands.offer(offer, @staff))
     }
-    :sign(ByRef { ref }) => @report(id, ref, commands.act(ref, :sign))
+    :amend(asked) => replies.last_line(id, deal_reply(asked.ref, commands.amend(asked)))
+    :sign(Sign { ref, revision }) => @report(id, ref, commands.act(ref, :sign(revision)))
     :withdraw(ByRef { ref }) => @report(id, ref, commands.act(ref, :withdraw))
     :void(ByRef { ref }) => @report(id, ref, commands.act(ref, :void))
     :follow(ByRef { ref }) => {
@@ -99,6 +102,10 @@ fn Calls.check_room(self) {
   if @searches.size + @offers.size >= max_open_calls { fail TooManyCalls {} }
 }
 
+fn deal_reply(ref: Ref, deal: Deal) -> Reply {
+  replies.deal(ref, database.state().title(deal.title), deal)
+}
+
 fn failed_save(failure: error.Error) -> Reply {
   Log.line("can't save a change: {failure}")
   if failure.had_no_effect() { return replies.error(:not_saved, "nothing was saved") }
@@ -109,7 +116,7 @@ fn failed_save(failure: error.Error) -> Reply {
 
 // Returns the line that tells of a deal. If it's an open offer, its call stays open too.
 fn Calls.report(edit self, id: CallId, ref: Ref, deal: Deal) -> Text {
-  reply = replies.deal(ref, database.state().title(deal.title), deal)
+  reply = deal_reply(ref, deal)
   if deal.status is not :open(_) { return replies.last_line(id, reply) }
   @offers[id] = ref
   @offer_ended = watch_offers(@offers)

@@ -2,10 +2,11 @@
 import time
 import server/jobs
 import server/rules
+import ./amendments { Amendment }
 import ./deals { Action, Deal, Ref, Status }
 import ./grants
 import ./names { Name }
-import ./requests { AddContract, grant_texts, Offer }
+import ./requests { AddContract, Amend, grant_texts, Offer }
 import ./state { database, Refusal, State, Title }
 
 pub fn add_title(name: Name) -> Title {
@@ -76,6 +77,23 @@ pub fn offer(request: Offer, staff: Str) -> Deal {
     deal = Deal { title, buyer: request.buyer, grants: wanted, staff, made: first_sent, status }
     state.add_deal(request.ref, deal, tx.now)
   })
+}
+
+pub fn amend(request: Amend) -> Deal {
+  database.change(rules.no_caller(), (state, tx) => {
+    state.amend(request.ref, read_amendment(request, state.deal(request.ref)), tx.now)
+  }) else fail Refusal.wrong_status(:expired)
+}
+
+fn read_amendment(request: Amend, deal: Deal) -> Amendment {
+  // Only an amendment that could change a contract has to say when it starts. One for another
+  // revision may have been written while the deal was an offer.
+  needs_start = deal.status is :signed and request.revision == deal.revision
+  start = if needs_start { none } else { some(time.date(deal.made)) }
+  Amendment {
+    revision: request.revision,
+    grants: grants.parse(grant_texts(request.terms, request.grants), start),
+  }
 }
 
 pub fn act(ref: Ref, action: Action) -> Deal {

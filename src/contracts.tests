@@ -14,7 +14,7 @@ test "a contract is confirmed with its terms spelled out" {
     ])
       == [
         `{"type":"deal","id":1,"ref":"C1","title":"Dune","buyer":"Lizzie",`
-          + `"terms":"French audio, France, from 2025-01-01 through 2026-12-31","staff":"ann","status":"signed"}`,
+          + `"terms":"French audio, France, from 2025-01-01 through 2026-12-31","staff":"ann","status":"signed","revision":1}`,
       ]
   })
 }

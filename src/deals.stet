@@ -1,5 +1,6 @@
 // A deal grants one buyer some of the rights to one title. It's either an offer or a contract.
 import server/store
+import ./amendments { Amendment }
 import ./grants { Grants }
 import ./terms { Terms }
 import ./vocabulary { has_words }
@@ -23,7 +24,7 @@ pub fn Status.deadline(self) -> Moment? {
   if self is :open(expires) { expires } else { none }
 }
 
-pub type Action = sign | withdraw | void
+pub type Action = sign(revision: Int) | withdraw | void
 
 pub data Deal {
   title: Text,  // its `title_key`
@@ -32,6 +33,7 @@ pub data Deal {
   staff: Text,  // who sent it
   made: Moment,
   status: Status,
+  revision: Int = 1,
 }
 
 pub Deal is store.Row {
@@ -78,8 +80,13 @@ pub fn Deal.is_repeat_of(self, earlier: Deal) -> Bool {
     and (@status is :open(_) or earlier.status is :signed | :voided)
 }
 
+// Returns the deal's next revision.
+pub fn Deal.amended(self, amendment: Amendment) -> Deal {
+  Deal { ..self, grants: amendment.grants, revision: @revision + 1 }
+}
+
 pub table Action.goal(self) -> Status {
-  :sign     => :signed
+  :sign(_)  => :signed
   :withdraw => :withdrawn
   :void     => :voided
 }
@@ -94,7 +101,7 @@ pub fn Status.as_of(self, now: Moment) -> Status {
 pub fn Status.after(self, action: Action, now: Moment) -> Status {
   claim result == match (self, action) {
     (:open(expires), _) if now >= expires => Status.expired
-    (:open(_), :sign) => Status.signed
+    (:open(_), :sign(_)) => Status.signed
     (:open(_), :withdraw) => Status.withdrawn
     (:signed, :void) => Status.voided
     else => self
@@ -102,7 +109,7 @@ pub fn Status.after(self, action: Action, now: Moment) -> Status {
 
   current = @as_of(now)
   applies = match action {
-    :sign | :withdraw => current is :open(_)
+    :sign(_) | :withdraw => current is :open(_)
     :void => current is :signed
   }
 

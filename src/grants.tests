@@ -35,10 +35,10 @@ test "a deal's grants are given back in the order sent, and a single one as its 
         `{"type":"deal","id":1,"ref":"C1","title":"Dune","buyer":"Lizzie","grants":[`
           + `"English ebook, Canada and United States, from 2028-01-01 through 2032-12-31",`
           + `"non-exclusive English ebook, France and Germany, from 2028-01-01 through 2032-12-31"],`
-          + `"staff":"ann","status":"signed"}`,
+          + `"staff":"ann","status":"signed","revision":1}`,
         `{"type":"deal","id":2,"ref":"C2","title":"Dune","buyer":"Lizzie",`
           + `"terms":"Thai audio, Peru, from 2028-01-01 through 2032-12-31",`
-          + `"staff":"ann","status":"signed"}`,
+          + `"staff":"ann","status":"signed","revision":1}`,
       ]
   })
 }

@@ -37,6 +37,7 @@ pub data DealReply {
   grants: List<Text>?,  // if it has more
   staff: Text,
   status: Text,
+  revision: Int,
   expires: Moment?,
 }
 
@@ -55,6 +56,7 @@ pub fn deal(ref: Ref, book: Title, saved: Deal) -> Reply {
     and (reply.ref, reply.title, reply.buyer, reply.staff)
       == (ref, book.name, saved.buyer, saved.staff)
     and reply.says(saved.grants)
+    and reply.revision == saved.revision
     and (reply.status, reply.expires) == (saved.status.word(), saved.status.deadline())
 
   texts = saved.grants.map(grant => wording.describe(grant))
@@ -66,6 +68,7 @@ pub fn deal(ref: Ref, book: Title, saved: Deal) -> Reply {
     grants: if texts.size > 1 { texts } else { none },
     staff: saved.staff,
     status: saved.status.word(),
+    revision: saved.revision,
     expires: saved.status.deadline(),
   })
 }
@@ -128,6 +131,7 @@ pub fn refusal(reason: Refusal) -> Reply {
     }
     :unknown_ref => error(:unknown_ref, "no deal has this ref")
     :wrong_status(status) => error(:wrong_status, "this deal is {status.word()}")
+    :stale_revision(current) => error(:stale_revision, "this deal is at revision {current}")
     :ref_in_use => error(:ref_in_use, "another deal has this ref")
     :title_full => error(:title_full, "this title would have more grants than it can hold")
   }
@@ -151,6 +155,7 @@ pub type ErrorCode =
   | unknown_ref
   | ref_in_use
   | wrong_status
+  | stale_revision
   | title_full
   | too_many_calls
   | not_saved

@@ -17,7 +17,8 @@ pub type Request =
   | add_contract(AddContract)
   | search(SearchRequest)
   | offer(Offer)
-  | sign(ByRef)
+  | amend(Amend)
+  | sign(Sign)
   | withdraw(ByRef)
   | void(ByRef)
   | follow(ByRef)
@@ -39,6 +40,10 @@ pub data Offer {
   hold_seconds: HoldSeconds,
 } where (terms is none) != (grants is none), "must have either terms or grants"
 
+pub data Amend { ref: Name, revision: Int, terms: Text?, grants: GrantTexts? }
+  where (terms is none) != (grants is none), "must have either terms or grants"
+
+pub data Sign { ref: Name, revision: Int = 1 }
 pub data ByRef { ref: Name }
 pub data Cancel { call: CallId }
 pub data SearchRequest { terms: Text, titles: List<Name>? }  // With no list, it covers every title.

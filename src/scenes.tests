@@ -86,6 +86,19 @@ pub fn from_2028(grants: [Str]) -> List<Text> {
   grants.map(grant => "{grant}, from 2028 through 2032")
 }
 
+// An amendment that doesn't say yet what's to change.
+pub fn amendment(id: Int, ref: Str, revision: Int) -> json.Writer {
+  request(id, "amend").put("ref", ref).put("revision", revision)
+}
+
+pub fn amend(id: Int, ref: Str, revision: Int, terms: Str) -> Text {
+  amendment(id, ref, revision).put("terms", terms).finish()
+}
+
+pub fn sign(id: Int, ref: Str, revision: Int) -> Text {
+  request(id, "sign").put("ref", ref).put("revision", revision).finish()
+}
+
 // A request that only names a deal, such as "sign".
 pub fn by_ref(id: Int, op: Str, ref: Str) -> Text { request(id, op).put("ref", ref).finish() }
 
@@ -101,7 +114,8 @@ pub fn search(id: Int, terms: Str, titles: List<Text>? = none) -> Text {
 }
 
 // Like `send`, but returns each reply in brief, as in "2 refused by contract C1". A reply
-// that leaves its call open ends with "…".
+// that leaves its call open ends with "…". A revision after the first is shown, as in "2 O1 open
+// r2".
 pub fn ask(connection: Str, lines: [Text]) -> List<Text> {
   send(connection, lines).map(line => brief(line) catch e { panic("a bad reply: {e}") })
 }
@@ -111,7 +125,11 @@ pub fn brief(line: Str) -> Text {
   kind = reply.at("type").text()
   if kind == "closing" { return "closing {reply.at("reason").text()}" }
   summary = match kind {
-    "deal" => "{reply.at("ref").text()} {reply.at("status").text()}"
+    "deal" => {
+      revision = reply.at("revision").int()
+      amended = if revision == 1 { "" } else { " r{revision}" }
+      "{reply.at("ref").text()} {reply.at("status").text()}{amended}"
+    }
     "refused" => "refused by {holders(reply.at("in_the_way"))}"
     "rights" => {
       free = if reply.at("free").item(0).has_value() { " free" } else { "" }
@@ -123,6 +141,10 @@ pub fn brief(line: Str) -> Text {
 
   more = if reply.at("more").opt_bool() == true { "…" } else { "" }
   "{reply.at("id").int()} {summary}{more}"
+}
+
+pub fn field(line: Str, name: Str) -> Text {
+  json.parse(line).at(name).text() catch e { panic("a bad reply: {e}") }
 }
 
 fn holders(pieces: json.Node) -> Text {

@@ -1,6 +1,7 @@
 // The stored data, and the rules that every change to it has to follow.
 import server/saved_state
 import server/store
+import ./amendments { Amendment }
 import ./deals { Action, Deal, Ref, Status }
 import ./grants { any_clash, Grants }
 import ./names { look_of, title_key }
@@ -37,6 +38,7 @@ pub type Refusal =
   | unknown_ref
   | ref_in_use
   | wrong_status(Status)
+  | stale_revision(current: Int)
   | title_full
 
 pub type State {
@@ -78,18 +80,21 @@ pub State is saved_state.Stored {
 
     deals_are_kept = after.deals.all_changes(before.deals, (_, earlier, later) => {
       was = earlier else return true
-      later is some(now) and now == Deal { ..was, status: now.status }
+      now = later else return false
+      now == Deal { ..was, status: now.status } or is_next_revision(was, now)
     })
 
-    kept_deals_are_kept =
-      tx.keeps_rule("a deal is never removed, and only its status changes", deals_are_kept)
+    kept_deals_are_kept = tx.keeps_rule(
+      "a deal is never removed, and only an amendment changes more than its status",
+      deals_are_kept,
+    )
     proved require kept_deals_are_kept
 
     endings_are_final = after.deals.all_changes(before.deals, (_, earlier, later) => {
       match (earlier?.status, later?.status) {
         (none | some(:open(_)), some(:signed)) | (some(:signed), some(:voided)) => true
         (none, some(:open(_))) | (some(:open(_)), some(:withdrawn | :expired)) => true
-        else => false
+        else => earlier is some(was) and later is some(now) and is_next_revision(was, now)
       }
     })
 
@@ -111,6 +116,14 @@ pub State is saved_state.Stored {
       proved require if before.has_words() { after.has_words() }
     }
   }
+}
+
+// An amendment adds 1 to the revision of a deal that stands, and only changes its grants.
+fn is_next_revision(was: Deal, now: Deal) -> Bool {
+  now.revision == was.revision + 1
+    and (now.title, now.buyer, now.staff, now.made) == (was.title, was.buyer, was.staff, was.made)
+    and was.stands()
+    and now.status == was.status
 }
 
 // Two deals for a title never hold the same right if either is exclusive. The rule above only looks
@@ -290,19 +303,31 @@ pub spec fn State.is_free(self, title: Str, wanted: Terms, now: Moment) -> Bool 
   }
 }
 
+// Whether the deal that's saved as `other` is in the way of the one that's wanted as `ref`. A deal
+// is never in its own way.
+spec fn State.is_blocker(self, other: Ref, ref: Ref, wanted: Deal, now: Moment) -> Bool {
+  other != ref
+    and @deals.row(other) is some(saved)
+    and saved.is_in_force(now)
+    and holds_against(saved, wanted)
+}
+
 // Whether the list has all of the saved deals that are in the wanted one's way, and nothing else.
-spec fn State.are_blockers(self, blockers: [(Ref, Deal)], wanted: Deal, now: Moment) -> Bool {
+spec fn State.are_blockers(
+  self,
+  blockers: [(Ref, Deal)],
+  ref: Ref,
+  wanted: Deal,
+  now: Moment,
+) -> Bool {
   (every blocker in blockers {
     @deals.row(blocker.0) is some(saved)
       and identical(saved, blocker.1)
-      and saved.is_in_force(now)
-      and holds_against(saved, wanted)
+      and @is_blocker(blocker.0, ref, wanted, now)
   })
-    and every ref: Ref {
-      if @deals.row(ref) is some(saved)
-          and saved.is_in_force(now)
-          and holds_against(saved, wanted) {
-        any blocker in blockers { blocker.0 == ref }
+    and every other: Ref {
+      if @is_blocker(other, ref, wanted, now) {
+        any blocker in blockers { blocker.0 == other }
       }
     }
 }
@@ -316,14 +341,37 @@ spec fn State.only_expires(self, before: State, ref: Ref, title: Str, now: Momen
     and identical(saved, if is_due { Deal { ..was, status: :expired } } else { was })
 }
 
-fn State.in_the_way(self, wanted: Deal, now: Moment) -> List<(Ref, Deal)> {
-  claim @are_blockers(result, wanted, now) and has_no_repeats(result)
-
-  @deals_in_force(wanted.title, now).filter(((_, deal)) => any_clash(deal.grants, wanted.grants))
+// Returns the title's contracts and unexpired offers, except for the one with this ref.
+fn State.rivals(self, ref: Ref, title: Str, now: Moment) -> List<(Ref, Deal)> {
+  var found = @deals_in_force(title, now)
+  found.retain(((other, _)) => other != ref)
+  found
 }
 
-fn State.grant_count(self, title: Str) -> Int {
-  @deals_on(title).sum(((_, deal)) => deal.grants.size)
+// How many grants the title would have, with this deal in place of any that has its ref.
+spec fn State.grants_with(self, ref: Ref, deal: Deal, now: Moment) -> Int {
+  @rivals(ref, deal.title, now).sum(((_, rival)) => rival.grants.size) + deal.grants.size
+}
+
+// The check that a new or amended deal has to pass.
+fn State.check_can_stand(self, ref: Ref, deal: Deal, now: Moment) fails Refusal {
+  claim if any other: Ref { @is_blocker(other, ref, deal, now) } {
+    fails Refusal.in_the_way(wanted, blockers)
+      and identical(wanted, deal.grants)
+      and @are_blockers(blockers, ref, deal, now)
+      and has_no_repeats(blockers)
+  } else if @grants_with(ref, deal, now) > 1_000 {
+    fails Refusal.title_full
+  } else {
+    succeeds
+  }
+
+  rivals = @rivals(ref, deal.title, now)
+  in_the_way = rivals.filter(((_, rival)) => any_clash(rival.grants, deal.grants))
+  if not in_the_way.is_empty() { fail Refusal.in_the_way(deal.grants, in_the_way) }
+
+  grant_count = rivals.sum(((_, rival)) => rival.grants.size) + deal.grants.size
+  if grant_count > max_grants_per_title { fail Refusal.title_full }
 }
 
 // Returns the deal as it's saved, which is the earlier one if this repeats it.
@@ -333,7 +381,7 @@ pub fn State.add_deal(edit self, ref: Ref, deal: Deal, now: Moment) -> Deal fail
 
   // A new deal with nothing in its way is accepted, unless its title would have over 1,000 grants.
   claim if is_new and is_free {
-    succeeds or (fails Refusal.title_full and @grant_count(deal.title) + deal.grants.size > 1_000)
+    succeeds or (fails Refusal.title_full and @grants_with(ref, deal, now) > 1_000)
   }
 
   // Any other new deal is refused. The refusal names each deal that's in the way once, and no
@@ -341,7 +389,7 @@ pub fn State.add_deal(edit self, ref: Ref, deal: Deal, now: Moment) -> Deal fail
   claim (is_new and not is_free) == (fails Refusal.in_the_way(_, _))
   claim if fails Refusal.in_the_way(wanted, blockers) {
     identical(wanted, deal.grants)
-      and (old self).are_blockers(blockers, deal, now)
+      and (old self).are_blockers(blockers, ref, deal, now)
       and has_no_repeats(blockers)
   }
 
@@ -371,19 +419,40 @@ pub fn State.add_deal(edit self, ref: Ref, deal: Deal, now: Moment) -> Deal fail
     return earlier
   }
 
-  blockers = @in_the_way(deal, now)
-
-  // Saving the expiries changed nothing about what's in the way.
-  prove (old self).are_blockers(blockers, deal, now)
-  if not blockers.is_empty() { fail Refusal.in_the_way(deal.grants, blockers) }
-  if @grant_count(deal.title) + deal.grants.size > max_grants_per_title { fail Refusal.title_full }
+  @check_can_stand(ref, deal, now)
   @deals.insert(ref, deal)
+  deal
+}
+
+// Returns the deal as it's saved. An amendment that comes too late saves the expiry instead, and
+// returns none.
+pub fn State.amend(edit self, ref: Ref, amendment: Amendment, now: Moment) -> Deal? {
+  @expire_due_on(@deal(ref).title, now)
+
+  earlier = @deal(ref)
+  if earlier.status is :expired { return none }
+  if not earlier.stands() { fail Refusal.wrong_status(earlier.status) }
+  if amendment.revision != earlier.revision { fail Refusal.stale_revision(earlier.revision) }
+
+  deal = earlier.amended(amendment)
+  @check_can_stand(ref, deal, now)
+  @deals.put(ref, deal)
   deal
 }
 
 // Returns the deal as it is afterward. An action that comes too late saves the expiry instead.
 pub fn State.act(edit self, ref: Ref, action: Action, now: Moment) -> Deal fails Refusal {
-  claim succeeds == ((old self).deals.row(ref) is not none)
+  // An open offer is only signed at the revision that was named.
+  claim match (old self).deals.row(ref) {
+    none => fails Refusal.unknown_ref
+    some(was) => {
+      is_open = was.status is :open(expires) and now < expires
+      is_stale = is_open and action is :sign(named) and named != was.revision
+      if is_stale { fails Refusal.stale_revision(_) } else { succeeds }
+    }
+  }
+
+  claim if fails { identical(self, old self) }
   claim @deals.differs_only_at(old @deals, ref)
   claim if succeeds {
     @deals.row(ref) is some(saved)
@@ -393,6 +462,11 @@ pub fn State.act(edit self, ref: Ref, action: Action, now: Moment) -> Deal fails
   }
 
   earlier = @deal(ref)
+  is_open = earlier.status.as_of(now) is :open(_)
+  if is_open and action is :sign(revision) and revision != earlier.revision {
+    fail Refusal.stale_revision(earlier.revision)
+  }
+
   deal = Deal { ..earlier, status: earlier.status.after(action, now) }
 
   // A repeat writes nothing, so that it's confirmed even on a full disk.

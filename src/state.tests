@@ -26,6 +26,10 @@ fn sample(languages: Str, status: Status) -> Deal {
   }
 }
 
+fn replacing(languages: Str) -> Amendment {
+  Amendment { revision: 1, grants: grants_in(languages) }
+}
+
 // Returns whether the rules allow this edit at that time.
 fn is_allowed(now: Moment, make_edit: fn(edit State)) -> Bool {
   var before = State {}
@@ -54,6 +58,22 @@ test "a title or a deal can't be removed or altered" {
   expect not is_allowed(Moment.epoch(), state => state.titles.remove("dune"))
   expect not is_allowed(Moment.epoch(), state => state.deals.remove("ended"))
   expect not can_put("offer", sample("Greek", :signed))
+}
+
+test "an amendment adds 1 to the revision of a deal that stands, and only changes its grants" {
+  amended = Deal { ..sample("French+Greek", :signed), revision: 2 }
+  expect can_put("contract", amended)
+  expect not can_put(
+    "contract",
+    each(
+      Deal { ..amended, revision: 3 },
+      Deal { ..amended, buyer: "Audiolib" },
+      Deal { ..amended, status: :voided },
+      Deal { ..amended, grants: grants_in("French+German") },
+    ),
+  )
+  expect not can_put("offer", Deal { ..sample("Greek", :signed), revision: 2 })
+  expect not can_put("ended", Deal { ..sample("Greek", :withdrawn), revision: 2 })
 }
 
 test "a new title can't look like another" {
@@ -104,6 +124,10 @@ test "a title's limit counts grants" {
   ) fails Refusal.title_full
   expect state.add_deal("a", sample("Dutch+Greek", :signed), deadline) succeeds
   expect state.add_deal("b", sample("Welsh", :signed), deadline) fails Refusal.title_full
+
+  // An amended deal's old grants don't count.
+  expect state.amend("a", replacing("Dutch+Greek+Welsh"), deadline) fails Refusal.title_full
+  expect state.amend("a", replacing("Dutch+Welsh"), deadline) succeeds
 }
 
 // Saves titles as the builds did that took look-alikes for different books.

@@ -1,0 +1,121 @@
+// Scenes about amending a deal.
+import tasks
+import server/scenarios { move_clock, power_loss, start }
+import ./scenes {
+  add_contract, amend, amendment, ask, by_ref, contract_for, field, from_2028, offer, reconnect,
+  search, send, sign, with_titles,
+}
+
+with scenarios
+
+const france = "French audio, France, from 2028 through 2032"
+const belgium = "French audio, Belgium, from 2028 through 2032"
+const both = "French audio, France and Belgium, from 2028 through 2032"
+
+// Starts the server with Ann's offer O2 for France open, as her call 1.
+fn with_offer(scene: fn()) {
+  with_titles(() => {
+    expect ask("ann", [offer(1, "O2", france)]) == ["1 O2 open…"]
+    scene()
+  })
+}
+
+test "an amendment replaces a deal's grants, and leaves its title, buyer, staff and status" {
+  with_titles(() => {
+    _ = ask("ann", [add_contract(1, "C1", france)])
+    grants = from_2028(["Thai audio, Peru", "non-exclusive French audio, Belgium"])
+    expect send("bo", [amendment(1, "C1", 1).put("grants", grants).finish()]) == [
+      `{"type":"deal","id":1,"ref":"C1","title":"Dune","buyer":"Lizzie","grants":[`
+        + `"Thai audio, Peru, from 2028-01-01 through 2032-12-31",`
+        + `"non-exclusive French audio, Belgium, from 2028-01-01 through 2032-12-31"],`
+        + `"staff":"ann","status":"signed","revision":2}`,
+    ]
+    expect ask("bo", [offer(1, "O1", belgium), offer(2, "O1", france)])
+      == ["1 refused by contract C1", "2 O1 open…"]
+  })
+}
+
+test "a refused amendment names only other deals, and leaves its own as it was" {
+  with_offer(() => {
+    before = send("bo", [by_ref(1, "follow", "O2")])
+    reconnect("bo")
+    expect ask("bo", [
+      add_contract(1, "C3", france.replace("France", "Switzerland")),
+      amendment(2, "O2", 1).put("terms", france.replace("France", "worldwide")).finish(),
+    ]) == ["1 C3 signed", "2 refused by contract C3"]
+    expect send("bo", [by_ref(1, "follow", "O2")]) == before
+    expect ask("ann", []) == []
+  })
+}
+
+test "only the current revision can be amended or signed" {
+  with_offer(() => {
+    stale = each(-1, 0, 1, 3, Int.max_value())
+    expect ask("bo", [
+      amend(1, "O2", 1, both),
+      amend(2, "O2", stale, belgium),
+      by_ref(3, "sign", "O2"),
+      sign(4, "O2", stale),
+      sign(5, "O2", 2),
+    ])
+      == [
+        "1 O2 open r2", "2 stale_revision", "3 stale_revision", "4 stale_revision",
+        "5 O2 signed r2",
+      ]
+  })
+}
+
+test "a signature can be sent again after its contract is amended" {
+  with_offer(() => {
+    expect ask("bo", [sign(1, "O2", 1), amend(2, "O2", 1, both), sign(3, "O2", 1)])
+      == ["1 O2 signed", "2 O2 signed r2", "3 O2 signed r2"]
+  })
+}
+
+test "withdrawing and voiding take no revision, and a deal that has ended can't be amended" {
+  with_offer(() => {
+    (action, status) = each(("withdraw", "withdrawn"), ("void", "voided"))
+    _ = ask("bo", [amend(1, "O2", 1, both)])
+    if action == "void" { _ = ask("bo", [sign(1, "O2", 2)]) }
+    expect ask("bo", [
+      sign(1, "O2", 2).replace("sign", action),
+      by_ref(2, action, "O2"),
+      amend(3, "O2", each(1, 2), belgium),
+      sign(4, "O2", 1),
+      amend(5, "O9", 1, belgium),
+    ]) == ["1 bad_request", "2 O2 {status} r2", "3 wrong_status", "4 wrong_status", "5 unknown_ref"]
+  })
+}
+
+test "without a start, an offer's new terms begin when it was first sent, and a contract's are refused" {
+  with_offer(() => {
+    move_clock(16h)  // It's the next day.
+    expect field(send("bo", [amend(1, "O2", 1, "Thai audio, Peru, for 1 year")])[0], "terms")
+      == "Thai audio, Peru, from 2027-03-01 through 2028-02-29"
+    expect ask("bo", [
+      sign(1, "O2", 2),
+      amend(2, "O2", 2, "Thai audio, Peru, for 2 years"),
+      amend(3, "O2", 1, "Thai audio, Peru, for 2 years"),
+    ]) == ["1 O2 signed r2", "2 bad_terms", "3 stale_revision"]
+  })
+}
+
+test "an amendment's grants can't overlap" {
+  with_offer(() => {
+    expect ask("bo", [amendment(1, "O2", 1).put("grants", [france, both]).finish()])
+      == ["1 bad_terms"]
+  })
+}
+
+test "an amendment needs a revision, and just one change to its grants" {
+  with_offer(() => {
+    fields = each(
+      `"terms":"x"`,
+      `"revision":1`,
+      `"revision":1,"grants":[]`,
+      `"revision":1,"terms":"x","grants":["x"]`,
+      `"revision":1,"terms":"x","buyer":"Audiolib"`,
+    )
+    expect ask("bo", [`{"id":1,"op":"amend","ref":"O2",` + fields + `}`]) == ["1 bad_request"]
+  })
+}
