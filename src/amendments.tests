@@ -119,3 +119,100 @@ test "an amendment needs a revision, and just one change to its grants" {
     expect ask("bo", [`{"id":1,"op":"amend","ref":"O2",` + fields + `}`]) == ["1 bad_request"]
   })
 }
+
+// ## Open calls
+
+test "each open call on an offer hears its amendment once, and then its ending" {
+  with_offer(() => {
+    _ = ask("bo", [by_ref(1, "follow", "O2"), offer(2, "O3", france, "Emma")])
+    [reply, heard] = send("bo", [amend(3, "O2", 1, both)]) else panic("there should be two lines")
+    expect heard == reply.replace(`"id":3`, `"id":1,"more":true`)
+    expect send("ann", []) == [heard]
+
+    expect ask("bo", [by_ref(3, "withdraw", "O3")]) == ["3 O3 withdrawn", "2 O3 withdrawn"]
+    expect ask("ann", [sign(2, "O2", 2)]) == ["2 O2 signed r2", "1 O2 signed r2"]
+    expect ask("bo", []) == ["1 O2 signed r2"]
+  })
+}
+
+test "an open call never goes back a revision, and reaches the latest" {
+  with_offer(() => {
+    requests = List.filled_by(5, i => amend(i, "O2", i + 1, [both, belgium][i % 2]))
+    (_, early) = simulate(
+      only: [],
+      () => tasks.all(() => ask("bo", requests), () => ask("ann", [by_ref(2, "follow", "O2")])),
+    )
+
+    heard = early + ask("ann", [])
+    for id in [1, 2] {
+      lines = heard
+        .filter(line => line.starts_with("{id} "))
+        .map(line => line.replace("open…", "open r1…"))
+      expect lines.is_sorted() and Set.of(lines).size == lines.size
+      expect lines.last() == "{id} O2 open r6…"
+    }
+  })
+}
+
+// ## Races and failures
+
+// Ann and Bo each send a request at once, on new connections.
+fn race(ann: Text, bo: Text) -> (List<Text>, List<Text>) {
+  reconnect("ann")
+  reconnect("bo")
+  simulate(only: [], () => tasks.all(() => ask("ann", [ann]), () => ask("bo", [bo])))
+}
+
+test "a rival never gets the rights that an amendment keeps" {
+  with_offer(() => {
+    expect race(amend(1, "O2", 1, both), offer(1, "O3", france))
+      is (["1 O2 open r2"], ["1 refused by offer O2"])
+  })
+}
+
+test "if an amendment and a rival want the same rights at once, just one gets them" {
+  with_offer(() => {
+    expect race(amend(1, "O2", 1, both), offer(1, "O3", belgium)) is (
+      ["1 O2 open r2"],
+      ["1 refused by offer O2"],
+    ) | (["1 refused by offer O3"], ["1 O3 open…"])
+  })
+}
+
+test "of two amendments to one revision, just one is made" {
+  with_offer(() => {
+    expect race(amend(1, "O2", 1, both), amend(1, "O2", 1, belgium)) is (
+      ["1 O2 open r2"],
+      ["1 stale_revision"],
+    ) | (["1 stale_revision"], ["1 O2 open r2"])
+  })
+}
+
+test "a signature that races an amendment never signs the amended offer" {
+  with_offer(() => {
+    expect race(amend(1, "O2", 1, both), sign(1, "O2", 1)) is (
+      ["1 O2 open r2"],
+      ["1 stale_revision"],
+    ) | (["1 O2 signed r2"], ["1 O2 signed"])
+  })
+}
+
+test "whatever fails, an amendment happens whole or not at all, and a confirmed one is kept" {
+  with_offer(() => {
+    request = amendment(2, "O2", 1)
+      .put("grants", from_2028(["French audio, Belgium", "Thai audio, Peru"]))
+      .finish()
+    heard = simulate(() => ask("ann", [request]))
+    power_loss()
+    start([])
+    reconnect("bo")
+    rivals = ask("bo", [
+      add_contract(1, "C1", france),
+      add_contract(2, "C2", belgium),
+      contract_for(3, "C3", from_2028(["Thai audio, Peru"])),
+    ])
+    was_confirmed = heard.any(line => line.contains("r2"))
+    expect rivals == ["1 C1 signed", "2 refused by offer O2", "3 refused by offer O2"]
+      or (rivals == ["1 refused by offer O2", "2 C2 signed", "3 C3 signed"] and not was_confirmed)
+  })
+}

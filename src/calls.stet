@@ -14,14 +14,17 @@ import ./wording { BadTerms }
 
 const max_open_calls = 1_000
 
+// An open offer, and the latest revision that its call has heard.
+data Followed { ref: Ref, revision: Int }
+
 pub unique type Calls {
   staff: Text,
   searches: Deque<(CallId, Search)> = Deque(),  // They take turns, from the front.
-  offers: Map<CallId, Ref> = Map(),
-  offer_ended: saved_state.Watch,  // Make a new one whenever `offers` changes.
+  offers: Map<CallId, Followed> = Map(),
+  offer_changed: saved_state.Watch,  // Make a new one whenever `offers` changes.
 }
 
-pub fn Calls.new(staff: Str) -> Calls { Calls { staff, offer_ended: watch_offers(Map()) } }
+pub fn Calls.new(staff: Str) -> Calls { Calls { staff, offer_changed: watch_offers(Map()) } }
 
 pub fn Calls.is_open(self, id: CallId) -> Bool {
   @offers.has(id) or @searches.any(((search_id, _)) => search_id == id)
@@ -30,10 +33,10 @@ pub fn Calls.is_open(self, id: CallId) -> Bool {
 pub fn Calls.is_searching(self) -> Bool { not @searches.is_empty() }
 
 // Whether there's something to send without waiting for a request.
-pub fn Calls.has_work(self) -> Bool { @is_searching() or @offer_ended.is_due() }
+pub fn Calls.has_work(self) -> Bool { @is_searching() or @offer_changed.is_due() }
 
 // This is woken when `has_work` may have become true.
-pub fn Calls.wake_key(self) -> tasks.Notify { @offer_ended.key }
+pub fn Calls.wake_key(self) -> tasks.Notify { @offer_changed.key }
 
 // ## Starting a call
 
@@ -94,7 +97,7 @@ fn Calls.run(edit self, id: CallId, request: Request) -> Text {
 fn Calls.cancel(edit self, id: CallId) -> Text {
   if not @is_open(id) { return "" }
   @searches.retain(((search_id, _)) => search_id != id)
-  if @offers.swap_remove(id) is not none { @offer_ended = watch_offers(@offers) }
+  if @offers.swap_remove(id) is not none { @offer_changed = watch_offers(@offers) }
   replies.last_line(id, :canceled)
 }
 
@@ -118,38 +121,43 @@ fn failed_save(failure: error.Error) -> Reply {
 fn Calls.report(edit self, id: CallId, ref: Ref, deal: Deal) -> Text {
   reply = deal_reply(ref, deal)
   if deal.status is not :open(_) { return replies.last_line(id, reply) }
-  @offers[id] = ref
-  @offer_ended = watch_offers(@offers)
+  @offers[id] = Followed { ref, revision: deal.revision }
+  @offer_changed = watch_offers(@offers)
   replies.interim_line(id, reply)
 }
 
-// Ends the calls whose offers have ended, on any connection, and returns their last lines.
-pub fn Calls.end_offers(edit self) -> Text {
-  if not @offer_ended.is_due() { return "" }
+// Returns a line for each call whose offer has been amended or has ended, on any connection.
+pub fn Calls.report_changes(edit self) -> Text {
+  if not @offer_changed.is_due() { return "" }
 
   state = database.state()
   var lines = ""
-  for id, ref in copy @offers {
-    deal = followed(state, ref)
-    if deal.status is :open(_) { continue }
-    lines.add(@report(id, ref, deal))
-    @offers.swap_remove(id)
+  for id, followed in copy @offers {
+    if not followed.has_news(state) { continue }
+    deal = state.deals.get(followed.ref) else panic("a deal is never removed")
+    reply = deal_reply(followed.ref, deal)
+    if deal.status is :open(_) {
+      @offers[id] = Followed { ..followed, revision: deal.revision }
+      lines.add(replies.interim_line(id, reply))
+    } else {
+      @offers.swap_remove(id)
+      lines.add(replies.last_line(id, reply))
+    }
   }
 
-  @offer_ended = watch_offers(@offers)
+  @offer_changed = watch_offers(@offers)
   lines
 }
 
-fn watch_offers(offers: Map<CallId, Ref>) -> saved_state.Watch {
-  database.watch(
-    state => offers.any((_, ref) => followed(state, ref).status is not :open(_))
-  ) catch _ {
+fn watch_offers(offers: Map<CallId, Followed>) -> saved_state.Watch {
+  database.watch(state => offers.any((_, followed) => followed.has_news(state))) catch _ {
     panic("reading rows in memory doesn't fail")
   }
 }
 
-fn followed(state: State, ref: Ref) -> Deal {
-  state.deals.get(ref) else panic("a deal is never removed")
+fn Followed.has_news(self, state: State) -> Bool {
+  state.deals.read(@ref, deal => deal.status is not :open(_) or deal.revision > @revision)
+    else panic("a deal is never removed")
 }
 
 // ## Searches
