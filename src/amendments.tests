@@ -1,9 +1,10 @@
 // Scenes about amending a deal.
+import json
 import tasks
-import server/scenarios { move_clock, power_loss, start }
+import server/scenarios { move_clock, checkpoint, power_loss, start, wait }
 import ./scenes {
   add_contract, amend, amendment, ask, by_ref, contract_for, field, from_2028, offer, reconnect,
-  search, send, sign, with_titles,
+  search, send, set_hold, sign, with_titles,
 }
 
 with scenarios
@@ -41,7 +42,10 @@ test "a refused amendment names only other deals, and leaves its own as it was" 
     reconnect("bo")
     expect ask("bo", [
       add_contract(1, "C3", france.replace("France", "Switzerland")),
-      amendment(2, "O2", 1).put("terms", france.replace("France", "worldwide")).finish(),
+      amendment(2, "O2", 1)
+        .put("terms", france.replace("France", "worldwide"))
+        .put("hold_seconds", 60)
+        .finish(),
     ]) == ["1 C3 signed", "2 refused by contract C3"]
     expect send("bo", [by_ref(1, "follow", "O2")]) == before
     expect ask("ann", []) == []
@@ -107,16 +111,64 @@ test "an amendment's grants can't overlap" {
   })
 }
 
-test "an amendment needs a revision, and just one change to its grants" {
+test "an amendment needs a revision, something to change, and at most one change to its grants" {
   with_offer(() => {
     fields = each(
       `"terms":"x"`,
       `"revision":1`,
       `"revision":1,"grants":[]`,
+      `"revision":1,"hold_seconds":0`,
+      `"revision":1,"hold_seconds":31622401`,
       `"revision":1,"terms":"x","grants":["x"]`,
       `"revision":1,"terms":"x","buyer":"Audiolib"`,
     )
     expect ask("bo", [`{"id":1,"op":"amend","ref":"O2",` + fields + `}`]) == ["1 bad_request"]
+  })
+}
+
+// ## Holds
+
+test "an offer can be given more rights and a longer hold at once" {
+  with_titles(() => {
+    expect ask("ann", [offer(1, "O2", france, hold: 3s)]) == ["1 O2 open…"]
+    request = amendment(1, "O2", 1).put("terms", both).put("hold_seconds", 3600).finish()
+    expect ask("bo", [request]) == ["1 O2 open r2"]
+    wait(4s)
+    expect ask("ann", [offer(2, "O3", belgium)]) == ["1 O2 open r2…", "2 refused by offer O2"]
+  })
+}
+
+test "a hold counts from the amendment, and without one the deadline stays" {
+  with_offer(() => {
+    wait(10m)
+    sent = Moment.from_ms(checkpoint().at)
+    lines = send("bo", [set_hold(1, "O2", 1, 3600), amend(2, "O2", 2, both)])
+    expect 1h <= json.parse(lines[0]).at("expires").decode<Moment>() - sent < 1h + 1s
+    expect field(lines[0], "terms") == "French audio, France, from 2028-01-01 through 2032-12-31"
+    expect field(lines[1], "expires") == field(lines[0], "expires")
+  })
+}
+
+test "a shorter hold ends the offer sooner, and for good" {
+  with_offer(() => {
+    expect ask("ann", [set_hold(2, "O2", 1, 1)]) == ["2 O2 open r2", "1 O2 open r2…"]
+    wait(1s)
+    expect ask("ann", []) == ["1 O2 expired r2"]
+    expect ask("bo", [set_hold(1, "O2", 2, 3600), search(2, france, ["Dune"])])
+      == ["1 wrong_status", "2 Dune free []…", "2 done"]
+  })
+}
+
+test "a contract has no hold to change" {
+  with_offer(() => {
+    expect ask("bo", [
+      sign(1, "O2", 1),
+      set_hold(2, "O2", each(1, 2), 60),
+      amendment(3, "O2", 1)
+        .put("terms", "Thai audio, Peru, for 1 year")
+        .put("hold_seconds", 60)
+        .finish(),
+    ]) == ["1 O2 signed", "2 wrong_status", "3 wrong_status"]
   })
 }
 

@@ -2,7 +2,7 @@
 import time
 import server/jobs
 import server/rules
-import ./amendments { Amendment }
+import ./amendments { Amendment, Change }
 import ./deals { Action, Deal, Ref, Status }
 import ./grants
 import ./names { Name }
@@ -88,12 +88,16 @@ pub fn amend(request: Amend) -> Deal {
 fn read_amendment(request: Amend, deal: Deal) -> Amendment {
   // Only an amendment that could change a contract has to say when it starts. One for another
   // revision may have been written while the deal was an offer.
-  needs_start = deal.status is :signed and request.revision == deal.revision
+  needs_start =
+    deal.status is :signed and request.revision == deal.revision and request.hold_seconds is none
   start = if needs_start { none } else { some(time.date(deal.made)) }
-  Amendment {
-    revision: request.revision,
-    grants: grants.parse(grant_texts(request.terms, request.grants), start),
+  change: Change = if request.terms is not none or request.grants is not none {
+    :replace(grants.parse(grant_texts(request.terms, request.grants), start))
+  } else {
+    :keep
   }
+
+  Amendment { revision: request.revision, change, hold_seconds: request.hold_seconds }
 }
 
 pub fn act(ref: Ref, action: Action) -> Deal {

@@ -80,9 +80,20 @@ pub fn Deal.is_repeat_of(self, earlier: Deal) -> Bool {
     and (@status is :open(_) or earlier.status is :signed | :voided)
 }
 
+// Only an open offer has a hold to change.
+pub fn Status.can_be_amended(self, has_hold: Bool) -> Bool {
+  self is :open(_) or (self is :signed and not has_hold)
+}
+
 // Returns the deal's next revision.
-pub fn Deal.amended(self, amendment: Amendment) -> Deal {
-  Deal { ..self, grants: amendment.grants, revision: @revision + 1 }
+pub fn Deal.amended(self, amendment: Amendment, now: Moment) -> Deal {
+  held_until = amendment.hold_seconds.map(seconds => now + Duration.from_seconds(seconds))
+  Deal {
+    ..self,
+    grants: amendment.change.applied_to(@grants),
+    status: if held_until is some(deadline) { :open(deadline) } else { @status },
+    revision: @revision + 1,
+  }
 }
 
 pub table Action.goal(self) -> Status {

@@ -5,7 +5,7 @@ import server/scenarios {
   checkpoint, close, kill, move_clock, power_loss, send_sigterm, set_disk_fault, start, wait,
   write_bytes,
 }
-import ./scenes { add_contract, ask, by_ref, offer, reconnect, search, send, with_titles }
+import ./scenes { add_contract, ask, by_ref, offer, reconnect, search, send, set_hold, with_titles }
 
 with scenarios
 
@@ -292,6 +292,7 @@ test "an expired offer stays expired if the clock is set back" {
     move_clock(25h)
     (request, reply) = each(
       (by_ref(1, "sign", "O1"), "1 wrong_status"),
+      (set_hold(1, "O1", 1, 3600), "1 wrong_status"),
       (add_contract(1, "C1", dated), "1 C1 signed"),
     )
     expect ask("bo", [request]) == [reply]
@@ -378,5 +379,24 @@ test "an offer that may have been signed keeps its rights past its deadline, unt
     wait(2m)
     expect ask("ann", []) == ["1 O1 expired"]
     expect ask("bo", [search(1, dated, ["Dune"])]) == ["1 Dune free []…", "1 done"]
+  })
+}
+
+test "however slow the disk is, a hold that's extended in time never shows its rights as free" {
+  early_by = each(200ms, 5ms, 0ms, -5ms)
+  with_deadline_in(early_by, () => {
+    set_disk_fault(:slow(each(1ms, 100ms, 5s)))
+    _ = write_bytes("ann", set_hold(2, "O1", 1, 3600) + "\n", 0s)
+    wait(250ms)
+    early = ask("bo", [search(1, dated, ["Dune"])])
+
+    set_disk_fault(:ok)
+    wait(20s)
+    heard = ask("ann", []).sorted() + early + ask("bo", [])
+    if early_by > 0ms {
+      expect heard == ["1 O1 open r2…", "2 O1 open r2", "1 Dune [offer O1]…", "1 done"]
+    } else {
+      expect heard == ["1 O1 expired", "2 wrong_status", "1 Dune free []…", "1 done"]
+    }
   })
 }

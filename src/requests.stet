@@ -40,8 +40,15 @@ pub data Offer {
   hold_seconds: HoldSeconds,
 } where (terms is none) != (grants is none), "must have either terms or grants"
 
-pub data Amend { ref: Name, revision: Int, terms: Text?, grants: GrantTexts? }
-  where (terms is none) != (grants is none), "must have either terms or grants"
+pub data Amend {
+  ref: Name,
+  revision: Int,
+  terms: Text?,
+  grants: GrantTexts?,
+  hold_seconds: HoldSeconds?,
+}
+  where terms is none or grants is none, "can only have one of terms and grants",
+    terms is not none or grants is not none or hold_seconds is not none, "has nothing to change"
 
 pub data Sign { ref: Name, revision: Int = 1 }
 pub data ByRef { ref: Name }

@@ -95,6 +95,10 @@ pub fn amend(id: Int, ref: Str, revision: Int, terms: Str) -> Text {
   amendment(id, ref, revision).put("terms", terms).finish()
 }
 
+pub fn set_hold(id: Int, ref: Str, revision: Int, seconds: Int) -> Text {
+  amendment(id, ref, revision).put("hold_seconds", seconds).finish()
+}
+
 pub fn sign(id: Int, ref: Str, revision: Int) -> Text {
   request(id, "sign").put("ref", ref).put("revision", revision).finish()
 }

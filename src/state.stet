@@ -118,12 +118,12 @@ pub State is saved_state.Stored {
   }
 }
 
-// An amendment adds 1 to the revision of a deal that stands, and only changes its grants.
+// An amendment adds 1 to the revision of a deal that stands, and only changes its grants and its
+// deadline.
 fn is_next_revision(was: Deal, now: Deal) -> Bool {
   now.revision == was.revision + 1
     and (now.title, now.buyer, now.staff, now.made) == (was.title, was.buyer, was.staff, was.made)
-    and was.stands()
-    and now.status == was.status
+    and (was.status, now.status) is (:open(_), :open(_)) | (:signed, :signed)
 }
 
 // Two deals for a title never hold the same right if either is exclusive. The rule above only looks
@@ -431,10 +431,13 @@ pub fn State.amend(edit self, ref: Ref, amendment: Amendment, now: Moment) -> De
 
   earlier = @deal(ref)
   if earlier.status is :expired { return none }
-  if not earlier.stands() { fail Refusal.wrong_status(earlier.status) }
+  if not earlier.status.can_be_amended(has_hold: amendment.hold_seconds is not none) {
+    fail Refusal.wrong_status(earlier.status)
+  }
+
   if amendment.revision != earlier.revision { fail Refusal.stale_revision(earlier.revision) }
 
-  deal = earlier.amended(amendment)
+  deal = earlier.amended(amendment, now)
   @check_can_stand(ref, deal, now)
   @deals.put(ref, deal)
   deal

@@ -27,7 +27,7 @@ fn sample(languages: Str, status: Status) -> Deal {
 }
 
 fn replacing(languages: Str) -> Amendment {
-  Amendment { revision: 1, grants: grants_in(languages) }
+  Amendment { revision: 1, change: :replace(grants_in(languages)), hold_seconds: none }
 }
 
 // Returns whether the rules allow this edit at that time.
@@ -60,15 +60,19 @@ test "a title or a deal can't be removed or altered" {
   expect not can_put("offer", sample("Greek", :signed))
 }
 
-test "an amendment adds 1 to the revision of a deal that stands, and only changes its grants" {
+test "an amendment adds 1 to the revision of a deal that stands, and only changes its grants and deadline" {
   amended = Deal { ..sample("French+Greek", :signed), revision: 2 }
   expect can_put("contract", amended)
+  extended = Deal { ..sample("German", :open(deadline + 1h)), revision: 2 }
+  expect can_put("offer", extended, deadline - 1ms)
+  expect not can_put("offer", extended, deadline)
   expect not can_put(
     "contract",
     each(
       Deal { ..amended, revision: 3 },
       Deal { ..amended, buyer: "Audiolib" },
       Deal { ..amended, status: :voided },
+      Deal { ..amended, status: :open(deadline) },
       Deal { ..amended, grants: grants_in("French+German") },
     ),
   )
@@ -84,7 +88,7 @@ test "a new title can't look like another" {
   expect is_allowed(Moment.epoch(), state => state.titles.insert("x", Title { name: "Du ne" }))
 }
 
-test "an ending can't be undone, and a hold can't be extended" {
+test "an ending can't be undone, and a hold can't be extended without an amendment" {
   expect not can_put("ended", sample("Dutch", each(Status.signed, Status.open(deadline))))
   expect not can_put("contract", sample("French", :withdrawn))
   expect not can_put("offer", sample("German", :open(deadline + 1h)))
@@ -128,6 +132,15 @@ test "a title's limit counts grants" {
   // An amended deal's old grants don't count.
   expect state.amend("a", replacing("Dutch+Greek+Welsh"), deadline) fails Refusal.title_full
   expect state.amend("a", replacing("Dutch+Welsh"), deadline) succeeds
+}
+
+test "an amendment saves the expiries that it relies on" {
+  var state = State {}
+  state.deals.insert("contract", sample("French", :signed))
+  state.deals.insert("offer", sample("German", :open(deadline)))
+  ref = each("contract", "offer")
+  expect (state.amend(ref, replacing("German"), deadline) is none) == (ref == "offer")
+  expect state.deal("offer") == sample("German", :expired)
 }
 
 // Saves titles as the builds did that took look-alikes for different books.
