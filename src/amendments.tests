@@ -120,6 +120,8 @@ test "an amendment needs a revision, something to change, and at most one change
       `"revision":1,"hold_seconds":0`,
       `"revision":1,"hold_seconds":31622401`,
       `"revision":1,"terms":"x","grants":["x"]`,
+      `"revision":1,"terms":"x","release":"x"`,
+      `"revision":1,"grants":["x"],"release":"x","hold_seconds":60`,
       `"revision":1,"terms":"x","buyer":"Audiolib"`,
     )
     expect ask("bo", [`{"id":1,"op":"amend","ref":"O2",` + fields + `}`]) == ["1 bad_request"]

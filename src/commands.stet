@@ -8,6 +8,7 @@ import ./grants
 import ./names { Name }
 import ./requests { AddContract, Amend, grant_texts, Offer }
 import ./state { database, Refusal, State, Title }
+import ./wording
 
 pub fn add_title(name: Name) -> Title {
   database.change(rules.no_caller(), (state, _) => state.add_title(name))
@@ -93,6 +94,8 @@ fn read_amendment(request: Amend, deal: Deal) -> Amendment {
   start = if needs_start { none } else { some(time.date(deal.made)) }
   change: Change = if request.terms is not none or request.grants is not none {
     :replace(grants.parse(grant_texts(request.terms, request.grants), start))
+  } else if request.release is some(text) {
+    :release(wording.parse(text, start).rights)
   } else {
     :keep
   }

@@ -1,5 +1,6 @@
 // The grants of one deal. Each is exclusive or not by itself.
 import time { Date }
+import ./rights { Right, Rights }
 import ./terms { Terms }
 import ./vocabulary { has_words }
 import ./wording { BadTerms }
@@ -58,4 +59,48 @@ pub fn are_same(ours: [Terms], theirs: [Terms]) -> Bool {
   claim result == every grant: Terms { ours.has(grant) == theirs.has(grant) }
 
   ours.all(grant => theirs.has(grant)) and theirs.all(grant => ours.has(grant))
+}
+
+// ## Releases
+
+// How many of the exclusive grants have the right, or how many of the non-exclusive ones do.
+pub spec fn times_held(grants: [Terms], right: Right, is_exclusive: Bool) -> Int {
+  grants.count(grant => grant.is_exclusive == is_exclusive and grant.rights.has(right))
+}
+
+// Whether what's left is just what was held less what was released, each right as exclusive as it
+// was.
+pub spec fn is_remainder(left: [Terms], held: [Terms], released: Rights) -> Bool {
+  every right: Right {
+    every is_exclusive: Bool {
+      times_held(left, right, is_exclusive)
+        == if released.has(right) { 0 } else { times_held(held, right, is_exclusive) }
+    }
+  }
+}
+
+// Takes the rights out of every grant, and returns what's left.
+pub fn release(held: [Terms], released: Rights) -> Grants fails BadTerms {
+  claim if succeeds { is_remainder(result, held, released) }
+
+  if not held.any(grant => grant.rights.overlaps(released)) {
+    fail BadTerms { message: "the deal has none of the rights to release" }
+  }
+
+  left = remainder(held, released)
+  if left.is_empty() {
+    fail BadTerms { message: "the release would leave the deal no rights" }
+  }
+
+  if left.size > max_grants {
+    fail BadTerms { message: "the release would leave over {max_grants} grants" }
+  }
+
+  left
+}
+
+fn remainder(held: [Terms], released: Rights) -> List<Terms> {
+  claim is_remainder(result, held, released)
+
+  held.flat_map(grant => grant.rights.minus(released).map(rights => Terms { ..grant, rights }))
 }

@@ -45,10 +45,12 @@ pub data Amend {
   revision: Int,
   terms: Text?,
   grants: GrantTexts?,
+  release: Text?,
   hold_seconds: HoldSeconds?,
 }
-  where terms is none or grants is none, "can only have one of terms and grants",
-    terms is not none or grants is not none or hold_seconds is not none, "has nothing to change"
+  where (terms, grants, release) is (_, none, none) | (none, _, none) | (none, none, _),
+    "can only have one of terms, grants and release",
+    (terms, grants, release, hold_seconds) is not (none, none, none, none), "has nothing to change"
 
 pub data Sign { ref: Name, revision: Int = 1 }
 pub data ByRef { ref: Name }

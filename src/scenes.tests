@@ -95,6 +95,10 @@ pub fn amend(id: Int, ref: Str, revision: Int, terms: Str) -> Text {
   amendment(id, ref, revision).put("terms", terms).finish()
 }
 
+pub fn release(id: Int, ref: Str, revision: Int, terms: Str) -> Text {
+  amendment(id, ref, revision).put("release", terms).finish()
+}
+
 pub fn set_hold(id: Int, ref: Str, revision: Int, seconds: Int) -> Text {
   amendment(id, ref, revision).put("hold_seconds", seconds).finish()
 }

@@ -1,0 +1,85 @@
+// Scenes about taking rights out of a deal.
+import json
+import server/scenarios
+import ./scenes {
+  add_contract, amendment, ask, contract_for, field, from_2028, offer, release, search, send,
+  with_titles,
+}
+
+with scenarios
+
+const german = "German ebook and audio, worldwide, from 2020 through 2029"
+const reverted = "all languages audio, worldwide, from 2027-07-01 in perpetuity"
+
+// Starts the server with the contract C4, whose audio rights have reverted.
+fn with_reversion(scene: fn()) {
+  with_titles(() => {
+    expect ask("ann", [add_contract(1, "C4", german), release(2, "C4", 1, reverted)])
+      == ["1 C4 signed", "2 C4 signed r2"]
+    scene()
+  })
+}
+
+test "a release frees just the rights that it names" {
+  with_reversion(() => {
+    question = "German audio, worldwide, from 2027 through 2029"
+    expect send("bo", [search(1, question, ["Dune"])])[0]
+      == `{"type":"rights","id":1,"more":true,"title":"Dune",`
+        + `"free":["German audio, worldwide, from 2027-07-01 through 2029-12-31"],`
+        + `"taken":[{"terms":"German audio, worldwide, from 2027-01-01 through 2027-06-30",`
+        + `"held_by":{"kind":"contract","ref":"C4","buyer":"Lizzie","staff":"ann"}}]}`
+    expect ask("bo", [search(1, question.replace("audio", "ebook"), ["Dune"])])
+      == ["1 Dune [contract C4]…", "1 done"]
+  })
+}
+
+test "a release has to take something and leave something, and a contract's needs a start" {
+  with_reversion(() => {
+    expect ask("bo", [
+      release(1, "C4", 2, reverted),
+      release(2, "C4", 2, "all languages all formats, worldwide, from 2000 in perpetuity"),
+      release(3, "C4", 2, "German ebook, Peru, in perpetuity"),
+      release(4, "C4", 3, reverted),
+    ]) == ["1 bad_terms", "2 bad_terms", "3 bad_terms", "4 stale_revision"]
+  })
+}
+
+test "a release cuts every grant, and leaves each as exclusive as it was" {
+  with_titles(() => {
+    grants = from_2028([
+      "Thai ebook and audio, Peru",
+      "Thai audio, Mali",
+      "non-exclusive Thai ebook and audio, Chad",
+    ])
+    _ = ask("ann", [contract_for(1, "C1", grants)])
+    released = "{each("exclusive", "non-exclusive")} {reverted}"
+    expect json.parse(send("ann", [release(1, "C1", 1, released)])[0]).at("grants").json()
+      == `["Thai ebook, Peru, from 2028-01-01 through 2032-12-31",`
+        + `"non-exclusive Thai ebook, Chad, from 2028-01-01 through 2032-12-31"]`
+  })
+}
+
+test "a release can leave 20 grants, but no more" {
+  with_titles(() => {
+    expect ask("ann", [
+      contract_for(
+        1,
+        "C1",
+        List.filled_by(19, i => "Thai audio, Peru, from {2030 + i} for 1 year"),
+      ),
+      release(2, "C1", 1, "Thai audio, Peru, from 2030-06-01 for 1 month"),
+      release(3, "C1", 2, "Thai audio, Peru, from 2031-06-01 for 1 month"),
+    ]) == ["1 C1 signed", "2 C1 signed r2", "3 bad_terms"]
+  })
+}
+
+test "an offer's release needs no start, and can come with a hold" {
+  with_titles(() => {
+    _ = ask("ann", [offer(1, "O1", "Thai audio, Peru, through 2030")])
+    request =
+      amendment(1, "O1", 1).put("release", "Thai audio, Peru, for 1 year").put("hold_seconds", 7200)
+    reply = send("bo", [request.finish()])[0]
+    expect field(reply, "terms") == "Thai audio, Peru, from 2028-03-01 through 2030-12-31"
+    expect field(reply, "expires").starts_with("2027-03-01T11:00")
+  })
+}
