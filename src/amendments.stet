@@ -15,3 +15,13 @@ pub fn Change.applied_to(self, held: Grants) -> Grants {
     :release(released) => grants.release(held, released)
   }
 }
+
+// Whether both are the same request, as when the app sends one again after a lost reply.
+pub fn Amendment.is_repeat_of(self, earlier: Amendment) -> Bool {
+  (@revision, @hold_seconds) == (earlier.revision, earlier.hold_seconds)
+    and if @change is :replace(ours) and earlier.change is :replace(theirs) {
+      grants.are_same(ours, theirs)
+    } else {
+      @change == earlier.change
+    }
+}

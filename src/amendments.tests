@@ -1,7 +1,7 @@
 // Scenes about amending a deal.
 import json
 import tasks
-import server/scenarios { move_clock, checkpoint, power_loss, start, wait }
+import server/scenarios { move_clock, checkpoint, power_loss, set_disk_fault, start, wait }
 import ./scenes {
   add_contract, amend, amendment, ask, by_ref, contract_for, field, from_2028, offer, reconnect,
   search, send, set_hold, sign, with_titles,
@@ -174,6 +174,62 @@ test "a contract has no hold to change" {
   })
 }
 
+// ## Sending again
+
+test "an amendment, or its offer with its first or present terms, can be sent again and changes nothing" {
+  with_offer(() => {
+    request = amendment(1, "O2", 1).put("terms", both).put("hold_seconds", 3600).finish()
+    reply = send("bo", [request])[0]
+    wait(4s)
+    expect send("bo", [request]) == [reply]
+    expect send("bo", [offer(1, "O2", each(france, both))])
+      == [reply.replace(`"id":1`, `"id":1,"more":true`)]
+    expect ask("ann", [
+      request.replace(`"id":1`, `"id":2`).replace("3600", "60"),
+      amend(3, "O2", 1, both),
+    ]) == ["1 O2 open r2…", "2 stale_revision", "3 stale_revision"]
+  })
+}
+
+test "only the latest amendment is a repeat, and only the first and present grants are" {
+  with_titles(() => {
+    expect ask("ann", [
+      add_contract(1, "C1", france),
+      amend(2, "C1", 1, both),
+      amendment(3, "C1", 2).put("grants", [france, belgium]).finish(),
+      amendment(4, "C1", 2).put("grants", [belgium, france]).finish(),
+      amend(5, "C1", 1, both),
+      add_contract(6, "C1", both),
+      add_contract(7, "C1", france),
+      contract_for(8, "C1", [belgium, france]),
+    ])
+      == [
+        "1 C1 signed", "2 C1 signed r2", "3 C1 signed r3", "4 C1 signed r3", "5 stale_revision",
+        "6 ref_in_use", "7 C1 signed r3", "8 C1 signed r3",
+      ]
+  })
+}
+
+test "an offer's amendment with no start can be sent again however the deal ends, even on a full disk" {
+  with_offer(() => {
+    request = amendment(1, "O2", 1)
+      .put("terms", "Thai audio, Peru, for 1 year")
+      .put("hold_seconds", 60)
+      .finish()
+    expect ask("bo", [request]) == ["1 O2 open r2"]
+
+    status = each("signed", "withdrawn", "expired", "voided")
+    if status is "signed" | "voided" { _ = ask("bo", [sign(1, "O2", 2)]) }
+    if status == "voided" { _ = ask("bo", [by_ref(1, "void", "O2")]) }
+    if status == "withdrawn" { _ = ask("bo", [by_ref(1, "withdraw", "O2")]) }
+    wait(2m)
+    move_clock(16h)
+
+    set_disk_fault(:full, optional: true)
+    expect ask("bo", [request]) == ["1 O2 {status} r2"]
+  })
+}
+
 // ## Open calls
 
 test "each open call on an offer hears its amendment once, and then its ending" {
@@ -239,6 +295,13 @@ test "of two amendments to one revision, just one is made" {
       ["1 O2 open r2"],
       ["1 stale_revision"],
     ) | (["1 stale_revision"], ["1 O2 open r2"])
+  })
+}
+
+test "an amendment that's sent twice at once is made once" {
+  with_offer(() => {
+    expect race(amend(1, "O2", 1, both), amend(1, "O2", 1, both))
+      is (["1 O2 open r2"], ["1 O2 open r2"])
   })
 }
 

@@ -34,7 +34,11 @@ pub data Deal {
   made: Moment,
   status: Status,
   revision: Int = 1,
+  history: History? = none,  // once it has been amended
 }
+
+// What it takes to recognize a request that's sent again.
+pub data History { first_grants: Grants, last_amendment: Amendment }
 
 pub Deal is store.Row {
   version = 2
@@ -71,12 +75,16 @@ pub spec fn Deal.is_in_the_way(self, title: Str, wanted: Terms, now: Moment) -> 
   @is_in_force(now) and @title == title and any grant in @grants { grant.rules_out(wanted) }
 }
 
+pub fn Deal.first_grants(self) -> Grants { @history?.first_grants else @grants }
+
 // Whether both are the same request, as when the app sends one again after a lost reply. The deal
-// may have ended since, but an offer's ref can't be sent as a contract unless it has been signed.
+// may have been amended or have ended since, but an offer's ref can't be sent as a contract unless
+// it has been signed.
 pub fn Deal.is_repeat_of(self, earlier: Deal) -> Bool {
   @title == earlier.title
     and @buyer == earlier.buyer
-    and grants.are_same(@grants, earlier.grants)
+    and (grants.are_same(@grants, earlier.first_grants())
+      or grants.are_same(@grants, earlier.grants))
     and (@status is :open(_) or earlier.status is :signed | :voided)
 }
 
@@ -93,7 +101,13 @@ pub fn Deal.amended(self, amendment: Amendment, now: Moment) -> Deal {
     grants: amendment.change.applied_to(@grants),
     status: if held_until is some(deadline) { :open(deadline) } else { @status },
     revision: @revision + 1,
+    history: History { first_grants: @first_grants(), last_amendment: amendment },
   }
+}
+
+// Whether this is the amendment that made the current revision.
+pub fn Deal.was_last_amended_by(self, amendment: Amendment) -> Bool {
+  @history is some(history) and amendment.is_repeat_of(history.last_amendment)
 }
 
 pub table Action.goal(self) -> Status {

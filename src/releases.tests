@@ -1,9 +1,9 @@
 // Scenes about taking rights out of a deal.
 import json
-import server/scenarios
+import server/scenarios { power_loss, start }
 import ./scenes {
-  add_contract, amendment, ask, contract_for, field, from_2028, offer, release, search, send,
-  with_titles,
+  add_contract, amendment, ask, contract_for, field, from_2028, offer, reconnect, release, search,
+  send, with_titles,
 }
 
 with scenarios
@@ -81,5 +81,31 @@ test "an offer's release needs no start, and can come with a hold" {
     reply = send("bo", [request.finish()])[0]
     expect field(reply, "terms") == "Thai audio, Peru, from 2028-03-01 through 2030-12-31"
     expect field(reply, "expires").starts_with("2027-03-01T11:00")
+  })
+}
+
+test "nothing that's sent again takes back released rights, even after a restart" {
+  with_reversion(() => {
+    requests = [
+      add_contract(1, "C5", "German audio, worldwide, from 2028 through 2032"),
+      add_contract(2, "C4", german),
+      release(2, "C4", 1, reverted),
+      amendment(3, "C4", 2).put("terms", german).finish(),
+    ]
+    replies = send("ann", requests)
+    released = `{"type":"deal","id":2,"ref":"C4","title":"Dune","buyer":"Lizzie","grants":[`
+      + `"German ebook, worldwide, from 2020-01-01 through 2029-12-31",`
+      + `"German audio, worldwide, from 2020-01-01 through 2027-06-30"],`
+      + `"staff":"ann","status":"signed","revision":2}`
+    refused = `{"type":"refused","id":3,"in_the_way":[`
+      + `{"terms":"German audio, worldwide, from 2028-01-01 through 2029-12-31",`
+      + `"held_by":{"kind":"contract","ref":"C5","buyer":"Lizzie","staff":"ann"}}]}`
+    expect field(replies[0], "status") == "signed"
+    expect replies[1..] == [released, released, refused]
+
+    power_loss()
+    start([])
+    reconnect("ann")
+    expect send("ann", requests) == replies
   })
 }

@@ -123,6 +123,7 @@ pub State is saved_state.Stored {
 fn is_next_revision(was: Deal, now: Deal) -> Bool {
   now.revision == was.revision + 1
     and (now.title, now.buyer, now.staff, now.made) == (was.title, was.buyer, was.staff, was.made)
+    and now.first_grants() == was.first_grants()
     and (was.status, now.status) is (:open(_), :open(_)) | (:signed, :signed)
 }
 
@@ -397,7 +398,8 @@ pub fn State.add_deal(edit self, ref: Ref, deal: Deal, now: Moment) -> Deal fail
   claim if (old self).deals.row(ref) is some(earlier) {
     is_same = deal.title == earlier.title
       and deal.buyer == earlier.buyer
-      and grants.are_same(deal.grants, earlier.grants)
+      and (grants.are_same(deal.grants, earlier.first_grants())
+        or grants.are_same(deal.grants, earlier.grants))
       and (deal.status is :open(_) or earlier.status is :signed | :voided)
     if is_same { succeeds } else { fails Refusal.ref_in_use }
   }
@@ -430,6 +432,7 @@ pub fn State.amend(edit self, ref: Ref, amendment: Amendment, now: Moment) -> De
   @expire_due_on(@deal(ref).title, now)
 
   earlier = @deal(ref)
+  if earlier.was_last_amended_by(amendment) { return earlier }
   if earlier.status is :expired { return none }
   if not earlier.status.can_be_amended(has_hold: amendment.hold_seconds is not none) {
     fail Refusal.wrong_status(earlier.status)

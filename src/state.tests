@@ -30,6 +30,10 @@ fn replacing(languages: Str) -> Amendment {
   Amendment { revision: 1, change: :replace(grants_in(languages)), hold_seconds: none }
 }
 
+fn second_revision(first: Str, second: Str, status: Status) -> Deal {
+  sample(first, status).amended(replacing(second), Moment.epoch())
+}
+
 // Returns whether the rules allow this edit at that time.
 fn is_allowed(now: Moment, make_edit: fn(edit State)) -> Bool {
   var before = State {}
@@ -61,23 +65,24 @@ test "a title or a deal can't be removed or altered" {
 }
 
 test "an amendment adds 1 to the revision of a deal that stands, and only changes its grants and deadline" {
-  amended = Deal { ..sample("French+Greek", :signed), revision: 2 }
+  amended = second_revision("French", "French+Greek", :signed)
   expect can_put("contract", amended)
-  extended = Deal { ..sample("German", :open(deadline + 1h)), revision: 2 }
+  extended = second_revision("German", "German", :open(deadline + 1h))
   expect can_put("offer", extended, deadline - 1ms)
   expect not can_put("offer", extended, deadline)
   expect not can_put(
     "contract",
     each(
       Deal { ..amended, revision: 3 },
+      Deal { ..amended, history: none },
       Deal { ..amended, buyer: "Audiolib" },
       Deal { ..amended, status: :voided },
       Deal { ..amended, status: :open(deadline) },
       Deal { ..amended, grants: grants_in("French+German") },
     ),
   )
-  expect not can_put("offer", Deal { ..sample("Greek", :signed), revision: 2 })
-  expect not can_put("ended", Deal { ..sample("Greek", :withdrawn), revision: 2 })
+  expect not can_put("offer", second_revision("German", "Greek", :signed))
+  expect not can_put("ended", second_revision("Dutch", "Greek", :withdrawn))
 }
 
 test "a new title can't look like another" {

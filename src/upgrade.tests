@@ -1,6 +1,6 @@
 // Scenes on data from the last build whose deals had just one grant, and no revisions.
 import server/scenarios
-import ./scenes { amend, ask, by_ref, send, with_data }
+import ./scenes { add_contract, amend, ask, by_ref, send, with_data }
 
 with scenarios
 
@@ -26,5 +26,7 @@ test "deals that an earlier build saved can be signed and amended" {
       by_ref(1, "sign", "O1"),
       amend(2, "C1", 1, "French audio, France, from 2028 through 2037"),
     ]) == ["1 O1 signed", "2 C1 signed r2"]
+    expect send("bo", [add_contract(1, "C1", "French audio, France, from 2028 through 2032")])
+      == send("bo", [by_ref(1, "follow", "C1")])
   })
 }
