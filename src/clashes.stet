@@ -1,5 +1,6 @@
 // Finds which grants of which deals are in the way of what's wanted.
 import ./deals { Deal, Ref }
+import ./rights { one_if }
 import ./terms { Terms }
 
 // The positions of a deal, of one of its grants, and of a wanted grant.
@@ -19,12 +20,31 @@ pub fn find(deals: [(Ref, Deal)], wanted: [Terms]) -> List<Clash> {
 
   var found = List<Clash>()
   for deal, (_, holder) in deals {
+    invariant has_all_before(found, (deal, 0, 0), deals, wanted)
+
     for held, grant in holder.grants {
+      invariant has_all_before(found, (deal, held, 0), deals, wanted)
+
       for position, terms in wanted {
+        invariant has_all_before(found, (deal, held, position), deals, wanted)
+
         if grant.clashes_with(terms) { found.push(Clash { deal, held, wanted: position }) }
       }
     }
   }
 
   found
+}
+
+// Whether the list has each clash whose positions come before these once, and nothing else.
+spec fn has_all_before(
+  found: [Clash],
+  next: (Int, Int, Int),
+  deals: [(Ref, Deal)],
+  wanted: [Terms],
+) -> Bool {
+  every clash: Clash {
+    found.count_of(clash)
+      == one_if(clash.is_real(deals, wanted) and (clash.deal, clash.held, clash.wanted) < next)
+  }
 }

@@ -21,6 +21,7 @@ pub fn add_contract(request: AddContract, staff: Str) -> Deal {
       and state.is_called(deal.title, request.title)
       and deal.buyer == request.buyer
       and deal.staff == staff
+      and (deal.revision, deal.history) is (1, none)
       and deal.status is :signed
       and grants.parse(grant_texts(request.terms, request.grants), none) returns asked
       and identical(deal.grants, asked)
@@ -54,6 +55,7 @@ pub fn offer(request: Offer, staff: Str) -> Deal {
       and state.is_called(deal.title, request.title)
       and deal.buyer == request.buyer
       and deal.staff == staff
+      and (deal.revision, deal.history) is (1, none)
       and deal.status == Status.open(now + Duration.from_seconds(request.hold_seconds))
       and deal.made == (state.deals.row(ref)?.made else now)
       and grants.parse(
@@ -81,17 +83,41 @@ pub fn offer(request: Offer, staff: Str) -> Deal {
 }
 
 pub fn amend(request: Amend) -> Deal {
+  // The amendment that goes to the store is the one that was asked for, and the store answers.
+  claim before State.amend(state, ref, amendment, _) {
+    ref == request.ref
+      and state.deals.row(ref) is some(deal)
+      and read_amendment(request, deal) returns asked
+      and identical(amendment, asked)
+  }
+
+  claim if succeeds {
+    any State.amend(_, _, _, _) returned some(saved) { identical(saved, result) }
+  }
+
   database.change(rules.no_caller(), (state, tx) => {
     state.amend(request.ref, read_amendment(request, state.deal(request.ref)), tx.now)
   }) else fail Refusal.wrong_status(:expired)
 }
 
 fn read_amendment(request: Amend, deal: Deal) -> Amendment {
-  // Only an amendment that could change a contract has to say when it starts. One for another
-  // revision may have been written while the deal was an offer.
-  needs_start =
-    deal.status is :signed and request.revision == deal.revision and request.hold_seconds is none
-  start = if needs_start { none } else { some(time.date(deal.made)) }
+  claim if succeeds {
+    (result.revision, result.hold_seconds) == (request.revision, request.hold_seconds)
+      and match result.change {
+        :keep => (request.terms, request.grants, request.release) is (none, none, none)
+        :replace(wanted) => (request.terms, request.grants) is not (none, none)
+          and grants.parse(
+            grant_texts(request.terms, request.grants),
+            default_start(request, deal),
+          ) returns asked
+          and identical(wanted, asked)
+        :release(released) => request.release is some(text)
+          and wording.parse(text, default_start(request, deal)) returns asked
+          and identical(released, asked.rights)
+      }
+  }
+
+  start = default_start(request, deal)
   change: Change = if request.terms is not none or request.grants is not none {
     :replace(grants.parse(grant_texts(request.terms, request.grants), start))
   } else if request.release is some(text) {
@@ -101,6 +127,14 @@ fn read_amendment(request: Amend, deal: Deal) -> Amendment {
   }
 
   Amendment { revision: request.revision, change, hold_seconds: request.hold_seconds }
+}
+
+// Only an amendment that could change a contract has to say when it starts. Any other may have been
+// written while the deal was an offer, and has to be read to see whether it's a repeat.
+fn default_start(request: Amend, deal: Deal) -> time.Date? {
+  changes_a_contract =
+    deal.status is :signed and request.revision == deal.revision and request.hold_seconds is none
+  if changes_a_contract { none } else { time.date(deal.made) }
 }
 
 pub fn act(ref: Ref, action: Action) -> Deal {

@@ -3,7 +3,6 @@ import server/store
 import ./amendments { Amendment }
 import ./grants { Grants }
 import ./terms { Terms }
-import ./vocabulary { has_words }
 
 // The agency's own reference for a deal. No two deals have the same one.
 pub type Ref = Text
@@ -61,10 +60,6 @@ pub DealV1 is store.Row
 // Whether the deal holds its rights.
 pub fn Deal.stands(self) -> Bool { @status is :open(_) | :signed }
 
-pub spec fn Deal.has_words(self) -> Bool {
-  every grant in @grants { has_words(grant.rights) }
-}
-
 // Whether it's a contract, or an offer that's open and not yet at its deadline.
 pub spec fn Deal.is_in_force(self, now: Moment) -> Bool {
   @status is :signed or (@status is :open(expires) and now < expires)
@@ -95,6 +90,22 @@ pub fn Status.can_be_amended(self, has_hold: Bool) -> Bool {
 
 // Returns the deal's next revision.
 pub fn Deal.amended(self, amendment: Amendment, now: Moment) -> Deal {
+  claim succeeds or amendment.change is :release(_)
+  claim if succeeds {
+    result.revision == @revision + 1 and match amendment.change {
+      :keep => identical(result.grants, @grants)
+      :replace(wanted) => identical(result.grants, wanted)
+      :release(released) => grants.is_remainder(result.grants, @grants, released)
+    }
+  }
+
+  claim if succeeds {
+    result.status == match amendment.hold_seconds {
+      some(seconds) => Status.open(now + Duration.from_seconds(seconds))
+      none => @status
+    }
+  }
+
   held_until = amendment.hold_seconds.map(seconds => now + Duration.from_seconds(seconds))
   Deal {
     ..self,
@@ -152,5 +163,21 @@ pub proof fn a_request_can_always_be_sent_again(
   claim if request.is_repeat_of(saved) {
     request.is_repeat_of(Deal { ..saved, status: saved.status.after(action, now) })
       and request.is_repeat_of(Deal { ..saved, status: saved.status.as_of(now) })
+  }
+}
+
+// The request that made a deal is still a repeat after any amendment, and so is that amendment.
+pub proof fn an_amendment_keeps_repeats(
+  request: Deal,
+  saved: Deal,
+  amendment: Amendment,
+  now: Moment,
+) {
+  require saved.status.can_be_amended(amendment.hold_seconds is not none)
+  claim if saved.amended(amendment, now) returns next {
+    next.was_last_amended_by(amendment)
+      and if request.is_repeat_of(saved) and grants.are_same(request.grants, saved.first_grants()) {
+        request.is_repeat_of(next)
+      }
   }
 }

@@ -17,19 +17,21 @@ pub fn parse(texts: [Text], default_start: Date?) -> Grants fails BadTerms {
     }
   }
 
-  claim if succeeds {
-    are_apart(result) and every grant in result { has_words(grant.rights) }
-  }
+  claim if succeeds { are_apart(result) and have_words(result) }
 
   grants = texts.map(text => wording.parse(text, default_start))
   refuse_overlaps(grants)
   grants
 }
 
+pub spec fn have_words(grants: [Terms]) -> Bool {
+  every grant in grants { has_words(grant.rights) }
+}
+
 // Whether no two of them share a right.
 pub spec fn are_apart(grants: [Terms]) -> Bool {
-  every i in 0..grants.size {
-    every j in 0..i { not grants[j].rights.overlaps(grants[i].rights) }
+  every right: Right {
+    times_held(grants, right, true) + times_held(grants, right, false) <= 1
   }
 }
 
@@ -37,6 +39,8 @@ fn refuse_overlaps(grants: [Terms]) fails BadTerms {
   claim succeeds == are_apart(grants)
 
   for i, later in grants {
+    invariant are_apart(grants[..i])
+
     for j, earlier in grants[..i] {
       if earlier.rights.overlaps(later.rights) {
         fail BadTerms { message: "grants {j + 1} and {i + 1} share some rights" }
@@ -82,6 +86,15 @@ pub spec fn is_remainder(left: [Terms], held: [Terms], released: Rights) -> Bool
 // Takes the rights out of every grant, and returns what's left.
 pub fn release(held: [Terms], released: Rights) -> Grants fails BadTerms {
   claim if succeeds { is_remainder(result, held, released) }
+  claim if succeeds and have_words(held) and has_words(released) { have_words(result) }
+  claim if succeeds and are_apart(held) { are_apart(result) }
+
+  // It's refused just when it takes nothing, leaves nothing or leaves over 20 grants.
+  spec takes_some = any grant in held {
+    any right: Right { grant.rights.has(right) and released.has(right) }
+  }
+
+  claim succeeds == (takes_some and 1 <= remainder(held, released).size <= 20)
 
   if not held.any(grant => grant.rights.overlaps(released)) {
     fail BadTerms { message: "the deal has none of the rights to release" }
@@ -101,6 +114,21 @@ pub fn release(held: [Terms], released: Rights) -> Grants fails BadTerms {
 
 fn remainder(held: [Terms], released: Rights) -> List<Terms> {
   claim is_remainder(result, held, released)
+  claim if have_words(held) and has_words(released) { have_words(result) }
 
-  held.flat_map(grant => grant.rights.minus(released).map(rights => Terms { ..grant, rights }))
+  var left = List<Terms>()
+  for done, grant in held {
+    invariant is_remainder(left, held[..done], released)
+
+    left.append(cut(grant, released))
+  }
+
+  left
+}
+
+fn cut(grant: Terms, released: Rights) -> List<Terms> {
+  claim is_remainder(result, [grant], released)
+  claim if has_words(grant.rights) and has_words(released) { have_words(result) }
+
+  grant.rights.minus(released).map(rights => Terms { ..grant, rights })
 }

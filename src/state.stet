@@ -114,6 +114,7 @@ pub State is saved_state.Stored {
     if not tx.skips_proof {
       proved require if before.sells_nothing_twice() { after.sells_nothing_twice() }
       proved require if before.has_words() { after.has_words() }
+      proved require if before.keeps_grants_apart() { after.keeps_grants_apart() }
     }
   }
 }
@@ -151,10 +152,18 @@ spec fn holds_against(holder: Deal, wanted: Deal) -> Bool {
 // Every saved deal can be put into words.
 pub spec fn State.has_words(self) -> Bool {
   every ref: Ref {
-    if @deals.row(ref) is some(deal) { deal.has_words() }
+    if @deals.row(ref) is some(deal) { grants.have_words(deal.grants) }
   }
 }
 
+// No deal has the same right in two of its grants.
+spec fn State.keeps_grants_apart(self) -> Bool {
+  every ref: Ref {
+    if @deals.row(ref) is some(deal) { grants.are_apart(deal.grants) }
+  }
+}
+
+pub proof fn a_new_store_keeps_grants_apart() { claim State {}.keeps_grants_apart() }
 pub proof fn a_new_store_sells_nothing_twice() { claim State {}.sells_nothing_twice() }
 pub proof fn a_new_store_has_words() { claim State {}.has_words() }
 
@@ -344,6 +353,10 @@ spec fn State.only_expires(self, before: State, ref: Ref, title: Str, now: Momen
 
 // Returns the title's contracts and unexpired offers, except for the one with this ref.
 fn State.rivals(self, ref: Ref, title: Str, now: Moment) -> List<(Ref, Deal)> {
+  claim has_no_repeats(result)
+  claim every found in result { found.0 != ref and @deals_in_force(title, now).has(found) }
+  claim every found in @deals_in_force(title, now) { found.0 == ref or result.has(found) }
+
   var found = @deals_in_force(title, now)
   found.retain(((other, _)) => other != ref)
   found
@@ -429,6 +442,50 @@ pub fn State.add_deal(edit self, ref: Ref, deal: Deal, now: Moment) -> Deal fail
 // Returns the deal as it's saved. An amendment that comes too late saves the expiry instead, and
 // returns none.
 pub fn State.amend(edit self, ref: Ref, amendment: Amendment, now: Moment) -> Deal? {
+  claim match (old self).deals.row(ref) {
+    none => fails Refusal.unknown_ref
+    some(was) => {
+      status = was.status.as_of(now)
+      has_hold = amendment.hold_seconds is not none
+      if was.was_last_amended_by(amendment) {
+        succeeds and result is not none and @only_expires(old self, ref, was.title, now)
+      } else if status is :expired {
+        succeeds and result is none and @only_expires(old self, ref, was.title, now)
+      } else if status is :withdrawn | :voided or (status is :signed and has_hold) {
+        fails Refusal.wrong_status(_)
+      } else if amendment.revision != was.revision {
+        fails Refusal.stale_revision(_)
+      } else if was.amended(amendment, now) returns deal {
+        // It's checked as a new deal is, except that it's never in its own way.
+        if any other: Ref { (old self).is_blocker(other, ref, deal, now) } {
+          fails Refusal.in_the_way(wanted, blockers)
+            and identical(wanted, deal.grants)
+            and (old self).are_blockers(blockers, ref, deal, now)
+            and has_no_repeats(blockers)
+        } else {
+          (succeeds and identical(result, some(deal)))
+            or (fails Refusal.title_full and @grants_with(ref, deal, now) > 1_000)
+        }
+      } else {
+        fails
+      }
+    }
+  }
+
+  // The result is what's saved. No other deal changes, except for the offers whose time is up.
+  claim if succeeds and result is not none { identical(@deals.row(ref), result) }
+  claim if (old self).deals.row(ref) is some(was) {
+    every other: Ref {
+      (other == ref and succeeds) or @only_expires(old self, other, was.title, now)
+    }
+  }
+
+  // Nobody changes a deal that they haven't seen, or that has ended.
+  claim if (old self).deals.row(ref) is some(was)
+      and not (amendment.revision == was.revision and was.is_in_force(now)) {
+    @only_expires(old self, ref, was.title, now)
+  }
+
   @expire_due_on(@deal(ref).title, now)
 
   earlier = @deal(ref)
