@@ -10,6 +10,10 @@ import server/listener
 const token: Literal = "0123456789abcdef0123"
 const everything = "all languages all formats, worldwide, from 2000 in perpetuity"
 
+const language_lines: [u8] = embed "../src/words/languages.txt"
+const format_lines: [u8] = embed "../src/words/formats.txt"
+const territory_lines: [u8] = embed "../src/words/territories.txt"
+
 fn main() {
   port = settings.port("PORT") else panic("PORT isn't set")
   server = start_server(port)
@@ -18,6 +22,8 @@ fn main() {
   fill_a_title(port)
   half_close(port)
   send_the_longest_lists(port)
+  race_to_amend(port)
+  send_the_largest_deals(port)
 
   _ = exec.stop(server, :kill, 10s)
   restarted = start_server(port)
@@ -133,6 +139,64 @@ fn send_the_longest_lists(port: net.Port) {
   check(unclear.contains("bad_terms"), "a repeated exception was accepted")
 }
 
+// Each client asks for a different period. Then a shorter hold has to wake the real timer.
+fn race_to_amend(port: net.Port) {
+  var follower = connect(port)
+  _ = follower.ask(offer(1, "raced", "Book 2", "Zulu film, Peru, for 1 year", 600))
+  replies = tasks.map_index(200, i => {
+    var client = connect(port)
+    client.ask(amend("raced", 1).put("terms", "Zulu film, Peru, for {i + 2} years").finish())
+  })
+
+  check(replies.count(reply => reply.contains(`"revision":2`)) == 1, "not just one amendment won")
+  check(replies.count(reply => reply.contains("stale_revision")) == 199, "a loser wasn't stale")
+  check(follower.next().contains(`"revision":2`), "an offer's call didn't hear its amendment")
+
+  var client = connect(port)
+  _ = client.ask(amend("raced", 2).put("hold_seconds", 1).finish())
+  while not follower.next().contains(`"status":"expired","revision":3`) {}
+}
+
+// Each of 20 grants with the longest wording meets 1,000 offers with the longest names.
+fn send_the_largest_deals(port: net.Port) {
+  var client = connect(port)
+  _ = client.ask(add_title(1, "Shared"))
+  scope = "{longest(language_lines)} {longest(format_lines)}, {longest(territory_lines)}"
+  name = `"`.repeat(297)
+  for i in 0..1_000 {
+    line = offer(i + 2, "{name}{i}", "Shared", "non-exclusive {scope}, in perpetuity", 600)
+    _ = client.ask(line.replace(`"Lizzie"`, json.quote(name)))
+  }
+
+  grants = List.filled_by(20, i => "{scope}, from {3000 + i} for 1 year")
+  wanted = request(1, "add_contract")
+    .put("ref", "largest")
+    .put("title", "Shared")
+    .put("buyer", name)
+    .put("grants", grants)
+    .finish()
+  check(client.ask(wanted).count("held_by") == 20_000, "a refusal left out a pair of grants")
+
+  // The grants in a reply have to fit in a line when they're sent back.
+  said =
+    json.parse(client.ask(wanted.replace("Shared", "Book 3"))).at("grants").decode<List<Text>>()
+  amended = client.ask(amend("largest", 1).put("grants", said).finish())
+  check(amended.contains(`"revision":2`), "the longest grants couldn't be sent back")
+  released = client.ask(
+    amend("largest", 2).put("release", everything.replace("all formats", "print")).finish()
+  )
+  check(released.contains(`"revision":3`), "the longest grants couldn't be cut")
+}
+
+// Lists the longer half of the names. A reply would give more than half by what they leave out.
+fn longest(lines: [u8]) -> Text {
+  names = lines.utf8_lossy()
+    .lines()
+    .filter(line => not line.has('='))
+    .map(line => Text(line.cut('|').0.trim()))
+  names.sorted_by(name => -name.size)[..(names.size + 1) / 2].join(", ")
+}
+
 // ## Helpers
 
 fn check(holds: Bool, problem: Str) {
@@ -165,7 +229,7 @@ fn connect(port: net.Port) -> Client {
 
 fn Client.send(edit self, line: Str) { @socket.add("{line}\n") }
 
-fn Client.next(edit self) -> Text { @connection.read_line(64 << 20).utf8_lossy() }
+fn Client.next(edit self) -> Text { @connection.read_line(128 << 20).utf8_lossy() }
 
 fn Client.ask(edit self, line: Str) -> Text {
   @send(line)
@@ -177,6 +241,10 @@ fn request(id: Int, op: Str) -> json.Writer { json.object().put("id", id).put("o
 fn add_title(id: Int, title: Str) -> Text { request(id, "add_title").put("title", title).finish() }
 
 fn search(id: Int, terms: Str) -> json.Writer { request(id, "search").put("terms", terms) }
+
+fn amend(ref: Str, revision: Int) -> json.Writer {
+  request(1, "amend").put("ref", ref).put("revision", revision)
+}
 
 fn deal(id: Int, op: Str, ref: Str, title: Str, terms: Str) -> json.Writer {
   request(id, op).put("ref", ref).put("title", title).put("buyer", "Lizzie").put("terms", terms)
