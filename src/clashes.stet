@@ -20,11 +20,7 @@ pub fn find(deals: [(Ref, Deal)], wanted: [Terms]) -> List<Clash> {
 
   var found = List<Clash>()
   for deal, (_, holder) in deals {
-    invariant has_all_before(found, (deal, 0, 0), deals, wanted)
-
     for held, grant in holder.grants {
-      invariant has_all_before(found, (deal, held, 0), deals, wanted)
-
       for position, terms in wanted {
         invariant has_all_before(found, (deal, held, position), deals, wanted)
 

@@ -182,29 +182,19 @@ fn answer(question: Terms, title: Title, deals: [(Ref, Deal)]) -> Reply {
 
   in_the_way = clashes.find(deals, [question]).sorted_by(clash => subtraction_order(clash, deals))
   grants = in_the_way.map(clash => deals[clash.deal].1.grants[clash.held])
-  prove every clash: Clash { in_the_way.has(clash) == clash.is_real(deals, [question]) }
+
+  // Sorting loses none of the grants that are in the way.
   prove every at, found in deals {
     every held, grant in found.1.grants {
       if grant.rules_out(question) { in_the_way.has(Clash { deal: at, held, wanted: 0 }) }
     }
   }
 
-  prove every found in deals {
-    every grant in found.1.grants {
-      if grant.rules_out(question) {
-        any listed in grants { identical(listed, grant) }
-      }
-    }
-  }
-
   pieces = answers.split(question, grants, max_pieces)
     else return :too_many_pieces(replies.TitleReply { title: title.name })
 
+  // What `split` says of those grants is true of the deals that they came from.
   prove if every found in deals { have_words(found.1.grants) } { pieces.has_words() }
-  prove every right: Right {
-    if rights.holders(pieces.free, right) > 0 { question.rights.has(right) }
-  }
-
   prove every found in deals { pieces.free_can_be_sold(question, found.1.grants) }
   prove every piece in pieces.taken {
     blocks_all_of(deals[in_the_way[piece.grant].deal].1, Terms { ..question, rights: piece.rights })

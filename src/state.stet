@@ -354,8 +354,22 @@ spec fn State.only_expires(self, before: State, ref: Ref, title: Str, now: Momen
 // Returns the title's contracts and unexpired offers, except for the one with this ref.
 fn State.rivals(self, ref: Ref, title: Str, now: Moment) -> List<(Ref, Deal)> {
   claim has_no_repeats(result)
-  claim every found in result { found.0 != ref and @deals_in_force(title, now).has(found) }
-  claim every found in @deals_in_force(title, now) { found.0 == ref or result.has(found) }
+  claim every found in result {
+    found.0 != ref
+      and @deals.row(found.0) is some(saved)
+      and identical(saved, found.1)
+      and saved.title == title
+      and saved.is_in_force(now)
+  }
+
+  claim every other: Ref {
+    if other != ref
+        and @deals.row(other) is some(saved)
+        and saved.title == title
+        and saved.is_in_force(now) {
+      any found in result { found.0 == other }
+    }
+  }
 
   var found = @deals_in_force(title, now)
   found.retain(((other, _)) => other != ref)
