@@ -6,8 +6,8 @@
   gets the deal as it is now, and the app has to check the reply's `revision`.
 
 ## Rules that must always hold
-1. Nothing is sold twice. Two contracts or open offers for a title never share a right if either is
-   exclusive in it, whichever came first. Two grants of one deal never share a right.
+1. Nothing is sold twice. Two contracts or open offers for a title never share a right if either
+   holds it exclusively, whichever came first. Two grants of one deal never share a right.
 2. The free and taken pieces of an answer cover the question exactly, with no overlap.
 3. What's shown as free can be sold, and what's shown as taken is held by the deal that it names.
 4. A refusal names the contracts and open offers that stand in the way, and no others.

@@ -3,7 +3,8 @@
 A server that works out which territories, languages, formats and years remain unsold for a book. A
 literary agency's app sends it contracts, questions and offers over one TCP connection. It streams
 what's free and what's taken, title by title, and holds an offer's rights until the offer is signed,
-withdrawn or expired. Everything that it confirms is on disk.
+withdrawn or expired. A deal can have several grants, and can be amended. Everything that the server
+confirms is on disk.
 
 ## Running it
 
@@ -12,6 +13,9 @@ withdrawn or expired. Everything that it confirms is on disk.
 
 `TOKENS` lists the staff as `name:token,name:token`. Make each real token from 16 random bytes. The
 connection isn't encrypted, so reach the server through a VPN or a tunnel.
+
+Data from before deals had revisions opens as it is, with each deal at revision 1. Those versions
+can't open it again afterward, so copy the folder first if you may need to go back.
 
 ## The protocol
 Each line is a JSON object. The app gives each call an `id`, a whole number from 0 up that none of
@@ -24,43 +28,76 @@ interleaved. Here `>` is sent and `<` is received:
     > {"id":2,"op":"add_title","title":"Dune"}
     < {"type":"title","id":2,"title":"Dune"}
     > {"id":3,"op":"add_contract","ref":"C1","title":"Dune","buyer":"Lizzie","terms":"French audio, France, from 2020 through 2029"}
-    < {"type":"deal","id":3,"ref":"C1","title":"Dune","buyer":"Lizzie","terms":"French audio, France, from 2020-01-01 through 2029-12-31","staff":"ann","status":"signed"}
+    < {"type":"deal","id":3,"ref":"C1","title":"Dune","buyer":"Lizzie","terms":"French audio, France, from 2020-01-01 through 2029-12-31","staff":"ann","status":"signed","revision":1}
     > {"id":4,"op":"search","terms":"French audio, worldwide except Canada, for five years from 2028"}
     < {"type":"rights","id":4,"more":true,"title":"Dune","free":["French audio, worldwide except Canada and France, from 2028-01-01 through 2032-12-31","French audio, France, from 2030-01-01 through 2032-12-31"],"taken":[{"terms":"French audio, France, from 2028-01-01 through 2029-12-31","held_by":{"kind":"contract","ref":"C1","buyer":"Lizzie","staff":"ann"}}]}
     < {"type":"done","id":4,"titles":1}
     > {"id":5,"op":"offer","ref":"O1","title":"Dune","buyer":"Audiolib","terms":"French audio, France, from 2029 through 2032","hold_seconds":3600}
     < {"type":"refused","id":5,"in_the_way":[{"terms":"French audio, France, from 2029-01-01 through 2029-12-31","held_by":{"kind":"contract","ref":"C1","buyer":"Lizzie","staff":"ann"}}]}
     > {"id":6,"op":"offer","ref":"O1","title":"Dune","buyer":"Audiolib","terms":"French audio, France, from 2030 through 2032","hold_seconds":3600}
-    < {"type":"deal","id":6,"more":true,"ref":"O1","title":"Dune","buyer":"Audiolib","terms":"French audio, France, from 2030-01-01 through 2032-12-31","staff":"ann","status":"open","expires":"…"}
+    < {"type":"deal","id":6,"more":true,"ref":"O1","title":"Dune","buyer":"Audiolib","terms":"French audio, France, from 2030-01-01 through 2032-12-31","staff":"ann","status":"open","revision":1,"expires":"…"}
     > {"id":7,"op":"sign","ref":"O1"}
-    < {"type":"deal","id":7,"ref":"O1","title":"Dune","buyer":"Audiolib","terms":"French audio, France, from 2030-01-01 through 2032-12-31","staff":"ann","status":"signed"}
-    < {"type":"deal","id":6,"ref":"O1","title":"Dune","buyer":"Audiolib","terms":"French audio, France, from 2030-01-01 through 2032-12-31","staff":"ann","status":"signed"}
+    < {"type":"deal","id":7,"ref":"O1","title":"Dune","buyer":"Audiolib","terms":"French audio, France, from 2030-01-01 through 2032-12-31","staff":"ann","status":"signed","revision":1}
+    < {"type":"deal","id":6,"ref":"O1","title":"Dune","buyer":"Audiolib","terms":"French audio, France, from 2030-01-01 through 2032-12-31","staff":"ann","status":"signed","revision":1}
 
 | `op` | Fields | Replies |
 |-|-|-|
 | `sign_in` | `token` | `signed_in`. This has to be the first call. |
 | `add_title` | `title` | `title` |
-| `add_contract` | `ref`, `title`, `buyer`, `terms` | `deal` or `refused` |
+| `add_contract` | `ref`, `title`, `buyer`, and `terms` or `grants` | `deal` or `refused` |
 | `search` | `terms`, and `titles` unless it's for all of them | `rights` for each title, and then `done` |
-| `offer` | `ref`, `title`, `buyer`, `terms`, `hold_seconds` | `refused`, or else `deal` now and again when the offer ends |
-| `sign`, `withdraw` | `ref` of an open offer | `deal` |
+| `offer` | `ref`, `title`, `buyer`, `terms` or `grants`, and `hold_seconds` | `refused`, or else `deal` now and again when the offer is amended or ends |
+| `amend` | `ref` of a contract or an open offer, `revision`, and what's to change | `deal` or `refused` |
+| `sign` | `ref` of an open offer, and its `revision`, which is 1 if it's left out | `deal` |
+| `withdraw` | `ref` of an open offer | `deal` |
 | `void` | `ref` of a contract that was mistaken or has been terminated | `deal` |
-| `follow` | `ref` | `deal` now, and if it's an open offer, again when it ends |
+| `follow` | `ref` | `deal` now, and if it's an open offer, again when it's amended or ends |
 | `cancel` | `call`, the id of an open call | `canceled` for that call, and `ok`. An offer stays open. |
 
 A deal's `status` is `open`, `signed`, `withdrawn`, `expired` or `voided`. Its `ref` is the agency's
 own, and makes any request safe to send again after a lost reply. A contract or an offer that's sent
-again gets the deal as it is now, so check its `status`. Sending an offer again, or following it,
-resumes its call on a new connection.
+again, with the deal's first grants or its present ones in any order, gets the deal as it is now, so
+check its `status` and `revision`. Sending an offer again, or following it, resumes its call on a new
+connection.
 
 A call can also end with an `error`, which has a `message` and one of these as its `code`:
 `bad_request`, `bad_terms`, `unknown_title`, `unknown_ref`, `ref_in_use`, `wrong_status`,
-`title_full`, `too_many_calls`, `not_saved` and `maybe_saved`. When the server ends a connection, it
-sends `closing` if it can, whose `reason` is `not_signed_in`, `not_a_call`, `id_in_use`, `too_long`,
-`timed_out`, `full` or `shutdown`.
+`stale_revision`, `title_full`, `too_many_calls`, `not_saved` and `maybe_saved`. When the server ends a
+connection, it sends `closing` if it can, whose `reason` is `not_signed_in`, `not_a_call`,
+`id_in_use`, `too_long`, `timed_out`, `full` or `shutdown`.
 
 `not_saved` only says that this call changed nothing, and not whether an earlier one did. So after a
 lost reply or `maybe_saved`, send the request again until the reply is neither of those errors.
+
+### Grants
+A deal has either `terms` or `grants`, which is a list of 1 to 20 terms. Each grant is exclusive or
+not by itself, and two that share any right get `bad_terms`. A `deal` reply has `terms` if there's one
+grant, and otherwise `grants`, in the order sent.
+
+A deal is accepted, refused and ended whole. A refusal has an entry for each pair of a wanted grant
+and a held one that clash, with just the rights that they share.
+
+### Amending
+
+    > {"id":8,"op":"amend","ref":"C1","revision":1,"release":"French audio, France, from 2025 for 1 year"}
+    < {"type":"deal","id":8,"ref":"C1","title":"Dune","buyer":"Lizzie","grants":["French audio, France, from 2020-01-01 through 2024-12-31","French audio, France, from 2026-01-01 through 2029-12-31"],"staff":"ann","status":"signed","revision":2}
+
+`amend` names the `revision` that the app last saw. An accepted amendment adds 1 to it, and leaves the
+title, buyer, staff and status as they were.
+- `terms` or `grants` replaces all of the deal's grants.
+- Or `release`, which is terms, takes those rights out of every grant, exclusive or not. It gets
+  `bad_terms` if it would take nothing, leave nothing or leave over 20 grants.
+- `hold_seconds`, alone or with one of those, sets an offer's deadline that long from now.
+
+Without `from`, an offer's terms start on the day that it was first sent, and a contract's get
+`bad_terms`. The result is checked as a new deal is, except that a deal is never in its own way. The
+reply ends the call. Each open call on the offer hears the amended deal with `"more":true`. It may
+skip to the latest revision, or straight to the offer's ending, but never goes back.
+
+A deal that has ended, an offer at or past its deadline, and a hold on a contract get `wrong_status`.
+Otherwise any revision but the current one gets `stale_revision`, as it does when an open offer is
+signed. But the amendment that made the current revision can always be sent again. It changes
+nothing, and gets the deal as it is now.
 
 ### Titles
 A book is known by its title, and has no id. To keep two books with one title apart, add the author,
@@ -106,9 +143,10 @@ fits more than one of them gets `bad_request`, with a message that names them.
 
 ### Limits
 A line can have 64 KB, and a name 300 bytes. A hold can last 366 days. A connection can have 1,000
-open calls, and can send 16 MB before it reads its replies. A title can have 1,000 contracts and open
-offers. If cutting up a title's answer gives over 20,000 pieces, that title gets `too_many_pieces` in
-place of `rights`, and needs a narrower question.
+open calls, and can send 16 MB before it reads its replies. A title can have 1,000 grants in its
+contracts and open offers, so a refusal can have 20,000 entries. If cutting up a title's answer gives
+over 20,000 pieces, that title gets `too_many_pieces` in place of `rights`, and needs a narrower
+question.
 
 ## What's proved
 The proofs take the libraries for the store, bit sets, dates and tokens at their word. They start
@@ -117,15 +155,18 @@ rights each piece's words are made from, but not that the words are right.
 
 **Calls**
 - No request is run for a client until it has sent a valid token.
-- A call only signs, withdraws or voids a deal if it asked for that action on that ref.
+- A call only amends, signs, withdraws or voids a deal if it asked for that on that ref. It only amends
+  or signs the revision that it named.
 
 **Every change to what's saved**
 - Nothing is sold twice: starting from an empty store, no two contracts or open offers for a title
-  ever hold the same right if either is exclusive. This proof doesn't lean on the check that's made
-  at run time, and passes with that check taken out.
-- A saved deal is never removed, and only its status changes. An offer ends only once. It can't be
-  signed or withdrawn from its deadline on, or be saved as expired before it. A contract can only be
-  voided. A title is never changed or removed.
+  ever hold the same right if either holds it exclusively. This proof doesn't lean on the check
+  that's made at run time, and passes with that check taken out. Nor do two grants of one deal ever
+  share a right.
+- A saved deal is never removed. Either just its status changes, or it's a contract or an open offer
+  whose revision goes up by 1, and which keeps its title, buyer, staff and status.
+- An offer ends only once. It can't be amended, signed or withdrawn from its deadline on, or be saved
+  as expired before it. A contract can only end by being voided. A title is never changed or removed.
 - A new title never looks like one that's saved.
 
 **Titles,** given which spellings look alike, which is only tested
@@ -137,15 +178,29 @@ rights each piece's words are made from, but not that the words are right.
 
 **Contracts and offers,** when the disk can save them
 - A deal with a new ref, for a title that has been added, is accepted if no contract or unexpired
-  offer is in its way, unless the title has 1,000 deals that stand. It's saved with the title, buyer,
-  terms and hold that were asked for. No other deal changes, except for offers whose time is up.
-- If any are in its way, it's refused. The refusal names each of them once and no others, each with
-  exactly the wanted rights that it holds.
-- A ref that has been used is accepted again for the same title, buyer and terms, and for no others.
-  That still holds once its deal has ended, and doesn't bring the deal back. An offer's ref is accepted
-  as a contract only if the offer has been signed.
-- Signing or withdrawing an open offer before its deadline takes effect, and so does voiding a
-  contract. Each is confirmed only if the deal is left with that status.
+  offer is in its way, unless the title would have over 1,000 grants. It's saved at revision 1, with
+  the title, buyer, grants and hold that were asked for. No other deal changes, except for offers whose
+  time is up.
+- If any are in its way, it's refused. The refusal has one entry for each pair of a wanted grant and a
+  held one that clash, and no others. Each names the holder, with exactly the rights that they share.
+- A ref that has been used is accepted again for the same title and buyer, with the deal's first or
+  present grants in any order, and for nothing else. That still holds once its deal has ended, and
+  neither brings the deal back nor undoes an amendment. An offer's ref is accepted as a contract only
+  if the offer has been signed.
+- Signing an open offer's current revision or withdrawing it, before its deadline, takes effect, and so
+  does voiding a contract. Each is confirmed only if the deal is left with that status.
+
+**Amendments,** when the disk can save them
+- One for the current revision of a contract or an unexpired offer is accepted or refused as a new
+  deal is, except that the deal isn't in its own way. That leaves out a hold on a contract and a bad
+  release, which get errors.
+- An accepted one gives the deal the grants and deadline that were asked for, in one change. Any other
+  leaves it as it was, and no other deal changes, except for offers whose time is up.
+- After a release, a deal holds exactly what it held less what was released, each right as exclusive
+  as it was. A release is bad just when it takes nothing, or its cut leaves no pieces or over 20. How
+  many pieces a cut makes, and that none is empty, are only tested.
+- The amendment that made the current revision, sent again, gets the deal and changes nothing. Which
+  other amendments count as the same one, and the start of terms without `from`, are only tested.
 
 **A search's answer for a title**
 - Each right that was asked about is in exactly one piece, and no other right is in any.
@@ -153,7 +208,7 @@ rights each piece's words are made from, but not that the words are right.
   that a new deal has to pass.
 - A taken piece names a contract or an unexpired offer for that title, which stands in the way of all
   of it. Its ref, kind, buyer, staff and deadline are that deal's.
-- A title never gets `too_many_pieces` if six deals or fewer are in the question's way. With more,
+- A title never gets `too_many_pieces` if six grants or fewer are in the question's way. With more,
   the proof doesn't say when it does.
 
 **Periods**
@@ -178,14 +233,16 @@ rights each piece's words are made from, but not that the words are right.
 ## What's only tested
 - Reading terms, writing them as words, and JSON. The whole server is compared with a plain model
   that lists rights one by one, and reads replies without the server's parser. It meets exceptions,
-  groups, what's unlisted, perpetuity and grants in the middle of a period, and deals whose titles
-  and terms are typed in other ways.
+  groups, what's unlisted, perpetuity and grants in the middle of a period, deals with several grants,
+  amendments and their repeats, and deals whose titles and terms are typed in other ways.
 - That each request reaches the store with the right time, that its outcome is sent back, and which
-  spellings look alike. Also which error a title gets, and that old data with twins opens.
+  spellings look alike. Also which error a title gets, and that old data opens, with twins or
+  without revisions.
 - That a search reads the latest saved state and reaches every title, that no piece is empty, and
   that a contract is named before an offer.
-- That an offer which is signed in time is never shown as free while its signature is being saved.
+- That an offer which is signed or extended in time is never shown as free while that's being saved.
 - That `too_many_pieces` is only given when the pieces pass their limit.
-- That a valid token is accepted, that offers do expire, and that each open call hears its ending.
+- That a valid token is accepted, that offers do expire, and that each open call hears its offer's
+  amendments in order, and its ending.
 - That confirmed changes survive crashes and power failures, and that clients who act at the same
   time agree on what happened.
