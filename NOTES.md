@@ -1,9 +1,7 @@
 # Notes
 
 ## Open questions
-- Should `sign` be refused when the deal is already signed, but at another revision than the one
-  named? The ticket only gives `stale_revision` for an open offer. So such a call changes nothing and
-  gets the deal as it is now, and the app has to check the reply's `revision`.
+None.
 
 ## Rules that must always hold
 1. Nothing is sold twice. Two contracts or open offers for a title never share a right if either
@@ -27,6 +25,9 @@
 13. After a release, a deal holds exactly what it held less what was released, each right as
     exclusive as it was.
 14. A request that's sent again never undoes an amendment, or makes it twice.
+15. Canada is exactly Quebec and the rest of Canada together, and those two don't overlap. So a deal
+    that was saved before Canada was divided has both parts if it had Canada, and otherwise neither.
+16. Terms that don't divide Canada are worded in replies as they were before it could be divided.
 
 ## Other rules
 - Any member of staff may see, amend, sign, withdraw or void any deal. A deal records only who first sent it.
@@ -54,6 +55,8 @@
 - An old exclusive contract that was sold "subject to" an earlier license has to be sent with that
   license's rights left out.
 - An exception has to be part of the list before it, so "the EU except Norway" is refused.
+- A reply lists what terms have, or what they leave out if that takes fewer names. All of Canada counts
+  as one name, and so does one part of it.
 - A name that's given twice after "except" covers itself, so it's refused.
 - Unclear exceptions are refused even in a repeat of a deal that an earlier version saved. `follow`
   still gets that deal, and its terms as they're given there can be sent again.
