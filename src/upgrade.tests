@@ -1,10 +1,14 @@
-// Scenes on data from the last build whose deals had just one grant, and no revisions.
+// Scenes on data that earlier builds wrote, and that no later one can.
 import server/scenarios
-import ./scenes { add_contract, amend, ask, by_ref, send, with_data }
+import ./scenes {
+  add_contract, amend, ask, by_ref, field, from_2028, offer_for, release, send, with_data,
+}
 
 with scenarios
 
-// That build wrote this, and no later one can. It has the contract C1 and the open offer O1.
+// ## From when deals had just one grant, and no revisions
+
+// It has the contract C1 and the open offer O1.
 const single_grant_data = embed "single_grant_data/"
 
 test "deals that an earlier build saved are as they were, at revision 1" {
@@ -28,5 +32,53 @@ test "deals that an earlier build saved can be signed and amended" {
     ]) == ["1 O1 signed", "2 C1 signed r2"]
     expect send("bo", [add_contract(1, "C1", "French audio, France, from 2028 through 2032")])
       == send("bo", [by_ref(1, "follow", "C1")])
+  })
+}
+
+// ## From before Canada was divided
+
+// It has the deals and amendments of `whole_canada_requests`.
+const whole_canada_data = embed "whole_canada_data/"
+
+const period = "from 2028-01-01 through 2032-12-31"
+
+fn whole_canada_requests() -> List<Text> {
+  [
+    add_contract(1, "C1", "French audio, Canada, {period}"),
+    add_contract(2, "C2", "French ebook, worldwide except Canada, {period}"),
+    add_contract(3, "C3", "German audio, Austria and Canada, {period}"),
+    amend(4, "C3", 1, "German audio, Canada and Germany, {period}"),
+    add_contract(5, "C4", "Dutch audio, worldwide, {period}"),
+    release(6, "C4", 1, "Dutch audio, Canada, {period}"),
+    offer_for(7, "O1", from_2028(["Thai audio, worldwide", "Thai ebook, unlisted territories"])),
+  ]
+}
+
+test "deals from before Canada was divided keep their words" {
+  with_data(whole_canada_data, () => {
+    replies = send("bo", ["C1", "C2", "C3", "C4", "O1"].map(ref => by_ref(1, "follow", ref)))
+    expect replies[..4].map(reply => field(reply, "terms")) == [
+      "French audio, Canada, {period}",
+      "French ebook, worldwide except Canada, {period}",
+      "German audio, Canada and Germany, {period}",
+      "Dutch audio, worldwide except Canada, {period}",
+    ]
+    expect replies[4].contains(
+      "[\"Thai audio, worldwide, {period}\",\"Thai ebook, unlisted territories, {period}\"]"
+    )
+  })
+}
+
+test "requests from before Canada was divided can be sent again" {
+  with_data(whole_canada_data, () => {
+    expect ask("bo", whole_canada_requests()) == [
+      "1 C1 signed",
+      "2 C2 signed",
+      "3 C3 signed r2",
+      "4 C3 signed r2",
+      "5 C4 signed r2",
+      "6 C4 signed r2",
+      "7 O1 open…",
+    ]
   })
 }
