@@ -2,7 +2,8 @@
 // only numbers here.
 import bitset { BitSet }
 import time { DayNumber }
-import ./vocabulary { has_words }
+import server/store
+import ./vocabulary { has_words, quebec, rest_of_canada }
 
 // The smallest thing that can be sold. Only claims and tests go down to this level.
 pub data Right { language: Int, format: Int, territory: Int, day: Int }
@@ -14,6 +15,36 @@ pub data Rights {
   territories: BitSet,
   first_day: DayNumber,
   last_day: DayNumber,
+}
+
+pub Rights is store.Row {
+  version = 2
+  fn upgrade(take old: RightsV1) -> Rights {
+    Rights {
+      languages: old.languages,
+      formats: old.formats,
+      territories: with_canada_divided(old.territories),
+      first_day: old.first_day,
+      last_day: old.last_day,
+    }
+  }
+}
+
+// Rights as they were saved when the rest of Canada's number stood for all of it, and Quebec's was
+// one of the unlisted ones.
+data RightsV1 {
+  languages: BitSet,
+  formats: BitSet,
+  territories: BitSet,
+  first_day: DayNumber,
+  last_day: DayNumber,
+}
+
+pub RightsV1 is store.Row
+
+fn with_canada_divided(take territories: BitSet) -> BitSet {
+  if territories.has(rest_of_canada) { territories.add(quebec) } else { territories.remove(quebec) }
+  territories
 }
 
 pub spec fn Rights.has(self, right: Right) -> Bool {

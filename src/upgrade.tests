@@ -1,7 +1,8 @@
 // Scenes on data that earlier builds wrote, and that no later one can.
-import server/scenarios
+import server/scenarios { power_loss, start }
 import ./scenes {
-  add_contract, amend, ask, by_ref, field, from_2028, offer_for, release, send, with_data,
+  add_contract, amend, ask, by_ref, field, from_2028, offer_for, reconnect, release, search, send,
+  with_data,
 }
 
 with scenarios
@@ -80,5 +81,40 @@ test "requests from before Canada was divided can be sent again" {
       "6 C4 signed r2",
       "7 O1 open…",
     ]
+  })
+}
+
+test "a deal from before Canada was divided holds each part just if it held Canada" {
+  part = each("Quebec", "rest of Canada")
+  with_data(whole_canada_data, () => {
+    for (rights, answer) in [
+      ("French audio", "[contract C1]"),
+      ("French ebook", "free []"),
+      ("German audio", "[contract C3]"),
+      ("Dutch audio", "free []"),
+      ("Thai audio", "[offer O1]"),
+      ("Thai ebook", "free []"),
+    ] {
+      expect ask("bo", [search(1, "{rights}, {part}, {period}")]) == ["1 Dune {answer}…", "1 done"]
+    }
+  })
+}
+
+test "an old contract for Canada can release either part, and stays divided after a restart" {
+  (freed, kept) = each(("Quebec", "rest of Canada"), ("rest of Canada", "Quebec"))
+  terms = "French audio, {freed}, {period}"
+  with_data(whole_canada_data, () => {
+    expect ask("bo", [
+      add_contract(1, "C5", terms),
+      release(2, "C1", 1, terms),
+      add_contract(3, "C5", terms),
+    ]) == ["1 refused by contract C1", "2 C1 signed r2", "3 C5 signed"]
+
+    power_loss()
+    start([])
+    reconnect("bo")
+    expect send("bo", [by_ref(1, "follow", "C1"), by_ref(2, "follow", "C5")])
+        .map(reply => field(reply, "terms"))
+      == ["French audio, {kept}, {period}", terms]
   })
 }

@@ -6,6 +6,7 @@
 //
 // The numbers that have no name yet go together as "unlisted". They're part of "worldwide", so a
 // country that's added later is already covered by the worldwide deals that were made before.
+// That's wrong for a part of a listed country, so dividing one takes a new version of `Rights`.
 import bitset { BitSet }
 import ./names { look_of }
 import ./rights { Rights }
@@ -18,10 +19,15 @@ pub type Vocabulary {
   names: List<Text> = [],
   entries: Map<List<Text>, Entry> = Map(),  // by the words of each spelling
   max_words: Size = 0,
+  division: Division? = none,
 }
   claim every _, entry in @entries { is_whole(entry.meaning, @names.size, @size) }
 
 data Entry { spelling: Text, meaning: BitSet }
+
+// A name that has been cut in two. The rest keeps the number that the whole had, and the part has a
+// later one. In a reply they take up one name, which stands where the whole did.
+data Division { whole: Text, rest: Size, part: Size }
 
 // Whether the set has all of the unlisted numbers or none of them, and nothing beyond them.
 spec fn is_whole(set: BitSet, first_unlisted: Int, size: Int) -> Bool {
@@ -63,11 +69,15 @@ pub const formats: Vocabulary = Vocabulary {
   size: 64,
 }.with_lines(format_lines)
 
+pub const rest_of_canada = 40
+pub const quebec = 250
+
 pub const territories: Vocabulary = Vocabulary {
   noun: "territory",
   everything: "worldwide",
   unlisted: "unlisted territories",
   size: 320,
+  division: Division { whole: "Canada", rest: rest_of_canada, part: quebec },
 }.with_lines(territory_lines)
 
 // Splits a text into plainly typed words in lower case. A comma is a word of its own.
@@ -140,8 +150,12 @@ pub fn Vocabulary.describe(self, set: BitSet) -> Text {
   // The first unlisted number speaks for all of them, so any other set would be misreported.
   require not @splits_unlisted(set)
 
-  present = set.count_in(0, @names.size + 1)
-  missing = @names.size + 1 - present
+  var present = set.count_in(0, @names.size + 1)
+  var missing = @names.size + 1 - present
+  if @division is some(Division { rest, part, .. }) and set.has(rest) == set.has(part) {
+    if set.has(part) { present -= 1 } else { missing -= 1 }
+  }
+
   if missing == 0 { return @everything }
   if present <= missing { return @list(set) }
   "{@everything} except {@list(set.complement(@size))}"
@@ -154,6 +168,12 @@ fn Vocabulary.splits_unlisted(self, set: BitSet) -> Bool {
 fn Vocabulary.list(self, set: BitSet) -> Text {
   var names = List<Str>()
   set.each_in(0, @names.size, number => names.push(@names[number]))
+  if @division is some(Division { whole, rest, part }) and set.has(part) {
+    name = names.remove(set.count_in(0, part))
+    place = set.count_in(0, rest)
+    if set.has(rest) { names[place] = whole } else { names.insert(place, name) }
+  }
+
   if set.has(@names.size) { names.push(@unlisted) }
 
   last = names.pop() else panic("no set of rights is empty")

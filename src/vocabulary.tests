@@ -25,6 +25,20 @@ test "a group stands for its members" {
   expect territories.match_start(["eu"]) is some(found) and found.meaning.count() == 27
 }
 
+fn territory(name: Str) -> BitSet {
+  territories.match_start(words_of(name))?.meaning else panic("there's no {name}")
+}
+
+test "Canada is exactly Quebec and the rest of Canada, and no other name has just one of them" {
+  expect territory(each("Quebec", "Québec", "QUE\u{301}BEC")).list() == [quebec]
+  expect territory("rest of Canada").list() == [rest_of_canada]
+  expect territory("Canada").list() == [rest_of_canada, quebec]
+  expect territories.entries.values()
+      .filter(entry => entry.meaning.has(quebec) != entry.meaning.has(rest_of_canada))
+      .map(entry => entry.spelling)
+    == ["rest of Canada", "Quebec", "Québec"]
+}
+
 test "a large set is described by what it lacks" {
   var set = numbers_between(0, formats.size)
   expect formats.describe(set) == "all formats"
@@ -56,7 +70,12 @@ test "the names keep their numbers" {
   expect (languages.size, formats.size, territories.size) == (256, 64, 320)
   expect checksum(languages.names[..113]) == 0x171c6287
   expect checksum(formats.names[..10]) == 0x46863df0
-  expect checksum(territories.names[..250]) == 0x00c36209
+
+  // The rest of Canada has the number that Canada had.
+  expect checksum(territories.names[..250].map(name => Text(name.trim_prefix("rest of "))))
+    == 0x00c36209
+  expect (territories.names[rest_of_canada], territories.names[quebec])
+    == ("rest of Canada", "Quebec")
 }
 
 fn checksum(names: [Text]) -> u32 { crc.crc32(0, names.join("\n")) }

@@ -142,7 +142,7 @@ test "any terms read back from their description, however it's typed" (
   rights = Rights {
     languages: picks.0.set(113, 256),
     formats: picks.1.set(10, 64),
-    territories: picks.2.set(250, 320),
+    territories: picks.2.set(251, 320),
     first_day: min(days.0, days.1),
     last_day: max(days.0, days.1),
   }

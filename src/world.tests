@@ -140,7 +140,11 @@ const format_spellings: Phrases = spellings("all formats", format_lines, [
   ("unlisted formats", "U"),
 ])
 
-const territory_spellings: Phrases = spellings("worldwide", territory_lines, [
+// The names as replies list them when Canada is whole.
+const country_lines: Text =
+  territory_lines.utf8_lossy().replace("Quebec | Québec\n", "").replace("rest of Canada", "Canada")
+
+const territory_spellings: Phrases = spellings("worldwide", country_lines, [
   ("Canada", "C"),
   ("Malta", "M"),
   (rest_of_the_eu, "E"),

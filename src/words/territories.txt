@@ -38,7 +38,7 @@ Burundi
 Cabo Verde | Cape Verde
 Cambodia
 Cameroon
-Canada
+rest of Canada
 Caribbean Netherlands
 Cayman Islands
 Central African Republic
@@ -248,4 +248,6 @@ Western Sahara
 Yemen
 Zambia
 Zimbabwe
+Quebec | Québec
+Canada = Quebec, rest of Canada
 European Union | EU = Austria, Belgium, Bulgaria, Croatia, Cyprus, Czechia, Denmark, Estonia, Finland, France, Germany, Greece, Hungary, Ireland, Italy, Latvia, Lithuania, Luxembourg, Malta, Netherlands, Poland, Portugal, Romania, Slovakia, Slovenia, Spain, Sweden
