@@ -170,3 +170,27 @@ test "no text makes the parser panic" (text: Text, cut_at: u8) {
   example = "non-exclusive French and Dutch audio, worldwide except the UK, from 2020 for 5 years"
   _ = restated("{example.first_bytes(cut_at)}{text}")
 }
+
+const territory_lines: [u8] = embed "words/territories.txt"
+
+// There are 250 countries and what's unlisted, so the two ways to say a set tie at about 125 names.
+test "Canada or a part of it counts as one name in choosing the shorter list" {
+  (has, lacks, most_others) = each(
+    ("Canada", "", 124),
+    ("", "Canada", 125),
+    ("Quebec", "rest of Canada", 125),
+    ("rest of Canada", "Quebec", 125),
+  )
+  other_count = each(123..=127)
+  var others = territory_lines.utf8_lossy().lines()[..250].map(line => Text(line.cut('|').0.trim()))
+  others.retain(name => name != "rest of Canada")
+
+  var present = copy others[..other_count], missing = copy others[other_count..]
+  if has != "" { present.insert(40, has) }
+  if lacks != "" { missing.insert(0, lacks) }
+  listed = "{present[..present.size - 1].join(", ")} and {present[present.size - 1]}"
+  excepted = "worldwide except {missing.join(", ")} and unlisted territories"
+
+  expect restated("French audio, {listed}, in perpetuity")
+    == "French audio, {if other_count <= most_others { listed } else { excepted }}, from {today} in perpetuity"
+}

@@ -1,0 +1,120 @@
+// Scenes about selling Quebec apart from the rest of Canada.
+import server/scenarios
+import ./scenes {
+  add_contract, amend, ask, brief, by_ref, contract_for, field, from_2028, offer, release, search,
+  send, sign, with_titles,
+}
+
+with scenarios
+
+fn asked(rights: Str) -> Text { "{rights}, from 2028 through 2032" }
+fn said(rights: Str) -> Text { "{rights}, from 2028-01-01 through 2032-12-31" }
+
+fn reply_to(request: Text) -> Text { send("ann", [request])[0] }
+fn answer_for(rights: Str) -> Text { reply_to(search(1, asked(rights), ["Dune"])) }
+
+fn expect_deal(request: Text, summary: Str, rights: Str) {
+  reply = reply_to(request)
+  expect brief(reply) == summary
+  expect field(reply, "terms") == said(rights)
+}
+
+fn free_piece(rights: Str) -> Text { "\"{said(rights)}\"" }
+
+fn held_piece(rights: Str, ref: Str) -> Text {
+  `{"terms":"TERMS","held_by":{"kind":"contract","ref":"REF","buyer":"Lizzie","staff":"ann"}}`
+    .replace("TERMS", said(rights))
+    .replace("REF", ref)
+}
+
+fn answer(free: Str = "", taken: Str = "") -> Text {
+  `{"type":"rights","id":1,"more":true,"title":"Dune","free":[FREE],"taken":[TAKEN]}`
+    .replace("FREE", free)
+    .replace("TAKEN", taken)
+}
+
+test "Quebec is sold by itself" {
+  with_titles(() => {
+    sell_quebec()
+    offer_the_rest_of_the_world()
+    name_the_parts_in_other_ways()
+    amend_to_add_quebec()
+    release_quebec()
+    refuse_unclear_terms()
+    sign_twice()
+  })
+}
+
+fn sell_quebec() {
+  expect_deal(
+    add_contract(1, "C1", asked("French audio, Québec")),
+    "1 C1 signed",
+    "French audio, Quebec",
+  )
+  expect answer_for("French audio, Canada")
+    == answer(free_piece("French audio, rest of Canada"), held_piece("French audio, Quebec", "C1"))
+}
+
+fn offer_the_rest_of_the_world() {
+  held = held_piece("French audio, Quebec", "C1")
+  expect reply_to(offer(1, "O1", asked("French audio, Canada and France"), hold: 1h))
+    == `{"type":"refused","id":1,"in_the_way":[HELD]}`.replace("HELD", held)
+
+  rest = "French audio, worldwide except Quebec"
+  expect answer_for("French audio, worldwide") == answer(free_piece(rest), held)
+  expect_deal(offer(2, "O1", said(rest), hold: 1h), "2 O1 open…", rest)
+}
+
+fn name_the_parts_in_other_ways() {
+  for territories in ["Canada except Quebec", "the rest of Canada"] {
+    expect_deal(
+      add_contract(1, "C2", asked("English audio, {territories}")),
+      "1 C2 signed",
+      "English audio, rest of Canada",
+    )
+  }
+
+  expect_deal(
+    add_contract(1, "C3", asked("English ebook, US, Quebec and rest of Canada")),
+    "1 C3 signed",
+    "English ebook, Canada and United States",
+  )
+}
+
+fn amend_to_add_quebec() {
+  quebec = "French ebook, Quebec"
+  before = "French ebook, worldwide except Canada"
+  expect_deal(add_contract(1, "C4", asked(before)), "1 C4 signed", before)
+  expect answer_for(quebec) == answer(free_piece(quebec))
+
+  after = "French ebook, worldwide except rest of Canada"
+  expect_deal(amend(1, "C4", 1, asked(after)), "1 C4 signed r2", after)
+  expect answer_for(quebec) == answer(taken: held_piece(quebec, "C4"))
+}
+
+fn release_quebec() {
+  whole = "German audio, Austria, Canada and Germany"
+  expect_deal(add_contract(1, "C5", asked(whole)), "1 C5 signed", whole)
+  expect_deal(
+    release(1, "C5", 1, asked("German audio, Quebec")),
+    "1 C5 signed r2",
+    "German audio, Austria, rest of Canada and Germany",
+  )
+}
+
+fn refuse_unclear_terms() {
+  unclear = answer_for("Thai audio, worldwide except Canada, and Quebec")
+  expect field(unclear, "code") == "bad_terms"
+  expect [`"Canada"`, `"Quebec"`].all(name => field(unclear, "message").contains(name))
+  expect ask("ann", [
+    search(1, asked("Thai audio, France except Quebec")),
+    search(1, asked("Thai audio, Quebec except Canada")),
+    contract_for(1, "C6", from_2028(["Thai audio, Canada", "Thai audio, Quebec"])),
+  ]) == ["1 bad_terms", "1 bad_terms", "1 bad_terms"]
+}
+
+fn sign_twice() {
+  signed = send("bo", [by_ref(1, "sign", "O1")])
+  expect brief(signed[0]) == "1 O1 signed"
+  expect send("bo", [sign(1, "O1", 5)]) == signed
+}
