@@ -414,7 +414,7 @@ fn draw_scope(edit rng: random.Rng) -> Scope {
     is_exclusive: rng.chance(0.6),
     language: rng.below(8),
     format: rng.below(8),
-    territory: rng.below(8),
+    territory: rng.below(12),
     period: rng.below(8),
   }
 }

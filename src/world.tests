@@ -58,16 +58,20 @@ const format_phrases: Phrases = [
   ("all formats except unlisted formats", "AHOP"),
 ]
 
-// C is Canada, M is Malta and E is the rest of the EU.
+// Q is Quebec, C is the rest of Canada, M is Malta and E is the rest of the EU.
 const territory_phrases: Phrases = [
-  ("worldwide", "CEMOU"),
-  ("Canada", "C"),
+  ("worldwide", "CEMOQU"),
+  ("Canada", "CQ"),
   ("the EU", "EM"),
   ("worldwide except Canada", "EMOU"),
-  ("Malta and Canada", "CM"),
+  ("Malta and Canada", "CMQ"),
   ("the EU and unlisted territories except Malta", "EU"),
-  ("worldwide except the EU", "COU"),
-  ("worldwide except Malta and unlisted territories", "CEO"),
+  ("worldwide except the EU", "COQU"),
+  ("worldwide except Malta and unlisted territories", "CEOQ"),
+  ("Québec", "Q"),
+  ("Canada except Quebec", "C"),
+  ("worldwide except Quebec", "CEMOU"),
+  ("worldwide except the rest of Canada and Malta", "EOQU"),
 ]
 
 // The first and last day of each cell, from a to g.
@@ -93,9 +97,16 @@ const period_phrases: Phrases = [
 ]
 
 pub type Pick = Int where 0 <= it < 8
+pub type TerritoryPick = Int where 0 <= it < 12
 
 // Some terms, as a phrase from each list.
-pub data Scope { is_exclusive: Bool, language: Pick, format: Pick, territory: Pick, period: Pick }
+pub data Scope {
+  is_exclusive: Bool,
+  language: Pick,
+  format: Pick,
+  territory: TerritoryPick,
+  period: Pick,
+}
 
 pub fn Scope.text(self) -> Text {
   [
@@ -140,12 +151,14 @@ const format_spellings: Phrases = spellings("all formats", format_lines, [
   ("unlisted formats", "U"),
 ])
 
-// The names as replies list them when Canada is whole.
-const country_lines: Text =
-  territory_lines.utf8_lossy().replace("Quebec | Québec\n", "").replace("rest of Canada", "Canada")
+// In a reply, both parts of Canada stand where it would.
+const listed_territories: Text = territory_lines.utf8_lossy()
+  .replace("Quebec | Québec\n", "")
+  .replace("Cameroon\n", "Cameroon\nQuebec\n")
 
-const territory_spellings: Phrases = spellings("worldwide", country_lines, [
-  ("Canada", "C"),
+const territory_spellings: Phrases = spellings("worldwide", listed_territories, [
+  ("Quebec", "Q"),
+  ("rest of Canada", "C"),
   ("Malta", "M"),
   (rest_of_the_eu, "E"),
   ("unlisted territories", "U"),
@@ -174,7 +187,9 @@ fn spellings(everything: Str, lines: [u8], cells: Phrases) -> Phrases {
   })
 }
 
-fn listed(names: [Text]) -> Text {
+fn listed(parts: [Text]) -> Text {
+  names =
+    parts.join("|").replace("Quebec|rest of Canada", "Canada").split('|').map(name => Text(name))
   last = names[names.size - 1]
   if names.size == 1 { last } else { "{names[..names.size - 1].join(", ")} and {last}" }
 }
@@ -203,8 +218,8 @@ fn take_cells(edit rest: Text, known: Phrases) -> Text {
 }
 
 test "terms are said back with the meaning that they were given" {
-  (is_exclusive, pick, other) = (each(true, false), each(0..8), each(0..8))
-  scope = Scope { is_exclusive, language: pick, format: other, territory: pick, period: other }
+  (is_exclusive, pick, other) = (each(true, false), each(0..12), each(0..8))
+  scope = Scope { is_exclusive, language: pick % 8, format: other, territory: pick, period: other }
   expect read(wording.describe(wording.parse(scope.text(), none))) == scope.block()
 }
 
@@ -242,14 +257,17 @@ const gaps: List<Gap> = [
   },
   Gap {
     terms: "French audio, worldwide except _",
-    cells: "CEMOU",
+    cells: "CEMOQU",
     names: [
-      ("Canada", "C"),
+      ("Canada", "CQ"),
+      ("Quebec", "Q"),
+      ("Québec", "Q"),
+      ("the rest of Canada", "C"),
       ("Malta", "M"),
       ("the EU", "EM"),
       ("European Union", "EM"),
       ("unlisted territories", "U"),
-      ("worldwide", "CEMOU"),
+      ("worldwide", "CEMOQU"),
     ],
   },
 ]
