@@ -19,15 +19,7 @@ pub data Rights {
 
 pub Rights is store.Row {
   version = 2
-  fn upgrade(take old: RightsV1) -> Rights {
-    Rights {
-      languages: old.languages,
-      formats: old.formats,
-      territories: with_canada_divided(old.territories),
-      first_day: old.first_day,
-      last_day: old.last_day,
-    }
-  }
+  fn upgrade(take old: RightsV1) -> Rights { old.with_canada_divided() }
 }
 
 // Rights as they were saved when the rest of Canada's number stood for all of it, and Quebec's was
@@ -42,9 +34,31 @@ data RightsV1 {
 
 pub RightsV1 is store.Row
 
-fn with_canada_divided(take territories: BitSet) -> BitSet {
+fn RightsV1.with_canada_divided(self) -> Rights {
+  // Each part is held just if Canada was, and nothing else changes.
+  claim every n: Int {
+    result.territories.has(n) == @territories.has(if n == quebec { rest_of_canada } else { n })
+  }
+
+  claim identical(result.languages, @languages) and identical(result.formats, @formats)
+  claim (result.first_day, result.last_day) == (@first_day, @last_day)
+
+  var territories = copy @territories
   if territories.has(rest_of_canada) { territories.add(quebec) } else { territories.remove(quebec) }
-  territories
+  Rights {
+    languages: @languages,
+    formats: @formats,
+    territories,
+    first_day: @first_day,
+    last_day: @last_day,
+  }
+}
+
+// The upgrade never makes two deals share a territory if they shared none before.
+pub proof fn dividing_canada_sells_nothing_twice(one: RightsV1, other: RightsV1) {
+  claim if not one.territories.has_any(other.territories) {
+    not one.with_canada_divided().overlaps(other.with_canada_divided())
+  }
 }
 
 pub spec fn Rights.has(self, right: Right) -> Bool {
