@@ -118,3 +118,32 @@ fn sign_twice() {
   expect brief(signed[0]) == "1 O1 signed"
   expect send("bo", [sign(1, "O1", 5)]) == signed
 }
+
+// ## Which of two contracts is named
+
+const territory_lines: [u8] = embed "words/territories.txt"
+
+// Lists so many countries, from those between Canada and Togo.
+fn countries(count: Size) -> Text {
+  territory_lines.utf8_lossy().lines()[50..50 + count].map(line => Text(line.cut('|').0)).join(", ")
+}
+
+test "dividing Canada doesn't change which grant is broader, and a part is narrower than a country" {
+  // A tie goes to C1.
+  (first, second, broader) = each(
+    ("Chad", "Canada", "C1"),
+    ("Canada", "Chad", "C1"),
+    ("Canada", "Chad and Mali", "C2"),
+    ("unlisted territories", countries(70), "C1"),
+    (countries(70), "unlisted territories", "C1"),
+    ("Quebec", "Canada", "C2"),
+    ("rest of Canada", "Chad", "C2"),
+  )
+  with_titles(() => {
+    expect ask("ann", [
+      add_contract(1, "C1", asked("non-exclusive Thai audio, Togo, {first}")),
+      add_contract(2, "C2", asked("non-exclusive Thai audio, Togo, {second}")),
+    ]) == ["1 C1 signed", "2 C2 signed"]
+    expect answer_for("Thai audio, Togo") == answer(taken: held_piece("Thai audio, Togo", broader))
+  })
+}

@@ -1,5 +1,6 @@
 // A search answers one question for some titles, a title at a time. Each title's answer is from the
 // moment that its turn comes.
+import bitset { BitSet }
 import cores
 import time
 import ./answers { Answer }
@@ -12,7 +13,7 @@ import ./requests { SearchRequest }
 import ./rights { Right }
 import ./state { database, State, Title }
 import ./terms { Terms }
-import ./vocabulary { has_words }
+import ./vocabulary { has_words, quebec, rest_of_canada }
 import ./wording
 
 // Contracts that cut across each other in every direction multiply the pieces, so this bounds the
@@ -156,7 +157,15 @@ spec fn blocks_all_of(deal: Deal, part: Terms) -> Bool {
 fn subtraction_order(clash: Clash, deals: [(Ref, Deal)]) -> (Bool, Int, Int) {
   (_, deal) = deals[clash.deal]
   rights = deal.grants[clash.held].rights
-  (deal.status is :open(_), -rights.languages.count(), -rights.territories.count())
+  (deal.status is :open(_), -rights.languages.count(), -breadth(rights.territories))
+}
+
+// Counts in half countries. Each part of Canada is one, and what's unlisted still counts the number
+// that Quebec took from it. Otherwise dividing Canada would change how other answers are cut up.
+fn breadth(territories: BitSet) -> Int {
+  parts = [quebec, rest_of_canada].count(part => territories.has(part))
+  has_unlisted = vocabulary.territories.has_unlisted(territories)
+  2 * territories.count() - parts + if has_unlisted { 2 } else { 0 }
 }
 
 fn answer(question: Terms, title: Title, deals: [(Ref, Deal)]) -> Reply {

@@ -161,6 +161,8 @@ pub fn Vocabulary.describe(self, set: BitSet) -> Text {
   "{@everything} except {@list(set.complement(@size))}"
 }
 
+pub fn Vocabulary.has_unlisted(self, set: BitSet) -> Bool { set.has(@names.size) }
+
 fn Vocabulary.splits_unlisted(self, set: BitSet) -> Bool {
   0 < set.count_in(@names.size, @size) < @size - @names.size
 }
@@ -174,7 +176,7 @@ fn Vocabulary.list(self, set: BitSet) -> Text {
     if set.has(rest) { names[place] = whole } else { names.insert(place, name) }
   }
 
-  if set.has(@names.size) { names.push(@unlisted) }
+  if @has_unlisted(set) { names.push(@unlisted) }
 
   last = names.pop() else panic("no set of rights is empty")
   if names.is_empty() { last } else { "{names.join(", ")} and {last}" }
