@@ -14,8 +14,10 @@ confirms is on disk.
 `TOKENS` lists the staff as `name:token,name:token`. Make each real token from 16 random bytes. The
 connection isn't encrypted, so reach the server through a VPN or a tunnel.
 
-Data from before deals had revisions opens as it is, with each deal at revision 1. Those versions
-can't open it again afterward, so copy the folder first if you may need to go back.
+Data from earlier versions opens as it is. A deal from before there were revisions is at revision 1.
+One from before Canada was divided has both parts if it had Canada, and otherwise neither. If it was
+really for Quebec alone, release the rest of Canada. Those versions can't open the data once this one
+has started on it, so copy the folder first if you may need to go back.
 
 ## The protocol
 Each line is a JSON object. The app gives each call an `id`, a whole number from 0 up that none of
@@ -59,6 +61,10 @@ own, and makes any request safe to send again after a lost reply. A contract or 
 again, with the deal's first grants or its present ones in any order, gets the deal as it is now, so
 check its `status` and `revision`. Sending an offer again, or following it, resumes its call on a new
 connection.
+
+`sign` on a deal that's already signed changes nothing and gets the deal as it is now, whatever
+revision it names. **So the app has to check that reply's `revision`,** since the deal may not have the
+terms that the app last saw.
 
 A call can also end with an `error`, which has a `message` and one of these as its `code`:
 `bad_request`, `bad_terms`, `unknown_title`, `unknown_ref`, `ref_in_use`, `wrong_status`,
@@ -134,6 +140,10 @@ fits more than one of them gets `bad_request`, with a message that names them.
 - Every name after `except` is left out, so `the EU except Ireland, and Malta` has neither of them.
   If one of those names wholly covers another, as in `worldwide except the EU, and Ireland`, the terms
   get `bad_terms`, with a message that names both. Names before `except` may overlap.
+- `Canada` is `Quebec` (or `Québec`) and `rest of Canada` together, as the EU is its members. So
+  `Canada except Quebec` is the rest, and `worldwide except Canada, and Quebec` gets `bad_terms`. A
+  list in a reply says `Canada` if it has both parts, and a single part stands where Canada would. No
+  other country is divided.
 - A period is `for N years`, `for N months`, `through DAY` or `in perpetuity`, with `from DAY` before
   or after it. Both end days are included, and a year by itself means all of that year. Without
   `from`, a search or an offer starts today in UTC, and a contract is refused.
@@ -219,6 +229,11 @@ rights each piece's words are made from, but not that the words are right.
 - Once the names in a list of exceptions have been read, the check on them fails just when one wholly
   covers another. That every such list is checked, and what the message names, are only tested.
 
+**Rights that were saved before Canada was divided**
+- Their upgrade gives them each part just if they had Canada, and changes nothing else. It never makes
+  two of them overlap if they shared no territory. That the store upgrades all of them, and which
+  names the parts' numbers have, are only tested.
+
 **What's unlisted**
 - Terms that are read have all of the unlisted languages or none of them, and likewise for formats
   and territories. Starting from an empty store, so does every saved deal, every piece of an answer
@@ -233,11 +248,13 @@ rights each piece's words are made from, but not that the words are right.
 ## What's only tested
 - Reading terms, writing them as words, and JSON. The whole server is compared with a plain model
   that lists rights one by one, and reads replies without the server's parser. It meets exceptions,
-  groups, what's unlisted, perpetuity and grants in the middle of a period, deals with several grants,
-  amendments and their repeats, and deals whose titles and terms are typed in other ways.
+  groups, the parts of Canada, what's unlisted, perpetuity and grants in the middle of a period, deals
+  with several grants, amendments and their repeats, and deals whose titles and terms are typed in
+  other ways.
+- That Canada is exactly its two parts, and that terms which don't divide it are worded as before.
 - That each request reaches the store with the right time, that its outcome is sent back, and which
-  spellings look alike. Also which error a title gets, and that old data opens, with twins or
-  without revisions.
+  spellings look alike. Also which error a title gets, and that old data opens, with twins,
+  without revisions or with Canada undivided.
 - That a search reads the latest saved state and reaches every title, that no piece is empty, and
   that a contract is named before an offer.
 - That an offer which is signed or extended in time is never shown as free while that's being saved.

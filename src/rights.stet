@@ -54,7 +54,7 @@ fn RightsV1.with_canada_divided(self) -> Rights {
   }
 }
 
-// The upgrade never makes two deals share a territory if they shared none before.
+// The upgrade never makes two grants overlap if they shared no territory before.
 pub proof fn dividing_canada_sells_nothing_twice(one: RightsV1, other: RightsV1) {
   claim if not one.territories.has_any(other.territories) {
     not one.with_canada_divided().overlaps(other.with_canada_divided())
