@@ -159,14 +159,18 @@ over 20,000 pieces, that title gets `too_many_pieces` in place of `rights`, and 
 question.
 
 ## What's proved
-The proofs take the libraries for the store, bit sets, dates and tokens at their word. They start
-from terms that have been read, and stop at the reply, before it's written as JSON. They show which
-rights each piece's words are made from, but not that the words are right.
+The proofs take the libraries for the store, bit sets, dates and tokens at their word. They cover what
+the server decides and saves, and which rights are in each piece of an answer or a refusal.
+
+For every rule below, the way in and the way out are only tested: that a request and its terms are
+read correctly and reach the store with the right time, and that the outcome is sent back unchanged
+and in the right words.
 
 **Calls**
 - No request is run for a client until it has sent a valid token.
 - A call only amends, signs, withdraws or voids a deal if it asked for that on that ref. It only amends
-  or signs the revision that it named.
+  or signs the revision that it named. But `sign` on a deal that's already signed gets `signed`,
+  whatever revision it names.
 
 **Every change to what's saved**
 - Nothing is sold twice: starting from an empty store, no two contracts or open offers for a title
@@ -201,23 +205,24 @@ rights each piece's words are made from, but not that the words are right.
   does voiding a contract. Each is confirmed only if the deal is left with that status.
 
 **Amendments,** when the disk can save them
-- One for the current revision of a contract or an unexpired offer is accepted or refused as a new
-  deal is, except that the deal isn't in its own way. That leaves out a hold on a contract and a bad
-  release, which get errors.
+- The amendment that made the current revision, sent again, is a repeat: it gets the deal and changes
+  nothing. The next three rules rely on a new amendment never being mistaken for a repeat, which is
+  only tested.
+- An amendment to the current revision of a contract or an unexpired offer is accepted or refused as a
+  new deal is, except that the deal isn't in its own way. A hold on a contract gets an error instead,
+  and so may a release.
 - An accepted one gives the deal the grants and deadline that were asked for, in one change. Any other
   leaves it as it was, and no other deal changes, except for offers whose time is up.
 - After a release, a deal holds exactly what it held less what was released, each right as exclusive
-  as it was. A release is bad just when it takes nothing, or its cut leaves no pieces or over 20. How
-  many pieces a cut makes, and that none is empty, are only tested.
-- The amendment that made the current revision, sent again, gets the deal and changes nothing. Which
-  other amendments count as the same one, and the start of terms without `from`, are only tested.
+  as it was. Which releases get `bad_terms` is only tested.
 
 **A search's answer for a title**
 - Each right that was asked about is in exactly one piece, and no other right is in any.
 - No contract or unexpired offer for the title is in the way of a free piece. That's the same test
   that a new deal has to pass.
 - A taken piece names a contract or an unexpired offer for that title, which stands in the way of all
-  of it. Its ref, kind, buyer, staff and deadline are that deal's.
+  of it. Its ref, kind, buyer, staff and deadline are that deal's. While the disk is failing, an
+  offer that's past its deadline may still be named.
 - A title never gets `too_many_pieces` if six grants or fewer are in the question's way. With more,
   the proof doesn't say when it does.
 
@@ -230,14 +235,14 @@ rights each piece's words are made from, but not that the words are right.
   covers another. That every such list is checked, and what the message names, are only tested.
 
 **Rights that were saved before Canada was divided**
-- Their upgrade gives them each part just if they had Canada, and changes nothing else. It never makes
-  two of them overlap if they shared no territory. That the store upgrades all of them, and which
-  names the parts' numbers have, are only tested.
+- The upgrade gives them both parts if they had Canada, and otherwise neither, and changes nothing
+  else. It never makes two grants overlap if they shared no territory. That every saved deal is
+  upgraded, and that the two parts are the ones called Quebec and rest of Canada, are only tested.
 
 **What's unlisted**
-- Terms that are read have all of the unlisted languages or none of them, and likewise for formats
-  and territories. Starting from an empty store, so does every saved deal, every piece of an answer
-  and every part in a refusal.
+- The unlisted languages are never split up: terms have all of them or none, and likewise for formats
+  and territories. Starting from an empty store, that holds for every saved deal, every piece of an
+  answer and every entry in a refusal.
 
 ## What's checked at run time
 - Before a change is saved, each deal that it touches is checked for a clash with the title's other
@@ -252,9 +257,9 @@ rights each piece's words are made from, but not that the words are right.
   with several grants, amendments and their repeats, and deals whose titles and terms are typed in
   other ways.
 - That Canada is exactly its two parts, and that terms which don't divide it are worded as before.
-- That each request reaches the store with the right time, that its outcome is sent back, and which
-  spellings look alike. Also which error a title gets, and that old data opens, with twins,
-  without revisions or with Canada undivided.
+- When terms without `from` start, how many grants a release leaves, and that none of them is empty.
+- Which spellings look alike, and which error a title gets.
+- That old data opens, with twins, without revisions or with Canada undivided.
 - That a search reads the latest saved state and reaches every title, that no piece is empty, and
   that a contract is named before an offer.
 - That an offer which is signed or extended in time is never shown as free while that's being saved.
