@@ -2,8 +2,8 @@
 import json
 import server/scenarios { power_loss, start }
 import ./scenes {
-  add_contract, amendment, ask, contract_for, field, from_2028, offer, reconnect, release, search,
-  send, with_titles,
+  add_contract, amendment, ask, brief, contract_for, field, from_2028, offer, reconnect, release,
+  search, send, with_titles,
 }
 
 with scenarios
@@ -107,5 +107,28 @@ test "nothing that's sent again takes back released rights, even after a restart
     start([])
     reconnect("ann")
     expect send("ann", requests) == replies
+  })
+}
+
+test "a release that says \"non-exclusive\" is refused, and gives up nothing" {
+  with_titles(() => {
+    grants = from_2028(["English ebook, US and Canada", "non-exclusive English ebook, France"])
+    expect ask("ann", [contract_for(1, "C1", grants)]) == ["1 C1 signed"]
+    for terms in from_2028([
+      "non-exclusive English ebook, worldwide except US",
+      "non-exclusive English ebook, France",
+    ]) {
+      reply = send("ann", [release(1, "C1", 1, terms)])[0]
+      expect brief(reply) == "1 bad_terms"
+      expect field(reply, "message").contains("out of every grant, exclusive or not")
+    }
+
+    replies = send("ann", [
+      add_contract(1, "C2", "English ebook, Canada, from 2028 through 2032"),
+      release(2, "C1", 1, "English ebook, France, from 2028 through 2032"),
+    ])
+    expect replies.map(reply => brief(reply)) == ["1 refused by contract C1", "2 C1 signed r2"]
+    expect field(replies[1], "terms")
+      == "English ebook, Canada and United States, from 2028-01-01 through 2032-12-31"
   })
 }
