@@ -4,9 +4,10 @@ import server/jobs
 import server/rules
 import ./amendments { Amendment, Change }
 import ./deals { Action, Deal, Ref, Status }
-import ./grants
+import ./grants { times_held }
 import ./names { Name }
 import ./requests { AddContract, Amend, grant_texts, Offer }
+import ./rights { Right }
 import ./state { database, Refusal, State, Title }
 import ./wording
 
@@ -135,6 +136,23 @@ fn default_start(request: Amend, deal: Deal) -> time.Date? {
   changes_a_contract =
     deal.status is :signed and request.revision == deal.revision and request.hold_seconds is none
   if changes_a_contract { none } else { time.date(deal.made) }
+}
+
+// A release only gives up what its words describe, and non-exclusive terms don't describe a right
+// that's held exclusively.
+pub proof fn a_release_only_takes_what_it_says(request: Amend, deal: Deal, now: Moment) {
+  claim if request.release is some(text)
+      and wording.parse(text, default_start(request, deal)) returns said
+      and read_amendment(request, deal) returns amendment
+      and deal.amended(amendment, now) returns next {
+    every right: Right {
+      every is_exclusive: Bool {
+        (said.rights.has(right) and (said.is_exclusive or not is_exclusive))
+          or times_held(next.grants, right, is_exclusive)
+            == times_held(deal.grants, right, is_exclusive)
+      }
+    }
+  }
 }
 
 pub fn act(ref: Ref, action: Action) -> Deal {

@@ -42,7 +42,7 @@ fn Edit.new_hold(self) -> Hold? {
   }
 }
 
-// Neither the order of grants nor the word "non-exclusive" in a release makes a difference.
+// The order of grants makes no difference.
 fn Amendment.means_the_same(self, other: Amendment) -> Bool {
   @revision == other.revision
     and @asked.new_hold() == other.asked.new_hold()
@@ -153,6 +153,7 @@ fn Model.amend(edit self, sent: Amendment, reply: json.Doc) -> Text {
   hold = sent.asked.new_hold()
   if sent.asked is :replace(scopes, _) { row.blocks = scopes.map(scope => scope.block()) }
   if has_a_right_twice(row.blocks) { return "bad_terms" }
+  if sent.asked is :release(scope, _) and not scope.is_exclusive { return "bad_terms" }
   if row.amendments.last() is some(last) and last.means_the_same(sent) { return row.summary() }
   if row.status != "open" and (row.status != "signed" or hold is not none) { return "wrong_status" }
   if sent.revision != row.revision() { return "stale_revision" }
@@ -419,6 +420,12 @@ fn draw_scope(edit rng: random.Rng) -> Scope {
   }
 }
 
+// It's seldom non-exclusive, since that's always refused.
+fn draw_release(edit rng: random.Rng) -> Scope {
+  scope = draw_scope(edit rng)
+  Scope { ..scope, is_exclusive: rng.chance(0.9) }
+}
+
 fn draw_step(edit rng: random.Rng) -> Step {
   kind = draw(edit rng, Kind.all)
   ref = draw(edit rng, Ref.all)
@@ -446,7 +453,7 @@ fn draw_amending_step(position: Size, edit rng: random.Rng) -> Step {
   is_stale = rng.chance(0.1)
   match rng.below(22) {
     0..=4 => :amend(ref, :replace(draw_scopes(edit rng), hold), is_stale)
-    5..=11 => :amend(ref, :release(draw_scope(edit rng), hold), is_stale)
+    5..=11 => :amend(ref, :release(draw_release(edit rng), hold), is_stale)
     12 => :amend(ref, :hold(draw(edit rng, Hold.all)), is_stale)
     13..=15 => :amend_again(u8(rng.below(4)))
     16 => :again(kind, ref)
