@@ -92,7 +92,7 @@ and a held one that clash, with just the rights that they share.
 title, buyer, staff and status as they were.
 - `terms` or `grants` replaces all of the deal's grants.
 - Or `release`, which is terms, takes those rights out of every grant, exclusive or not. It gets
-  `bad_terms` if it would take nothing, leave nothing or leave over 20 grants.
+  `bad_terms` if it says `non-exclusive`, or would take nothing, leave nothing or leave over 20 grants.
 - `hold_seconds`, alone or with one of those, sets an offer's deadline that long from now.
 
 Without `from`, an offer's terms start on the day that it was first sent, and a contract's get
@@ -214,7 +214,8 @@ and in the right words.
 - An accepted one gives the deal the grants and deadline that were asked for, in one change. Any other
   leaves it as it was, and no other deal changes, except for offers whose time is up.
 - After a release, a deal holds exactly what it held less what was released, each right as exclusive
-  as it was. Which releases get `bad_terms` is only tested.
+  as it was. Words that are read as non-exclusive never give up an exclusive right. Which releases get
+  `bad_terms` is only tested.
 
 **A search's answer for a title**
 - Each right that was asked about is in exactly one piece, and no other right is in any.

@@ -122,7 +122,7 @@ fn read_amendment(request: Amend, deal: Deal) -> Amendment {
   change: Change = if request.terms is not none or request.grants is not none {
     :replace(grants.parse(grant_texts(request.terms, request.grants), start))
   } else if request.release is some(text) {
-    :release(wording.parse(text, start).rights)
+    :release(grants.parse_release(text, start))
   } else {
     :keep
   }

@@ -52,7 +52,7 @@ test "a release cuts every grant, and leaves each as exclusive as it was" {
       "non-exclusive Thai ebook and audio, Chad",
     ])
     _ = ask("ann", [contract_for(1, "C1", grants)])
-    released = "{each("exclusive", "non-exclusive")} {reverted}"
+    released = each(reverted, "exclusive {reverted}")
     expect json.parse(send("ann", [release(1, "C1", 1, released)])[0]).at("grants").json()
       == `["Thai ebook, Peru, from 2028-01-01 through 2032-12-31",`
         + `"non-exclusive Thai ebook, Chad, from 2028-01-01 through 2032-12-31"]`
