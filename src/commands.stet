@@ -138,6 +138,18 @@ fn default_start(request: Amend, deal: Deal) -> time.Date? {
   if changes_a_contract { none } else { time.date(deal.made) }
 }
 
+// In an amendment that the store could make, a missing `from` only ever means the day that all of
+// an offer's grants start.
+pub proof fn a_missing_start_never_moves_an_offer(request: Amend, deal: Deal, now: Moment) {
+  require request.revision == deal.revision and deal.is_in_force(now)
+  require deal.status is :open(_) or request.hold_seconds is none
+
+  claim if default_start(request, deal) is some(day) {
+    deal.status is :open(_)
+      and every grant in deal.grants { grant.rights.first_day == day.day_number() }
+  }
+}
+
 // A release only gives up what its words describe, and non-exclusive terms don't describe a right
 // that's held exclusively.
 pub proof fn a_release_only_takes_what_it_says(request: Amend, deal: Deal, now: Moment) {

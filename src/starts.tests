@@ -1,6 +1,9 @@
 // Scenes about amendments that don't say when they start.
-import server/scenarios
-import ./scenes { amend, amendment, ask, brief, field, offer, release, send, set_hold, with_titles }
+import server/scenarios { move_clock, set_disk_fault }
+import ./scenes {
+  amend, amendment, ask, brief, by_ref, field, offer, offer_for, release, send, set_hold,
+  with_titles,
+}
 
 with scenarios
 
@@ -36,5 +39,68 @@ test "an offer's amendments need no start until one of its grants starts later" 
     expect field(replies[0], "terms")
       == "German audio, Austria and Germany, from 2027-03-01 through 2032-02-29"
     expect replies[2] == replies[1]
+  })
+}
+
+// Starts the server with the offer O1, whose two grants start on these days. It was sent yesterday,
+// which was 2027-03-01.
+fn with_offer(starts: (Str, Str), scene: fn()) {
+  with_titles(() => {
+    grants = [
+      "Thai audio, Peru, from {starts.0} through 2040",
+      "non-exclusive Thai audio, Chad, from {starts.1} through 2040",
+    ]
+    expect ask("ann", [offer_for(1, "O1", grants, hold: 24h)]) == ["1 O1 open…"]
+    move_clock(16h)
+    scene()
+  })
+}
+
+// Each kind of amendment to O1 that leaves out `from`.
+fn without_start(revision: Int) -> Text {
+  terms = "Thai audio, Peru, for 5 years"
+  request = amendment(1, "O1", revision).put("hold_seconds", each(none, some(3600)))
+  match each("terms", "release", "grants") {
+    "grants" => request.put("grants", ["Thai audio, Mali, from 2030 for 1 year", terms]).finish()
+    name => request.put(name, terms).finish()
+  }
+}
+
+test "a missing start means the day that an offer was sent and all its grants start, or is refused" {
+  days = ["2027-02-28", "2027-03-01", "2027-03-02"]
+  starts = (days[each(0..3)], days[each(0..3)])
+  request = without_start(1)
+  with_offer(starts, () => {
+    reply = send("bo", [request])[0]
+    explicit = send("bo", [request.replace("for 5", "from 2027-03-01 for 5")])[0]
+    expect brief(explicit) == "1 O1 open r2"
+    if starts == ("2027-03-01", "2027-03-01") {
+      expect reply == explicit
+      expect send("bo", [request]) == [reply]
+    } else {
+      expect brief(reply) == "1 bad_terms"
+    }
+  })
+}
+
+test "a stale revision, or an offer's ending, is reported before a missing start" {
+  request = without_start(1)
+  with_offer(("2028", "2028"), () => {
+    (earlier, error) = each(
+      (set_hold(1, "O1", 1, 60), "stale_revision"),
+      (by_ref(1, "withdraw", "O1"), "wrong_status"),
+    )
+    expect ask("bo", [earlier, request])[1] == "1 {error}"
+  })
+}
+
+test "an offer's deadline is reported before a missing start, even if its expiry isn't saved yet" {
+  request = without_start(1)
+  with_offer(("2028", "2028"), () => {
+    set_disk_fault(:full)
+    move_clock(9h)
+    expect ask("ann", []) == []
+    set_disk_fault(:ok)
+    expect ask("bo", [request]) == ["1 wrong_status"]
   })
 }
