@@ -28,6 +28,7 @@ None.
 15. Canada is exactly Quebec and the rest of Canada together, and those two don't overlap. So a deal
     that was saved before Canada was divided has both parts if it had Canada, and otherwise neither.
 16. Terms that don't divide Canada are worded in replies as they were before it could be divided.
+17. In an amendment, a missing `from` only ever means the day that all of the offer's grants start.
 
 ## Other rules
 - Any member of staff may see, amend, sign, withdraw or void any deal. A deal records only who first sent it.
@@ -39,12 +40,13 @@ None.
 - A ref is never reused, even after its deal ends. A refused request doesn't use up its ref.
 - A repeated offer keeps its deadline and start, whatever hold it asks for.
 - An amendment is sent again if it names the same revision and hold, and its grants, in any order, or
-  its release mean the same, whoever sends it. One that's older than the latest is stale.
+  its release mean the same, whoever sends it. In that comparison, which changes nothing, a missing
+  `from` stands for the day that the deal was first sent. One that's older than the latest is stale.
 - An amendment that restates a deal's grants is accepted, and adds 1 to the revision.
 - A signed offer is a contract, so a new amendment to it needs `from`, even in a release.
 - An amendment's faults are reported in this order: `bad_request`, `unknown_ref`, terms that can't be
-  read or grants that overlap, `wrong_status`, `stale_revision`, a contract's missing `from` or a bad
-  release, `refused`, `title_full`.
+  read or grants that overlap, `wrong_status`, `stale_revision`, a missing `from` or a bad release,
+  `refused`, `title_full`.
 - A release cuts each grant by itself, and the pieces aren't joined again. They count toward the
   title's limit, so a release can get `title_full`.
 - An optional field that's `null` counts as left out, except that `sign`'s `revision` can't be `null`.

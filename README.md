@@ -95,10 +95,13 @@ title, buyer, staff and status as they were.
   `bad_terms` if it says `non-exclusive`, or would take nothing, leave nothing or leave over 20 grants.
 - `hold_seconds`, alone or with one of those, sets an offer's deadline that long from now.
 
-Without `from`, an offer's terms start on the day that it was first sent, and a contract's get
-`bad_terms`. The result is checked as a new deal is, except that a deal is never in its own way. The
-reply ends the call. Each open call on the offer hears the amended deal with `"more":true`. It may
-skip to the latest revision, or straight to the offer's ending, but never goes back.
+An amendment can leave out `from` only if it's to an offer whose grants all start on the day that it was
+first sent. Its terms then start on that day too. Otherwise terms, grants or a release without `from`
+get `bad_terms`.
+
+The result is checked as a new deal is, except that a deal is never in its own way. The reply ends the
+call. Each open call on the offer hears the amended deal with `"more":true`. It may skip to the latest
+revision, or straight to the offer's ending, but never goes back.
 
 A deal that has ended, an offer at or past its deadline, and a hold on a contract get `wrong_status`.
 Otherwise any revision but the current one gets `stale_revision`, as it does when an open offer is
@@ -213,6 +216,8 @@ and in the right words.
   and so may a release.
 - An accepted one gives the deal the grants and deadline that were asked for, in one change. Any other
   leaves it as it was, and no other deal changes, except for offers whose time is up.
+- In one that could be made, the only start that's supplied for a missing `from` is the day that all
+  of the offer's grants start. A contract's gets none.
 - After a release, a deal holds exactly what it held less what was released, each right as exclusive
   as it was. Words that are read as non-exclusive never give up an exclusive right. Which releases get
   `bad_terms` is only tested.
@@ -258,7 +263,8 @@ and in the right words.
   with several grants, amendments and their repeats, and deals whose titles and terms are typed in
   other ways.
 - That Canada is exactly its two parts, and that terms which don't divide it are worded as before.
-- When terms without `from` start, how many grants a release leaves, and that none of them is empty.
+- When terms without `from` start, and that an offer's amendment may leave it out when it should.
+- How many grants a release leaves, and that none of them is empty.
 - Which spellings look alike, and which error a title gets.
 - That old data opens, with twins, without revisions or with Canada undivided.
 - That a search reads the latest saved state and reaches every title, that no piece is empty, and

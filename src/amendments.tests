@@ -92,7 +92,8 @@ test "withdrawing and voiding take no revision, and a deal that has ended can't 
 }
 
 test "without a start, an offer's new terms begin when it was first sent, and a contract's are refused" {
-  with_offer(() => {
+  with_titles(() => {
+    _ = ask("ann", [offer(1, "O2", "French audio, France, for five years")])
     move_clock(16h)  // It's the next day.
     expect field(send("bo", [amend(1, "O2", 1, "Thai audio, Peru, for 1 year")])[0], "terms")
       == "Thai audio, Peru, from 2027-03-01 through 2028-02-29"
@@ -211,7 +212,8 @@ test "only the latest amendment is a repeat, and only the first and present gran
 }
 
 test "an offer's amendment with no start can be sent again however the deal ends, even on a full disk" {
-  with_offer(() => {
+  with_titles(() => {
+    _ = ask("ann", [offer(1, "O2", "French audio, France, for five years")])
     request = amendment(1, "O2", 1)
       .put("terms", "Thai audio, Peru, for 1 year")
       .put("hold_seconds", 60)

@@ -85,10 +85,10 @@ pub fn offer(request: Offer, staff: Str) -> Deal {
 
 pub fn amend(request: Amend) -> Deal {
   // The amendment that goes to the store is the one that was asked for, and the store answers.
-  claim before State.amend(state, ref, amendment, _) {
+  claim before State.amend(state, ref, amendment, now) {
     ref == request.ref
       and state.deals.row(ref) is some(deal)
-      and read_amendment(request, deal) returns asked
+      and read_amendment(request, deal, now) returns asked
       and identical(amendment, asked)
   }
 
@@ -97,11 +97,11 @@ pub fn amend(request: Amend) -> Deal {
   }
 
   database.change(rules.no_caller(), (state, tx) => {
-    state.amend(request.ref, read_amendment(request, state.deal(request.ref)), tx.now)
+    state.amend(request.ref, read_amendment(request, state.deal(request.ref), tx.now), tx.now)
   }) else fail Refusal.wrong_status(:expired)
 }
 
-fn read_amendment(request: Amend, deal: Deal) -> Amendment {
+fn read_amendment(request: Amend, deal: Deal, now: Moment) -> Amendment {
   claim if succeeds {
     (result.revision, result.hold_seconds) == (request.revision, request.hold_seconds)
       and match result.change {
@@ -109,16 +109,16 @@ fn read_amendment(request: Amend, deal: Deal) -> Amendment {
         :replace(wanted) => (request.terms, request.grants) is not (none, none)
           and grants.parse(
             grant_texts(request.terms, request.grants),
-            default_start(request, deal),
+            default_start(request, deal, now),
           ) returns asked
           and identical(wanted, asked)
         :release(released) => request.release is some(text)
-          and wording.parse(text, default_start(request, deal)) returns asked
+          and wording.parse(text, default_start(request, deal, now)) returns asked
           and identical(released, asked.rights)
       }
   }
 
-  start = default_start(request, deal)
+  start = default_start(request, deal, now)
   change: Change = if request.terms is not none or request.grants is not none {
     :replace(grants.parse(grant_texts(request.terms, request.grants), start))
   } else if request.release is some(text) {
@@ -130,12 +130,15 @@ fn read_amendment(request: Amend, deal: Deal) -> Amendment {
   Amendment { revision: request.revision, change, hold_seconds: request.hold_seconds }
 }
 
-// Only an amendment that could change a contract has to say when it starts. Any other may have been
-// written while the deal was an offer, and has to be read to see whether it's a repeat.
-fn default_start(request: Amend, deal: Deal) -> time.Date? {
-  changes_a_contract =
-    deal.status is :signed and request.revision == deal.revision and request.hold_seconds is none
-  if changes_a_contract { none } else { time.date(deal.made) }
+// Only an amendment that could be made ever has to say when it starts. Any other may have been
+// written for an earlier revision, and has to be read to see whether it's a repeat.
+fn default_start(request: Amend, deal: Deal, now: Moment) -> time.Date? {
+  could_be_made = request.revision == deal.revision
+    and deal.status.as_of(now).can_be_amended(has_hold: request.hold_seconds is not none)
+  first_sent = time.date(deal.made)
+  is_start_clear = deal.status is :open(_)
+    and deal.grants.all(grant => grant.rights.first_day == first_sent.day_number())
+  if could_be_made and not is_start_clear { none } else { first_sent }
 }
 
 // In an amendment that the store could make, a missing `from` only ever means the day that all of
@@ -144,7 +147,7 @@ pub proof fn a_missing_start_never_moves_an_offer(request: Amend, deal: Deal, no
   require request.revision == deal.revision and deal.is_in_force(now)
   require deal.status is :open(_) or request.hold_seconds is none
 
-  claim if default_start(request, deal) is some(day) {
+  claim if default_start(request, deal, now) is some(day) {
     deal.status is :open(_)
       and every grant in deal.grants { grant.rights.first_day == day.day_number() }
   }
@@ -154,8 +157,8 @@ pub proof fn a_missing_start_never_moves_an_offer(request: Amend, deal: Deal, no
 // that's held exclusively.
 pub proof fn a_release_only_takes_what_it_says(request: Amend, deal: Deal, now: Moment) {
   claim if request.release is some(text)
-      and wording.parse(text, default_start(request, deal)) returns said
-      and read_amendment(request, deal) returns amendment
+      and wording.parse(text, default_start(request, deal, now)) returns said
+      and read_amendment(request, deal, now) returns amendment
       and deal.amended(amendment, now) returns next {
     every right: Right {
       every is_exclusive: Bool {
