@@ -119,6 +119,30 @@ fn sign_twice() {
   expect send("bo", [sign(1, "O1", 5)]) == signed
 }
 
+test "\"Quebec, Canada\" is refused, and not taken for all of Canada" {
+  with_titles(() => {
+    for reply in [
+      reply_to(add_contract(1, "C2", asked("French ebook, Quebec, Canada"))),
+      reply_to(offer(1, "C2", asked("French ebook, Quebec, Canada"))),
+      answer_for("French ebook, Canada, France and Québec"),
+    ] {
+      expect brief(reply) == "1 bad_terms"
+      expect ["Canada", "Quebec"].all(name => field(reply, "message").contains(name))
+    }
+
+    expect_deal(
+      add_contract(1, "C2", asked("French ebook, Quebec and rest of Canada")),
+      "1 C2 signed",
+      "French ebook, Canada",
+    )
+    unclear = "French ebook, Quebec, Canada, from 2030 through 2032"
+    expect ask("ann", [release(1, "C2", 1, unclear), amend(2, "C2", 1, unclear)])
+      == ["1 bad_terms", "2 bad_terms"]
+    expect brief(answer_for("French ebook, Canada except Quebec")) == "1 Dune [contract C2]…"
+    expect brief(answer_for("French ebook, Ireland and the EU")) == "1 Dune free []…"
+  })
+}
+
 // ## Which of two contracts is named
 
 const territory_lines: [u8] = embed "words/territories.txt"
