@@ -223,6 +223,35 @@ test "terms are said back with the meaning that they were given" {
   expect read(wording.describe(wording.parse(scope.text(), none))) == scope.block()
 }
 
+// ## Lists
+
+const territory_names: Phrases = [
+  ("Canada", "CQ"),
+  ("Quebec", "Q"),
+  ("Québec", "Q"),
+  ("the rest of Canada", "C"),
+  ("Malta", "M"),
+  ("the EU", "EM"),
+  ("European Union", "EM"),
+  ("unlisted territories", "U"),
+  ("worldwide", "CEMOQU"),
+]
+
+test "a list of territories is refused if it names Quebec and Canada, or else has all that it names" {
+  names = List.filled_by(each(1..=3), _ => territory_names[each(0..territory_names.size)])
+  spelled = names.map(name => name.0)
+  text = "French audio, {spelled.join(each(", ", " and ", ", and "))}, from 2029 through 2029"
+  if spelled.has("Canada") and (spelled.has("Quebec") or spelled.has("Québec")) {
+    unclear = each(text, text.replace(", from", " except Quebec, from"))
+    expect wording.parse(unclear, none) fails wording.BadTerms { message }
+      and message.contains("Quebec")
+      and message.contains("Canada")
+  } else {
+    expect read(wording.describe(wording.parse(text, none))).territories.bytes
+      == "CEMOQU".bytes.filter(cell => names.any(name => name.1.bytes.has(cell)))
+  }
+}
+
 // ## Exceptions
 
 // Terms with a gap for a list of exceptions, all of the cells there, and names to leave out of
@@ -255,21 +284,7 @@ const gaps: List<Gap> = [
       ("all formats", "AHOPU"),
     ],
   },
-  Gap {
-    terms: "French audio, worldwide except _",
-    cells: "CEMOQU",
-    names: [
-      ("Canada", "CQ"),
-      ("Quebec", "Q"),
-      ("Québec", "Q"),
-      ("the rest of Canada", "C"),
-      ("Malta", "M"),
-      ("the EU", "EM"),
-      ("European Union", "EM"),
-      ("unlisted territories", "U"),
-      ("worldwide", "CEMOQU"),
-    ],
-  },
+  Gap { terms: "French audio, worldwide except _", cells: "CEMOQU", names: territory_names },
 ]
 
 test "a list of exceptions is refused if one name covers another, or else is all left out" {
