@@ -60,9 +60,9 @@ None.
 - A reply lists what terms have, or what they leave out if that takes fewer names. All of Canada counts
   as one name, and so does one part of it.
 - A name that's given twice after "except" covers itself, so it's refused.
-- Unclear exceptions, and "non-exclusive" in a release, count as terms that can't be read. So they're
-  refused even in a repeat of what an earlier version saved. `follow` still gets that deal, and its
-  terms as they're given there can be sent again.
+- Unclear exceptions, a list with both Quebec and Canada, and "non-exclusive" in a release count as
+  terms that can't be read. So they're refused even in a repeat of what an earlier version saved.
+  `follow` still gets that deal, and its terms as they're given there can be sent again.
 - A release may say "exclusive", which makes no difference: it still cuts non-exclusive grants.
 - A period that starts on a day that its last month lacks, such as February 29, ends with that month.
 - A search answers for each title as it is when its turn comes, so it may see calls that were sent

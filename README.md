@@ -142,11 +142,12 @@ fits more than one of them gets `bad_request`, with a message that names them.
   territories`.
 - Every name after `except` is left out, so `the EU except Ireland, and Malta` has neither of them.
   If one of those names wholly covers another, as in `worldwide except the EU, and Ireland`, the terms
-  get `bad_terms`, with a message that names both. Names before `except` may overlap.
+  get `bad_terms`, with a message that names both.
 - `Canada` is `Quebec` (or `Québec`) and `rest of Canada` together, as the EU is its members. So
-  `Canada except Quebec` is the rest, and `worldwide except Canada, and Quebec` gets `bad_terms`. A
-  list in a reply says `Canada` if it has both parts, and a single part stands where Canada would. No
-  other country is divided.
+  `Canada except Quebec` is the rest. A list in a reply says `Canada` if it has both parts, and a
+  single part stands where Canada would. No other country is divided.
+- A list that names both Quebec and Canada, as `Quebec, Canada` does, gets `bad_terms`, with a message
+  that names both. Other names before `except` may overlap.
 - A period is `for N years`, `for N months`, `through DAY` or `in perpetuity`, with `from DAY` before
   or after it. Both end days are included, and a year by itself means all of that year. Without
   `from`, a search or an offer starts today in UTC, and a contract is refused.
@@ -262,7 +263,8 @@ and in the right words.
   groups, the parts of Canada, what's unlisted, perpetuity and grants in the middle of a period, deals
   with several grants, amendments and their repeats, and deals whose titles and terms are typed in
   other ways.
-- That Canada is exactly its two parts, and that terms which don't divide it are worded as before.
+- That Canada is exactly its two parts, that terms which don't divide it are worded as before, and that
+  a list with both Quebec and Canada is refused.
 - When terms without `from` start, and that an offer's amendment may leave it out when it should.
 - How many grants a release leaves, and that none of them is empty.
 - Which spellings look alike, and which error a title gets.

@@ -16,10 +16,10 @@ pub type Vocabulary {
   everything: Text,  // what all of them together are called
   unlisted: Text,
   size: Size,  // how many numbers there are, with or without a name
-  names: List<Text> = [],
+  pub readonly names: List<Text> = [],
   entries: Map<List<Text>, Entry> = Map(),  // by the words of each spelling
   max_words: Size = 0,
-  division: Division? = none,
+  pub readonly division: Division? = none,
 }
   claim every _, entry in @entries { is_whole(entry.meaning, @names.size, @size) }
 
@@ -27,7 +27,7 @@ data Entry { spelling: Text, meaning: BitSet }
 
 // A name that has been cut in two. The rest keeps the number that the whole had, and the part has a
 // later one. In a reply they take up one name, which stands where the whole did.
-data Division { whole: Text, rest: Size, part: Size }
+pub data Division { whole: Text, rest: Size, part: Size }
 
 // Whether the set has all of the unlisted numbers or none of them, and nothing beyond them.
 spec fn is_whole(set: BitSet, first_unlisted: Int, size: Int) -> Bool {

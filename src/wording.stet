@@ -5,7 +5,7 @@ import time { Date }
 import ./names { look_of }
 import ./rights { Rights }
 import ./terms { Terms }
-import ./vocabulary { Vocabulary }
+import ./vocabulary { Division, Vocabulary }
 
 pub data BadTerms { message: Text }
 
@@ -129,6 +129,10 @@ fn covered(inner: Named, outer: Named) -> BadTerms {
 // One of the names in a list.
 data Named { name: Text, meaning: BitSet }
 
+fn Named.means_just(self, numbers: [Size]) -> Bool {
+  @meaning.count() == numbers.size and numbers.all(number => @meaning.has(number))
+}
+
 spec fn Named.covers(self, other: Named) -> Bool {
   every n: Int {
     if other.meaning.has(n) { @meaning.has(n) }
@@ -161,7 +165,21 @@ fn Reader.names(edit self, known: Vocabulary) -> List<Named> fails BadTerms {
     has_comma = @skip(",")
     if @skip("and") { continue }
     next = if @peek() == "the" { @at + 1 } else { @at }
-    if not has_comma or known.match_start(@words[next..]) is none { return all }
+    if not has_comma or known.match_start(@words[next..]) is none { break }
+  }
+
+  refuse_part_with_whole(all, known)
+  all
+}
+
+// "Quebec, Canada" may be meant as a list, or as an address.
+fn refuse_part_with_whole(list: [Named], known: Vocabulary) fails BadTerms {
+  Division { whole, rest, part } = known.division else return
+  inner = list.first_where(named => named.means_just([part])) else return
+  outer = list.first_where(named => named.means_just([part, rest])) else return
+  fail BadTerms {
+    message: "it's unclear whether \"{inner.name}\" with \"{outer.name}\" means"
+      + " {known.names[part]} alone or all of {whole}, so name just one of them",
   }
 }
 
