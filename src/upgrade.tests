@@ -1,8 +1,8 @@
 // Scenes on data that earlier builds wrote, and that no later one can.
 import server/scenarios { power_loss, start }
 import ./scenes {
-  add_contract, amend, ask, by_ref, field, from_2028, offer_for, reconnect, release, search, send,
-  with_data,
+  add_contract, amend, ask, brief, by_ref, field, from_2028, offer_for, reconnect, release, search,
+  send, with_data,
 }
 
 with scenarios
@@ -116,5 +116,35 @@ test "an old contract for Canada can release either part, and stays divided afte
     expect send("bo", [by_ref(1, "follow", "C1"), by_ref(2, "follow", "C5")])
         .map(reply => field(reply, "terms"))
       == ["French audio, {kept}, {period}", terms]
+  })
+}
+
+// ## From before unclear releases, starts and territories were refused
+
+// C1 has had a non-exclusive release, and C2 was sent for "Quebec, Canada". The offer O1 started in
+// 2028, until it was amended without `from`.
+const unclear_terms_data = embed "unclear_terms_data/"
+
+test "deals that were saved from unclear words don't change" {
+  with_data(unclear_terms_data, () => {
+    replies = send("bo", ["C1", "C2", "O1"].map(ref => by_ref(1, "follow", ref)))
+    expect replies.map(reply => "{brief(reply)} {field(reply, "terms")}") == [
+      "1 C1 signed r2 English ebook, United States, {period}",
+      "1 C2 signed French audio, Canada, {period}",
+      "1 O1 open r2… French audio, Belgium and France, from 2027-01-08 through 2032-01-07",
+    ]
+  })
+}
+
+test "words that can't be read are refused even in a repeat, but a missing start isn't" {
+  released = "English ebook, worldwide except US, from 2028 through 2032"
+  with_data(unclear_terms_data, () => {
+    expect ask("bo", [
+      release(1, "C1", 1, "non-exclusive {released}"),
+      add_contract(2, "C2", "French audio, Quebec, Canada, from 2028 through 2032"),
+      release(3, "C1", 1, released),
+      add_contract(4, "C2", "French audio, Canada, from 2028 through 2032"),
+      amend(5, "O1", 1, "French audio, France and Belgium, for five years"),
+    ]) == ["1 bad_terms", "2 bad_terms", "3 C1 signed r2", "4 C2 signed", "5 O1 open r2"]
   })
 }
