@@ -132,3 +132,53 @@ test "a release that says \"non-exclusive\" is refused, and gives up nothing" {
       == "English ebook, Canada and United States, from 2028-01-01 through 2032-12-31"
   })
 }
+
+test "a contract for everything can have one reversion after another" {
+  everything = "all languages all formats, worldwide, from 2020 in perpetuity"
+  with_titles(() => {
+    _ = ask("ann", [add_contract(1, "C3", everything, "Emma")])
+    for done, rights in [
+      "French audio, France",
+      "German audio, Germany",
+      "Italian audio, Italy",
+      "Spanish audio, Spain",
+      "Polish audio, Poland",
+      "Dutch audio, the Netherlands",
+      "Swedish audio, Sweden",
+    ] {
+      expect ask("ann", [release(1, "C3", done + 1, "{rights}, from 2028 in perpetuity")])
+        == ["1 C3 signed r{done + 2}"]
+    }
+
+    power_loss()
+    start([])
+    reconnect("ann")
+    question = "Swedish audio, Sweden and Finland, from 2028 through 2032"
+    expect send("ann", [search(1, question, ["Emma"])])[0]
+      == `{"type":"rights","id":1,"more":true,"title":"Emma",`
+        + `"free":["Swedish audio, Sweden, from 2028-01-01 through 2032-12-31"],`
+        + `"taken":[{"terms":"Swedish audio, Finland, from 2028-01-01 through 2032-12-31",`
+        + `"held_by":{"kind":"contract","ref":"C3","buyer":"Lizzie","staff":"ann"}}]}`
+    expect ask("ann", [add_contract(1, "C3", everything, "Emma")]) == ["1 C3 signed r8"]
+  })
+}
+
+fn thai_year(year: Int) -> Text { "Thai audio, Thailand, from {year} through {year}" }
+
+test "a release can leave 100 grants but no more, and a list that's sent still has 20 at most" {
+  with_titles(() => {
+    _ = ask("ann", [add_contract(1, "C4", "Thai audio, Thailand, from 2000 through 2299")])
+    replies = send("ann", List.filled_by(99, i => release(1, "C4", i + 1, thai_year(2001 + 2 * i))))
+    expect (brief(replies[98]), replies[98].count("Thailand")) == ("1 C4 signed r100", 100)
+
+    expect ask("ann", [release(1, "C4", 100, thai_year(2199))]) == ["1 bad_terms"]
+    reply = send("ann", [release(1, "C4", 100, thai_year(2000))])[0]
+    expect (brief(reply), reply.count("Thailand")) == ("1 C4 signed r101", 99)
+
+    too_many = List.filled_by(21, i => thai_year(3000 + i))
+    expect ask("ann", [
+      contract_for(1, "C5", too_many),
+      amendment(2, "C4", 101).put("grants", too_many).finish(),
+    ]) == ["1 bad_request", "2 bad_request"]
+  })
+}
