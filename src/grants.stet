@@ -101,18 +101,19 @@ pub spec fn is_remainder(left: [Terms], held: [Terms], released: Rights) -> Bool
   }
 }
 
+// A release is refused just when it takes nothing, leaves nothing or leaves over 100 grants.
+pub spec fn can_release(held: Grants, released: Rights) -> Bool {
+  1 <= remainder(held, released).size <= 100 and any grant in held {
+    any right: Right { grant.rights.has(right) and released.has(right) }
+  }
+}
+
 // Takes the rights out of every grant, and returns what's left.
-pub fn release(held: [Terms], released: Rights) -> Grants fails BadTerms {
+pub fn release(held: Grants, released: Rights) -> Grants fails BadTerms {
   claim if succeeds { is_remainder(result, held, released) }
   claim if succeeds and have_words(held) and has_words(released) { have_words(result) }
   claim if succeeds and are_apart(held) { are_apart(result) }
-
-  // It's refused just when it takes nothing, leaves nothing or leaves over 20 grants.
-  spec takes_some = any grant in held {
-    any right: Right { grant.rights.has(right) and released.has(right) }
-  }
-
-  claim succeeds == (takes_some and 1 <= remainder(held, released).size <= 20)
+  claim succeeds == can_release(held, released)
 
   if not held.any(grant => grant.rights.overlaps(released)) {
     fail BadTerms { message: "the deal has none of the rights to release" }

@@ -163,7 +163,7 @@ fn Model.amend(edit self, sent: Amendment, reply: json.Doc) -> Text {
     released = scope.block()
     left = held.filter(right => not released.has(right.0))
     if left.is_empty() or left == held { return "bad_terms" }
-    if row.blocks.sum(block => pieces_left(block, released)) > 20 { return "bad_terms" }
+    if row.blocks.sum(block => pieces_left(block, released)) > 100 { return "bad_terms" }
 
     // How it's cut up is for the server to say.
     row.blocks = grants_in(reply).map(grant => world.read(grant))
@@ -408,6 +408,22 @@ test "the server agrees with a plain model when a few deals are amended again an
   set_time_limit(120s)
   var rng = random.new(each(0..24))
   compare(List.filled_by(40, i => (draw_amending_step(i, edit rng), draw_scope(edit rng))))
+}
+
+test "the server agrees with a plain model when one contract is cut into many grants"
+    with scenarios {
+  set_time_limit(120s)
+  var rng = random.new(each(0..4))
+  everything = Scope { is_exclusive: true, language: 0, format: 0, territory: 0, period: 0 }
+  var steps: List<Step> = [:deal(:contract, :a, :dune, [everything])]
+  while steps.size < 40 {
+    released = draw_release(edit rng)
+    if released.block().rights().size <= 8 {
+      steps.push(:amend(:a, :release(released, none), false))
+    }
+  }
+
+  compare(steps.map(step => (step, draw_scope(edit rng))))
 }
 
 fn draw_scope(edit rng: random.Rng) -> Scope {
