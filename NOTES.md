@@ -23,7 +23,7 @@ None.
     amendment are never free in between.
 12. Nobody amends or signs a revision other than the one that they named.
 13. After a release, a deal holds exactly what it held less what was released, each right as
-    exclusive as it was.
+    exclusive as it was, however many grants that leaves.
 14. A request that's sent again never undoes an amendment, or makes it twice.
 15. Canada is exactly Quebec and the rest of Canada together, and those two don't overlap. So a deal
     that was saved before Canada was divided has both parts if it had Canada, and otherwise neither.

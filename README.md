@@ -76,9 +76,12 @@ connection, it sends `closing` if it can, whose `reason` is `not_signed_in`, `no
 lost reply or `maybe_saved`, send the request again until the reply is neither of those errors.
 
 ### Grants
-A deal has either `terms` or `grants`, which is a list of 1 to 20 terms. Each grant is exclusive or
+A deal is sent with either `terms` or `grants`, a list of 1 to 20 terms. Each grant is exclusive or
 not by itself, and two that share any right get `bad_terms`. A `deal` reply has `terms` if there's one
 grant, and otherwise `grants`, in the order sent.
+
+Releases can leave a deal with up to 100 grants. A list that's sent still has 20 at most, so a deal with
+more can be sent again only with its first grants.
 
 A deal is accepted, refused and ended whole. A refusal has an entry for each pair of a wanted grant
 and a held one that clash, with just the rights that they share.
@@ -92,7 +95,7 @@ and a held one that clash, with just the rights that they share.
 title, buyer, staff and status as they were.
 - `terms` or `grants` replaces all of the deal's grants.
 - Or `release`, which is terms, takes those rights out of every grant, exclusive or not. It gets
-  `bad_terms` if it says `non-exclusive`, or would take nothing, leave nothing or leave over 20 grants.
+  `bad_terms` if it says `non-exclusive`, or would take nothing, leave nothing or leave over 100 grants.
 - `hold_seconds`, alone or with one of those, sets an offer's deadline that long from now.
 
 An amendment can leave out `from` only if it's to an offer whose grants all start on the day that it was

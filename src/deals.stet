@@ -90,7 +90,8 @@ pub fn Status.can_be_amended(self, has_hold: Bool) -> Bool {
 
 // Returns the deal's next revision.
 pub fn Deal.amended(self, amendment: Amendment, now: Moment) -> Deal {
-  claim fails == (amendment.change is :release(released) and not grants.can_release(@grants, released))
+  claim fails
+    == (amendment.change is :release(released) and not grants.can_release(@grants, released))
   claim if succeeds {
     result.revision == @revision + 1 and match amendment.change {
       :keep => identical(result.grants, @grants)

@@ -5,7 +5,8 @@ import ./terms { Terms }
 import ./vocabulary { has_words }
 import ./wording { BadTerms }
 
-pub const max_grants = 20
+// Releases cut grants up, so a deal can have more than a request can list.
+const max_grants = 100
 
 pub type Grants = List<Terms> where 1 <= it.size <= max_grants
 

@@ -59,20 +59,6 @@ test "a release cuts every grant, and leaves each as exclusive as it was" {
   })
 }
 
-test "a release can leave 20 grants, but no more" {
-  with_titles(() => {
-    expect ask("ann", [
-      contract_for(
-        1,
-        "C1",
-        List.filled_by(19, i => "Thai audio, Peru, from {2030 + i} for 1 year"),
-      ),
-      release(2, "C1", 1, "Thai audio, Peru, from 2030-06-01 for 1 month"),
-      release(3, "C1", 2, "Thai audio, Peru, from 2031-06-01 for 1 month"),
-    ]) == ["1 C1 signed", "2 C1 signed r2", "3 bad_terms"]
-  })
-}
-
 test "an offer's release needs no start, and can come with a hold" {
   with_titles(() => {
     _ = ask("ann", [offer(1, "O1", "Thai audio, Peru, through 2030")])
@@ -180,5 +166,18 @@ test "a release can leave 100 grants but no more, and a list that's sent still h
       contract_for(1, "C5", too_many),
       amendment(2, "C4", 101).put("grants", too_many).finish(),
     ]) == ["1 bad_request", "2 bad_request"]
+  })
+}
+
+test "the grants that a release leaves count toward the title's 1,000" {
+  with_titles(() => {
+    contracts = List.filled_by(50, i => {
+      contract_for(1, "C{i}", List.filled_by(20, j => thai_year(3000 + 20 * i + j)))
+    })
+
+    expect ask("ann", contracts).count(reply => reply.ends_with("signed")) == 50
+    june = release(1, "C0", 1, "Thai audio, Thailand, from 3000-06-01 for 1 month")
+    expect ask("ann", [june, release(2, "C1", 1, thai_year(3020)), june])
+      == ["1 title_full", "2 C1 signed r2", "1 C0 signed r2"]
   })
 }

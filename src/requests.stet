@@ -1,7 +1,6 @@
 // What the app sends, which is one JSON object on each line.
 import format { Flat }
 import json { Json }
-import ./grants { max_grants }
 import ./names { Name }
 
 // The app numbers its calls, and each reply carries its call's number. The limit is the largest
@@ -10,7 +9,7 @@ pub type CallId = Int where 0 <= it < 1 << 53
 
 pub type HoldSeconds = Int where 1 <= it <= 366 * 86_400
 
-pub type GrantTexts = List<Text> where 1 <= it.size <= max_grants
+pub type GrantTexts = List<Text> where 1 <= it.size <= 20
 
 pub type Request =
   | add_title(AddTitle)
