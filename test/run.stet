@@ -5,14 +5,11 @@ import json
 import net
 import settings
 import tasks
-import server/listener
+import ./app {
+  add_title, amend, check, connect, contract, longest_scope, offer, request, search, start_server,
+}
 
-const token: Literal = "0123456789abcdef0123"
 const everything = "all languages all formats, worldwide, from 2000 in perpetuity"
-
-const language_lines: [u8] = embed "../src/words/languages.txt"
-const format_lines: [u8] = embed "../src/words/formats.txt"
-const territory_lines: [u8] = embed "../src/words/territories.txt"
 
 fn main() {
   port = settings.port("PORT") else panic("PORT isn't set")
@@ -161,7 +158,7 @@ fn race_to_amend(port: net.Port) {
 fn send_the_largest_deals(port: net.Port) {
   var client = connect(port)
   _ = client.ask(add_title(1, "Shared"))
-  scope = "{longest(language_lines)} {longest(format_lines)}, {longest(territory_lines)}"
+  scope = longest_scope()
   name = `"`.repeat(297)
   for i in 0..1_000 {
     line = offer(i + 2, "{name}{i}", "Shared", "non-exclusive {scope}, in perpetuity", 600)
@@ -186,74 +183,4 @@ fn send_the_largest_deals(port: net.Port) {
     amend("largest", 2).put("release", everything.replace("all formats", "print")).finish()
   )
   check(released.contains(`"revision":3`), "the longest grants couldn't be cut")
-}
-
-// Lists the longer half of the names. A reply would give more than half by what they leave out.
-fn longest(lines: [u8]) -> Text {
-  names = lines.utf8_lossy()
-    .lines()
-    .filter(line => not line.has('='))
-    .map(line => Text(line.cut('|').0.trim()))
-  names.sorted_by(name => -name.size)[..(names.size + 1) / 2].join(", ")
-}
-
-// ## Helpers
-
-fn check(holds: Bool, problem: Str) {
-  if not holds { panic("{problem}") }
-}
-
-fn start_server(port: net.Port) -> exec.Child {
-  program = Env.get("PROGRAM") else panic("PROGRAM isn't set")
-  command = exec.any_program(program, ["--listen", "127.0.0.1:{port}"])
-  start = exec.Start {
-    output: :pipe,
-    error: :inherit,
-    settings: [exec.EnvVar { name: "TOKENS", value: "ann:{token}" }],
-  }
-
-  :started(server) = exec.start(command, start) else panic("the server didn't start")
-  check(Exec.stream(server, :output)?.next() is not none, "the server didn't listen")
-  server
-}
-
-unique type Client { socket: net.Conn, connection: listener.Connection }
-
-fn connect(port: net.Port) -> Client {
-  socket = net.connect("127.0.0.1", port)
-  var client = Client { connection: listener.wrap_outgoing(socket.id(), 60s), socket }
-  reply = client.ask(request(0, "sign_in").put("token", token).finish())
-  check(reply.contains("signed_in"), "couldn't sign in")
-  client
-}
-
-fn Client.send(edit self, line: Str) { @socket.add("{line}\n") }
-
-fn Client.next(edit self) -> Text { @connection.read_line(128 << 20).utf8_lossy() }
-
-fn Client.ask(edit self, line: Str) -> Text {
-  @send(line)
-  @next()
-}
-
-fn request(id: Int, op: Str) -> json.Writer { json.object().put("id", id).put("op", op) }
-
-fn add_title(id: Int, title: Str) -> Text { request(id, "add_title").put("title", title).finish() }
-
-fn search(id: Int, terms: Str) -> json.Writer { request(id, "search").put("terms", terms) }
-
-fn amend(ref: Str, revision: Int) -> json.Writer {
-  request(1, "amend").put("ref", ref).put("revision", revision)
-}
-
-fn deal(id: Int, op: Str, ref: Str, title: Str, terms: Str) -> json.Writer {
-  request(id, op).put("ref", ref).put("title", title).put("buyer", "Lizzie").put("terms", terms)
-}
-
-fn contract(id: Int, ref: Str, title: Str, terms: Str) -> Text {
-  deal(id, "add_contract", ref, title, terms).finish()
-}
-
-fn offer(id: Int, ref: Str, title: Str, terms: Str, hold_seconds: Int) -> Text {
-  deal(id, "offer", ref, title, terms).put("hold_seconds", hold_seconds).finish()
 }
