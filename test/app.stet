@@ -40,6 +40,11 @@ pub fn connect(port: net.Port) -> Client {
 
 pub fn Client.send(edit self, line: Str) { @socket.add("{line}\n") }
 
+// Any replies that arrive meanwhile are kept for `next`.
+pub fn Client.send_while_reading(edit self, line: Str) {
+  @connection.send_while_reading("{line}\n", 1 << 30)
+}
+
 pub fn Client.next(edit self) -> Text { @connection.read_line(128 << 20).utf8_lossy() }
 
 pub fn Client.ask(edit self, line: Str) -> Text {
