@@ -4,7 +4,10 @@ import exec
 import json
 import net
 import settings
-import ./app { add_title, check, Client, connect, offer, request, search, start_server }
+import ./app {
+  add_title, amend, check, Client, connect, contract, longest_scope, offer, request, search,
+  start_server,
+}
 
 const question = "French audio, France, for five years"
 
@@ -18,6 +21,12 @@ fn main() {
   numbers = List.filled_by(9_000, i => "{i}")
   add_titles(port, numbers)
   flood_with_searches(port, numbers)
+
+  // These are saved under far longer spellings than a search needs, and they fill its line.
+  padded = List.filled_by(9_490, i => "x{i.to_radix(36, 1)}")
+  add_titles(port, padded.map(title => title + "\u{200b}".repeat(98)))
+  reach_every_limit_at_once(port, padded)
+  follow_the_largest_offer(port)
 
   check(exec.stop(server, :term, 10s) is :exited(0), "the server didn't stop cleanly")
 }
@@ -51,6 +60,75 @@ fn flood_with_searches(port: net.Port, titles: List<Text>) {
   check(client.next().contains(`"type":"done"`), "the last search didn't end")
   signed = client.ask(request(1, "sign").put("ref", titles[0]).finish())
   check(signed.contains(`"status":"signed"`), "the offer couldn't be signed")
+}
+
+// The largest refusal and the largest answer are each made while the connection has 999 of the
+// longest searches open, and holds 16 MB of requests.
+fn reach_every_limit_at_once(port: net.Port, titles: List<Text>) {
+  scope = longest_scope()
+  add_titles(port, ["Refusal", "Answer"])
+  fill_title(port, "Refusal", List.filled(1_000, "non-exclusive {scope}, in perpetuity"))
+
+  // Twenty strips of languages are each cut into 980 years.
+  var client = connect(port)
+  for language in scope.split(',').list()[..19] {
+    terms = "{language} all formats, worldwide, from 9999 in perpetuity"
+    _ = client.ask(contract(1, language.trim(), "Answer", terms))
+  }
+
+  fill_title(port, "Answer", List.filled_by(980, i => "{scope}, from {3000 + i} for 1 year"))
+
+  send_searches(edit client, 999, titles)
+  refused = request(1_000, "add_contract")
+    .put("ref", "wanted")
+    .put("title", "Refusal")
+    .put("buyer", "Lizzie")
+    .put("grants", List.filled_by(20, i => "{scope}, from {3000 + i} for 1 year"))
+    .finish()
+
+  // While the first refusal goes unread, the server takes in all that's sent after it.
+  client.send_while_reading(refused)
+  client.send(refused)
+  client.send(search(1_000, "{scope}, from 3000 in perpetuity").put("titles", ["Answer"]).finish())
+  for _ in 0..255 { client.send(add_title(1_001, "Answer") + " ".repeat(65_000)) }
+
+  for entries in [20_000, 20_000, 19_619] {
+    var line = client.next()
+    while not line.contains("held_by") { line = client.next() }
+    check(line.count("held_by") == entries, "a reply had {line.count("held_by")} entries")
+  }
+}
+
+// Makes an offer with the longest names for each of these terms.
+fn fill_title(port: net.Port, title: Str, offers: [Text]) {
+  var client = connect(port)
+  name = `"`.repeat(290)
+  for id, terms in offers {
+    line = offer(id, "{name}{title}{id}", title, terms, 3600).replace(`"Lizzie"`, json.quote(name))
+    check(client.ask(line).contains(`"status":"open"`), "an offer wasn't made")
+  }
+}
+
+// A thousand calls all hear of a change to an offer with 100 of the longest grants.
+fn follow_the_largest_offer(port: net.Port) {
+  scope = longest_scope()
+  add_titles(port, ["Followed"])
+  var owner = connect(port), client = connect(port)
+  _ = owner.ask(offer(1, "followed", "Followed", "{scope}, from 3000 in perpetuity", 3600))
+  _ = owner.ask(request(2, "cancel").put("call", 1).finish())
+  for revision in 1..100 {
+    year = "{scope}, from {3000 + 2 * revision} for 1 year"
+    _ = client.ask(amend("followed", revision).put("release", year).finish())
+  }
+
+  for id in 2..1_002 {
+    _ = client.ask(request(id, "follow").put("ref", "followed").finish())
+  }
+
+  _ = client.ask(request(1, "withdraw").put("ref", "followed").finish())
+  for _ in 0..1_000 {
+    check(client.next().ends_with(`"withdrawn","revision":100}`), "a call didn't hear the ending")
+  }
 }
 
 // Their ids count up from 0.
