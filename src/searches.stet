@@ -22,8 +22,10 @@ const max_pieces = 20_000
 
 const before_any_deadline: Moment = Moment.epoch()
 
-// The keys of the titles that are still to come.
-type Remaining = all(after: Text?) | listed(Deque<Text>)
+// The titles that are still to come: those after a key, or those that are listed from `at` on.
+// A list is kept as it was spelled, with a newline after each title, so it's smaller than the
+// request was. The titles' keys can be far longer.
+type Remaining = all(after: Text?) | listed(spellings: Text, at: Size)
 
 pub type Search { question: Terms, remaining: Remaining, answered: Size = 0 }
   claim has_words(@question.rights)
@@ -39,14 +41,22 @@ pub fn start(request: SearchRequest) -> Search {
   names = request.titles else return Search { question, remaining: :all(none) }
 
   state = database.state()
-  var keys = Deque<Text>()
-  for key in Set.of(names.map(name => state.find_title(name))) { keys.push_back(key) }
-  Search { question, remaining: :listed(keys) }
+  var keys = Set<Text>(), spellings = ""
+  for name in names {
+    if keys.add(state.find_title(name)) { spellings.add("{name}\n") }
+  }
+
+  Search { question, remaining: :listed(spellings, 0) }
 }
 
 fn Remaining.next(edit self, state: State) -> Text? {
   match edit self {
-    :listed(keys) => keys.pop_front()
+    :listed(spellings, at) => {
+      if at == spellings.size { return none }
+      (name, _) = spellings[at..].cut('\n')
+      at += name.size + 1
+      state.find_title(name) catch _ { panic("a title is never removed, or given a twin") }
+    }
     :all(after) => {
       key = try state.titles.all().after(after).limit(1).keys().first()
       after = key
