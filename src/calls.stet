@@ -126,27 +126,25 @@ fn Calls.report(edit self, id: CallId, ref: Ref, deal: Deal) -> Text {
   replies.interim_line(id, reply)
 }
 
-// Returns a line for each call whose offer has been amended or has ended, on any connection.
-pub fn Calls.report_changes(edit self) -> Text {
-  if not @offer_changed.is_due() { return "" }
+// Sends a line for each call whose offer has been amended or has ended, on any connection. They go
+// one at a time, since together they can take hundreds of megabytes.
+pub fn Calls.report_changes<E>(edit self, send: fn(Text) fails E) fails E {
+  if not @offer_changed.is_due() { return }
 
-  state = database.state()
-  var lines = ""
   for id, followed in copy @offers {
-    if not followed.has_news(state) { continue }
-    deal = state.deals.get(followed.ref) else panic("a deal is never removed")
+    if not followed.has_news(database.state()) { continue }
+    deal = database.state().deals.get(followed.ref) else panic("a deal is never removed")
     reply = deal_reply(followed.ref, deal)
     if deal.status is :open(_) {
       @offers[id] = Followed { ..followed, revision: deal.revision }
-      lines.add(replies.interim_line(id, reply))
+      send(replies.interim_line(id, reply))
     } else {
       @offers.swap_remove(id)
-      lines.add(replies.last_line(id, reply))
+      send(replies.last_line(id, reply))
     }
   }
 
   @offer_changed = watch_offers(@offers)
-  lines
 }
 
 fn watch_offers(offers: Map<CallId, Followed>) -> saved_state.Watch {

@@ -56,7 +56,7 @@ fn sign_in(edit connection: listener.Connection, tokens: config.Tokens) -> Text?
 fn serve_calls(edit connection: listener.Connection, staff: Str) {
   var calls = Calls.new(staff)
   loop {
-    send(edit connection, calls.report_changes())
+    calls.report_changes(news => send(edit connection, news))
     if calls.is_searching() { advance_search(edit connection, edit calls) }
 
     connection.mark_idle()  // A shutdown doesn't wait for a connection that is between requests.
