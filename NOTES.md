@@ -29,6 +29,7 @@ None.
     that was saved before Canada was divided has both parts if it had Canada, and otherwise neither.
 16. Terms that don't divide Canada are worded in replies as they were before it could be divided.
 17. In an amendment, a missing `from` only ever means the day that all of the offer's grants start.
+18. An app that keeps to README.md's limits, and reads its replies, is never cut off for asking too much.
 
 ## Other rules
 - Any member of staff may see, amend, sign, withdraw or void any deal. A deal records only who first sent it.

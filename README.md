@@ -160,10 +160,14 @@ fits more than one of them gets `bad_request`, with a message that names them.
 
 ### Limits
 A line can have 64 KB, and a name 300 bytes. A hold can last 366 days. A connection can have 1,000
-open calls, and can send 16 MB before it reads its replies. A title can have 1,000 grants in its
-contracts and open offers, so a refusal can have 20,000 entries. If cutting up a title's answer gives
-over 20,000 pieces, that title gets `too_many_pieces` in place of `rights`, and needs a narrower
-question.
+open calls, and can send 16 MB before it reads its replies. A request can list 20 grants, and a release
+can leave 100. A title can have 1,000 grants in its contracts and open offers, so a refusal can have
+20,000 entries. If cutting up a title's answer gives over 20,000 pieces, that title gets
+`too_many_pieces` in place of `rights`, and needs a narrower question.
+
+An app that keeps to these limits, and reads its replies, is never cut off for asking too much. Each of
+its searches can list as many titles as fit in a line. A connection that reaches every limit at once
+takes about 300 MB of the server's memory.
 
 ## What's proved
 The proofs take the libraries for the store, bit sets, dates and tokens at their word. They cover what
@@ -278,5 +282,6 @@ and in the right words.
 - That `too_many_pieces` is only given when the pieces pass their limit.
 - That a valid token is accepted, that offers do expire, and that each open call hears its offer's
   amendments in order, and its ending.
+- That a connection which reaches every limit at once isn't cut off.
 - That confirmed changes survive crashes and power failures, and that clients who act at the same
   time agree on what happened.
