@@ -12,8 +12,9 @@ const max_line_size = 64 << 10
 const max_sign_in_size = 1 << 10
 const max_unread_input = 16 << 20
 
-// A connection that passes this is cut off, so it has to cover all of the limits at once. Open searches
-// hold 64 MB, unread input takes 48 MB as it grows, and a reply of 80 MB may be held three times over.
+// A connection that passes this is cut off, so it has to cover all of the limits at once. Open
+// searches hold 64 MB, unread input takes 48 MB as it grows, and a reply of 80 MB may be held three
+// times over.
 const max_memory = 512 << 20
 
 pub const options: listener.Options = listener.Options {
