@@ -18,7 +18,8 @@ None.
 8. Typing a title in any of the ways that README.md lists never makes a second book, or hides a deal
    on the first.
 9. Every title and deal that's already saved can still be reached, and that includes twins.
-10. Terms in a reply can be sent back as they are.
+10. Terms in a reply can be sent back as they are, except that a release can't say "non-exclusive" and
+    a list can't have over 20 grants.
 11. A deal is accepted, refused, amended and ended whole. Rights that it has both before and after an
     amendment are never free in between.
 12. Nobody amends or signs a revision other than the one that they named.

@@ -17,7 +17,11 @@ connection isn't encrypted, so reach the server through a VPN or a tunnel.
 Data from earlier versions opens as it is. A deal from before there were revisions is at revision 1.
 One from before Canada was divided has both parts if it had Canada, and otherwise neither. If it was
 really for Quebec alone, release the rest of Canada. Those versions can't open the data once this one
-has started on it, so copy the folder first if you may need to go back.
+has started on it, so copy the folder first if you may need to go back. Nor can any earlier
+version read a deal with over 20 grants.
+
+Deals that were saved from words which are now refused, such as `Quebec, Canada` or a non-exclusive
+release, stay as they were saved. Amend any that are wrong.
 
 ## The protocol
 Each line is a JSON object. The app gives each call an `id`, a whole number from 0 up that none of
@@ -156,7 +160,8 @@ fits more than one of them gets `bad_request`, with a message that names them.
   `from`, a search or an offer starts today in UTC, and a contract is refused.
 - Case, accents and the characters that are listed under Titles count as they do in a title, so terms
   can be pasted from a contract.
-- Terms in a reply can be sent back as they are, so a free piece can be offered directly.
+- Terms in a reply can be sent back as they are, so a free piece can be offered directly. To release a
+  non-exclusive grant, leave out that word.
 
 ### Limits
 A line can have 64 KB, and a name 300 bytes. A hold can last 366 days. A connection can have 1,000
@@ -217,18 +222,20 @@ and in the right words.
 
 **Amendments,** when the disk can save them
 - The amendment that made the current revision, sent again, is a repeat: it gets the deal and changes
-  nothing. The next three rules rely on a new amendment never being mistaken for a repeat, which is
+  nothing. The next four rules rely on a new amendment never being mistaken for a repeat, which is
   only tested.
 - An amendment to the current revision of a contract or an unexpired offer is accepted or refused as a
   new deal is, except that the deal isn't in its own way. A hold on a contract gets an error instead,
   and so may a release.
 - An accepted one gives the deal the grants and deadline that were asked for, in one change. Any other
   leaves it as it was, and no other deal changes, except for offers whose time is up.
-- In one that could be made, the only start that's supplied for a missing `from` is the day that all
-  of the offer's grants start. A contract's gets none.
+- In an amendment that could be made, a missing `from` can only be given the day that all of an offer's
+  grants start, and is given no day if the deal is a contract. That the terms then start on that day,
+  or are refused without one, is only tested.
 - After a release, a deal holds exactly what it held less what was released, each right as exclusive
-  as it was. Words that are read as non-exclusive never give up an exclusive right. Which releases get
-  `bad_terms` is only tested.
+  as it was. A release that's read as non-exclusive never gives up an exclusive right. Once a release
+  has been read, it gets `bad_terms` just if it takes nothing, or leaves no grants or over 100. How
+  many grants it leaves is only tested.
 
 **A search's answer for a title**
 - Each right that was asked about is in exactly one piece, and no other right is in any.
