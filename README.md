@@ -234,7 +234,7 @@ and in the right words.
   or are refused without one, is only tested.
 - After a release, a deal holds exactly what it held less what was released, each right as exclusive
   as it was. A release that's read as non-exclusive never gives up an exclusive right. Once a release
-  has been read, it gets `bad_terms` just if it takes nothing, or leaves no grants or over 100. How
+  has been read, it only gets `bad_terms` if it takes nothing, or leaves no grants or over 100. How
   many grants it leaves is only tested.
 
 **A search's answer for a title**
