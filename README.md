@@ -23,6 +23,26 @@ version read a deal with over 20 grants.
 Deals that were saved from words which are now refused, such as `Quebec, Canada` or a non-exclusive
 release, stay as they were saved. Amend any that are wrong.
 
+## Cautions
+**For staff**
+- A part of a listed country, language or format, such as Scotland, isn't "unlisted". Enter the whole
+  of it, or that part could be sold twice.
+- A place with its own name is separate, so France doesn't include Réunion. The EU is today's members,
+  even in an old contract, so add the UK if the contract covered it.
+- Load a title's contracts before offering it, since an open offer keeps out a contract that clashes.
+- A release cuts non-exclusive grants even if it says `exclusive`.
+
+**For whoever writes the app**
+- Keep reading replies, or sign on another connection. A signature behind unread replies can miss its
+  deadline.
+- A title with a direction mark, such as U+200F, gets `bad_request`. Hebrew and Arabic titles often
+  have one when they're pasted.
+- The `sign_in` line can have only 1 KB.
+
+**For whoever runs the server**
+- Once there's data, set `DATA_THERE=1`, so that a mistyped folder doesn't start an empty server.
+- Read the log after restoring data, since a damaged ending can lose the last change.
+
 ## The protocol
 Each line is a JSON object. The app gives each call an `id`, a whole number from 0 up that none of
 its open calls has, and replies carry that id. A reply with `"more":true` leaves its call open, and
