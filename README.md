@@ -122,9 +122,9 @@ title, buyer, staff and status as they were.
   `bad_terms` if it says `non-exclusive`, or would take nothing, leave nothing or leave over 100 grants.
 - `hold_seconds`, alone or with one of those, sets an offer's deadline that long from now.
 
-An amendment can leave out `from` only if it's to an offer whose grants all start on the day that it was
-first sent. Its terms then start on that day too. Otherwise terms, grants or a release without `from`
-get `bad_terms`.
+An amendment can leave out `from` only if it's to an open offer whose grants all start on the day that
+it was first sent. Its terms then start on that day too. Otherwise terms, grants or a release without
+`from` get `bad_terms`. That includes a signed offer, which is a contract.
 
 The result is checked as a new deal is, except that a deal is never in its own way. The reply ends the
 call. Each open call on the offer hears the amended deal with `"more":true`. It may skip to the latest
@@ -137,7 +137,8 @@ nothing, and gets the deal as it is now.
 
 ### Titles
 A book is known by its title, and has no id. To keep two books with one title apart, add the author,
-as in "Emma (Austen)".
+as in "Emma (Austen)". A title has to be added before it's used, so that a misspelled one never seems
+to be all free. Titles are never renamed or removed.
 
 Wherever a call takes a title, two spellings are the same title if they differ only in case, in how an
 accent was typed, or in these:
@@ -163,6 +164,7 @@ fits more than one of them gets `bad_request`, with a message that names them.
     non-exclusive English ebook, the EU except Ireland and Malta, from 2028-06-01 for 18 months
     all languages film and television, worldwide, from 2025 in perpetuity
 
+- Terms are exclusive unless they say `non-exclusive`.
 - Languages, formats and territories are lists of the names in [src/words/](src/words), or else `all
   languages`, `all formats` and `worldwide`. Each may be followed by `except` and another list.
   Whatever has no name there counts as `unlisted languages`, `unlisted formats` or `unlisted
