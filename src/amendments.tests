@@ -1,10 +1,10 @@
 // Scenes about amending a deal.
 import json
 import tasks
-import server/scenarios { move_clock, checkpoint, power_loss, set_disk_fault, start, wait }
+import server/scenarios { checkpoint, move_clock, set_disk_fault, wait }
 import ./scenes {
   add_contract, amend, amendment, ask, by_ref, contract_for, field, from_2028, offer, reconnect,
-  search, send, set_hold, sign, with_titles,
+  restart_after_power_loss, search, send, set_hold, sign, with_titles,
 }
 
 with scenarios
@@ -322,9 +322,7 @@ test "whatever fails, an amendment happens whole or not at all, and a confirmed 
       .put("grants", from_2028(["French audio, Belgium", "Thai audio, Peru"]))
       .finish()
     heard = simulate(() => ask("ann", [request]))
-    power_loss()
-    start([])
-    reconnect("bo")
+    restart_after_power_loss()
     rivals = ask("bo", [
       add_contract(1, "C1", france),
       add_contract(2, "C2", belgium),

@@ -1,7 +1,9 @@
 // Scenes about the contracts that the app sends.
 import tasks
-import server/scenarios { power_loss, set_disk_fault, start, wait }
-import ./scenes { add_contract, ask, by_ref, offer, reconnect, search, send, with_titles }
+import server/scenarios { set_disk_fault, wait }
+import ./scenes {
+  add_contract, ask, by_ref, offer, restart_after_power_loss, search, send, with_titles,
+}
 
 with scenarios
 
@@ -132,9 +134,7 @@ test "of two clashing contracts that are sent at once, just one stands" {
 test "whatever fails, a confirmed contract is kept" {
   with_titles(() => {
     reply = simulate(() => ask("ann", [add_contract(1, "C1", french_audio)]))
-    power_loss()
-    start([])
-    reconnect("bo")
+    restart_after_power_loss()
     rival = ask("bo", [add_contract(1, "C2", french_audio)])
     expect rival == ["1 refused by contract C1"]
       or (rival == ["1 C2 signed"] and reply != ["1 C1 signed"])

@@ -1,9 +1,9 @@
 // Scenes about connections and titles.
 import json
-import server/scenarios {
-  checkpoint, power_loss, send_sigterm, set_disk_fault, start, wait, write_bytes,
+import server/scenarios { checkpoint, send_sigterm, set_disk_fault, wait, write_bytes }
+import ./scenes {
+  add_title, request, restart_after_power_loss, send, sign_in, token_of, with_server,
 }
-import ./scenes { add_title, reconnect, request, send, sign_in, token_of, with_server }
 
 with scenarios
 
@@ -11,9 +11,7 @@ test "a title keeps its first spelling, even through a power failure" {
   with_server(() => {
     expect send("ann", [add_title(1, "Émile")]) == [`{"type":"title","id":1,"title":"Émile"}`]
 
-    power_loss()
-    start([])
-    reconnect("bo")
+    restart_after_power_loss()
     expect send("bo", [add_title(7, "E\u{301}MILE")]) == [`{"type":"title","id":7,"title":"Émile"}`]
   })
 }

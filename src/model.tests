@@ -2,10 +2,10 @@
 // lists rights one by one, in the small world of world.tests.
 import json
 import random
-import server/scenarios { move_clock, power_loss, start, wait }
+import server/scenarios { move_clock }
 import ./scenes {
-  add_contract, amendment, ask, brief, by_ref, contract_for, offer, offer_for, reconnect, search,
-  send, sign, with_titles,
+  add_contract, amend, amendment, brief, by_ref, contract_for, offer, offer_for,
+  restart_after_power_loss, search, send, sign, with_titles,
 }
 import ./typing { draw, retyped }
 import ./world { Block, Right, Scope }
@@ -263,12 +263,7 @@ fn Run.take_step(edit self, id: Int, step: Step) {
 
       move_clock(1h)
     }
-    :power_fails => {
-      power_loss()
-      start([])
-      reconnect("ann")
-      reconnect("bo")
-    }
+    :power_fails => restart_after_power_loss()
   }
 }
 

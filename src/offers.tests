@@ -2,10 +2,12 @@
 import json
 import tasks
 import server/scenarios {
-  checkpoint, close, kill, move_clock, power_loss, send_sigterm, set_disk_fault, start, wait,
-  write_bytes,
+  checkpoint, kill, move_clock, power_loss, send_sigterm, set_disk_fault, wait, write_bytes,
 }
-import ./scenes { add_contract, ask, by_ref, offer, reconnect, search, send, set_hold, with_titles }
+import ./scenes {
+  add_contract, ask, by_ref, offer, reconnect, restart, restart_after_power_loss, search, send,
+  set_hold, with_titles,
+}
 
 with scenarios
 
@@ -88,13 +90,12 @@ test "an offer's ref can be sent as a contract only once it's signed" {
 
 test "an offer outlasts its connection and a power failure, and sending it again resumes its call" {
   with_offer(() => {
-    close("ann")
+    reconnect("ann")
     expect ask("bo", [offer(1, "O2", french_audio)]) == ["1 refused by offer O1"]
 
     power_loss()
     move_clock(16h)  // It's the next day.
-    start([])
-    reconnect("bo")
+    restart()
     expect ask("bo", [offer(1, "O1", french_audio), by_ref(2, "sign", "O1")])
       == ["1 O1 open…", "2 O1 signed", "1 O1 signed"]
   })
@@ -121,8 +122,7 @@ test "a shutdown doesn't wait for an open offer, or end it" {
     expect since.exit_codes() == [0]
     expect ask("ann", []) == ["closing shutdown"]
 
-    start([])
-    reconnect("ann")
+    restart()
     expect ask("ann", [by_ref(1, "follow", "O1")]) == ["1 O1 open…"]
   })
 }
@@ -166,9 +166,7 @@ test "if an offer is signed and withdrawn at once, everyone hears the same endin
 test "whatever fails while an offer is signed, its rights stay held, and a signature is kept" {
   with_offer(() => {
     heard = simulate(() => ask("ann", [by_ref(2, "sign", "O1")]))
-    power_loss()
-    start([])
-    reconnect("bo")
+    restart_after_power_loss()
     rival = ask("bo", [offer(1, "O2", french_audio)])
     was_confirmed = heard.any(line => line.ends_with("signed"))
     expect rival == ["1 refused by contract O1"]
@@ -179,9 +177,7 @@ test "whatever fails while an offer is signed, its rights stay held, and a signa
 test "whatever fails, a confirmed offer keeps its rights" {
   with_titles(() => {
     heard = simulate(() => ask("ann", [offer(1, "O1", french_audio)]))
-    power_loss()
-    start([])
-    reconnect("bo")
+    restart_after_power_loss()
     rival = ask("bo", [offer(1, "O2", french_audio)])
     expect rival == ["1 refused by offer O1"]
       or (rival == ["1 O2 open…"] and not heard.has("1 O1 open…"))
@@ -193,9 +189,7 @@ test "whatever fails, a deal that's confirmed as ended never comes back" {
     (action, before, after) = each(("withdraw", "open…", "withdrawn"), ("void", "signed", "voided"))
     if action == "void" { _ = ask("bo", [by_ref(1, "sign", "O1")]) }
     heard = simulate(() => ask("ann", [by_ref(2, action, "O1")]))
-    power_loss()
-    start([])
-    reconnect("bo")
+    restart_after_power_loss()
     found = ask("bo", [by_ref(1, "follow", "O1")])
     was_confirmed = heard.any(line => line.ends_with(after))
     expect found == ["1 O1 {after}"] or (found == ["1 O1 {before}"] and not was_confirmed)
@@ -281,8 +275,7 @@ test "a deadline that passes while the server is down still counts" {
   with_offer(() => {
     kill()
     move_clock(25h)
-    start([])
-    reconnect("bo")
+    restart()
     expect ask("bo", [offer(1, "O1", french_audio)]) == ["1 O1 expired"]
   })
 }
@@ -360,8 +353,7 @@ test "however the disk fails, an offer whose rights were shown as free is never 
 
     if each(true, false) { kill() } else { power_loss() }
     set_disk_fault(:ok)
-    start([])
-    reconnect("bo")
+    restart()
     if shown[0] == "1 Dune free []…" {
       expect ask("bo", [by_ref(1, "sign", "O1")]) == ["1 wrong_status"]
     }

@@ -1,9 +1,9 @@
 // Scenes about taking rights out of a deal.
 import json
-import server/scenarios { power_loss, start }
+import server/scenarios
 import ./scenes {
-  add_contract, amendment, ask, brief, contract_for, field, from_2028, offer, reconnect, release,
-  search, send, with_titles,
+  add_contract, amendment, ask, brief, contract_for, field, from_2028, offer, release,
+  restart_after_power_loss, search, send, with_titles,
 }
 
 with scenarios
@@ -89,9 +89,7 @@ test "nothing that's sent again takes back released rights, even after a restart
     expect field(replies[0], "status") == "signed"
     expect replies[1..] == [released, released, refused]
 
-    power_loss()
-    start([])
-    reconnect("ann")
+    restart_after_power_loss()
     expect send("ann", requests) == replies
   })
 }
@@ -136,9 +134,7 @@ test "a contract for everything can have one reversion after another" {
         == ["1 C3 signed r{done + 2}"]
     }
 
-    power_loss()
-    start([])
-    reconnect("ann")
+    restart_after_power_loss()
     question = "Swedish audio, Sweden and Finland, from 2028 through 2032"
     expect send("ann", [search(1, question, ["Emma"])])[0]
       == `{"type":"rights","id":1,"more":true,"title":"Emma",`

@@ -1,7 +1,7 @@
 // Plays the agency's app against the real main, on a simulated network, disk and clock. Every scene
 // begins on 2027-03-01, just after 09:00 UTC.
 import json
-import server/scenarios { close, write_bytes }
+import server/scenarios { close, power_loss, start, write_bytes }
 import ./main
 
 pub fn with_server(scene: fn()) { with_data([], scene) }
@@ -29,6 +29,19 @@ fn connect(staff: Str) {
 pub fn reconnect(staff: Str) {
   close(staff)
   connect(staff)
+}
+
+// Starts the server again once it has stopped, and signs Ann and Bo back in.
+pub fn restart() {
+  start([])
+  reconnect("ann")
+  reconnect("bo")
+}
+
+// Whatever hadn't reached the disk is lost.
+pub fn restart_after_power_loss() {
+  power_loss()
+  restart()
 }
 
 // Sends lines on the named connection, which stays open, and returns the lines that come back.

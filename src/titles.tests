@@ -2,9 +2,10 @@
 import json
 import random
 import tasks
-import server/scenarios { power_loss, start }
+import server/scenarios
 import ./scenes {
-  add_contract, add_title, ask, by_ref, offer, reconnect, search, send, with_data, with_server,
+  add_contract, add_title, ask, by_ref, offer, restart_after_power_loss, search, send, with_data,
+  with_server,
 }
 import ./typing { retyped }
 
@@ -57,9 +58,7 @@ test "each call finds a title that's typed differently, even after a restart" {
     ]
     expect ask("ann", requests) == replies
 
-    power_loss()
-    start([])
-    reconnect("ann")
+    restart_after_power_loss()
     expect ask("ann", requests) == replies
   })
 }

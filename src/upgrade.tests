@@ -1,8 +1,8 @@
 // Scenes on data that earlier builds wrote, and that no later one can.
-import server/scenarios { power_loss, start }
+import server/scenarios
 import ./scenes {
-  add_contract, amend, ask, brief, by_ref, field, from_2028, offer_for, reconnect, release, search,
-  send, with_data,
+  add_contract, amend, ask, brief, by_ref, field, from_2028, offer_for, release,
+  restart_after_power_loss, search, send, with_data,
 }
 
 with scenarios
@@ -110,9 +110,7 @@ test "an old contract for Canada can release either part, and stays divided afte
       add_contract(3, "C5", terms),
     ]) == ["1 refused by contract C1", "2 C1 signed r2", "3 C5 signed"]
 
-    power_loss()
-    start([])
-    reconnect("bo")
+    restart_after_power_loss()
     expect send("bo", [by_ref(1, "follow", "C1"), by_ref(2, "follow", "C5")])
         .map(reply => field(reply, "terms"))
       == ["French audio, {kept}, {period}", terms]
