@@ -1,10 +1,9 @@
 // Scenes about amending a deal.
 import json
-import tasks
 import server/scenarios { checkpoint, move_clock, set_disk_fault, wait }
 import ./scenes {
-  add_contract, amend, amendment, ask, by_ref, contract_for, field, from_2028, offer, reconnect,
-  restart_after_power_loss, search, send, set_hold, sign, with_titles,
+  add_contract, amend, amendment, ask, ask_at_once, by_ref, contract_for, field, from_2028, offer,
+  reconnect, restart_after_power_loss, search, send, set_hold, sign, with_offer, with_titles,
 }
 
 with scenarios
@@ -12,14 +11,6 @@ with scenarios
 const france = "French audio, France, from 2028 through 2032"
 const belgium = "French audio, Belgium, from 2028 through 2032"
 const both = "French audio, France and Belgium, from 2028 through 2032"
-
-// Starts the server with Ann's offer O2 for France open, as her call 1.
-fn with_offer(scene: fn()) {
-  with_titles(() => {
-    expect ask("ann", [offer(1, "O2", france)]) == ["1 O2 open…"]
-    scene()
-  })
-}
 
 test "an amendment replaces a deal's grants, and leaves its title, buyer, staff and status" {
   with_titles(() => {
@@ -37,83 +28,82 @@ test "an amendment replaces a deal's grants, and leaves its title, buyer, staff 
 }
 
 test "a refused amendment names only other deals, and leaves its own as it was" {
-  with_offer(() => {
-    before = send("bo", [by_ref(1, "follow", "O2")])
+  with_offer([france], () => {
+    before = send("bo", [by_ref(1, "follow", "O1")])
     reconnect("bo")
     expect ask("bo", [
       add_contract(1, "C3", france.replace("France", "Switzerland")),
-      amendment(2, "O2", 1)
+      amendment(2, "O1", 1)
         .put("terms", france.replace("France", "worldwide"))
         .put("hold_seconds", 60)
         .finish(),
     ]) == ["1 C3 signed", "2 refused by contract C3"]
-    expect send("bo", [by_ref(1, "follow", "O2")]) == before
+    expect send("bo", [by_ref(1, "follow", "O1")]) == before
     expect ask("ann", []) == []
   })
 }
 
 test "only the current revision can be amended or signed" {
-  with_offer(() => {
+  with_offer([france], () => {
     stale = each(-1, 0, 1, 3, Int.max_value())
     expect ask("bo", [
-      amend(1, "O2", 1, both),
-      amend(2, "O2", stale, belgium),
-      by_ref(3, "sign", "O2"),
-      sign(4, "O2", stale),
-      sign(5, "O2", 2),
+      amend(1, "O1", 1, both),
+      amend(2, "O1", stale, belgium),
+      by_ref(3, "sign", "O1"),
+      sign(4, "O1", stale),
+      sign(5, "O1", 2),
     ])
       == [
-        "1 O2 open r2", "2 stale_revision", "3 stale_revision", "4 stale_revision",
-        "5 O2 signed r2",
+        "1 O1 open r2", "2 stale_revision", "3 stale_revision", "4 stale_revision",
+        "5 O1 signed r2",
       ]
   })
 }
 
 test "a signature can be sent again after its contract is amended" {
-  with_offer(() => {
-    expect ask("bo", [sign(1, "O2", 1), amend(2, "O2", 1, both), sign(3, "O2", 1)])
-      == ["1 O2 signed", "2 O2 signed r2", "3 O2 signed r2"]
+  with_offer([france], () => {
+    expect ask("bo", [sign(1, "O1", 1), amend(2, "O1", 1, both), sign(3, "O1", 1)])
+      == ["1 O1 signed", "2 O1 signed r2", "3 O1 signed r2"]
   })
 }
 
 test "withdrawing and voiding take no revision, and a deal that has ended can't be amended" {
-  with_offer(() => {
+  with_offer([france], () => {
     (action, status) = each(("withdraw", "withdrawn"), ("void", "voided"))
-    _ = ask("bo", [amend(1, "O2", 1, both)])
-    if action == "void" { _ = ask("bo", [sign(1, "O2", 2)]) }
+    _ = ask("bo", [amend(1, "O1", 1, both)])
+    if action == "void" { _ = ask("bo", [sign(1, "O1", 2)]) }
     expect ask("bo", [
-      sign(1, "O2", 2).replace("sign", action),
-      by_ref(2, action, "O2"),
-      amend(3, "O2", each(1, 2), belgium),
-      sign(4, "O2", 1),
+      sign(1, "O1", 2).replace("sign", action),
+      by_ref(2, action, "O1"),
+      amend(3, "O1", each(1, 2), belgium),
+      sign(4, "O1", 1),
       amend(5, "O9", 1, belgium),
-    ]) == ["1 bad_request", "2 O2 {status} r2", "3 wrong_status", "4 wrong_status", "5 unknown_ref"]
+    ]) == ["1 bad_request", "2 O1 {status} r2", "3 wrong_status", "4 wrong_status", "5 unknown_ref"]
   })
 }
 
 test "without a start, an offer's new terms begin when it was first sent, and a contract's are refused" {
-  with_titles(() => {
-    _ = ask("ann", [offer(1, "O2", "French audio, France, for five years")])
+  with_offer(["French audio, France, for five years"], () => {
     move_clock(16h)  // It's the next day.
-    expect field(send("bo", [amend(1, "O2", 1, "Thai audio, Peru, for 1 year")])[0], "terms")
+    expect field(send("bo", [amend(1, "O1", 1, "Thai audio, Peru, for 1 year")])[0], "terms")
       == "Thai audio, Peru, from 2027-03-01 through 2028-02-29"
     expect ask("bo", [
-      sign(1, "O2", 2),
-      amend(2, "O2", 2, "Thai audio, Peru, for 2 years"),
-      amend(3, "O2", 1, "Thai audio, Peru, for 2 years"),
-    ]) == ["1 O2 signed r2", "2 bad_terms", "3 stale_revision"]
+      sign(1, "O1", 2),
+      amend(2, "O1", 2, "Thai audio, Peru, for 2 years"),
+      amend(3, "O1", 1, "Thai audio, Peru, for 2 years"),
+    ]) == ["1 O1 signed r2", "2 bad_terms", "3 stale_revision"]
   })
 }
 
 test "an amendment's grants can't overlap" {
-  with_offer(() => {
-    expect ask("bo", [amendment(1, "O2", 1).put("grants", [france, both]).finish()])
+  with_offer([france], () => {
+    expect ask("bo", [amendment(1, "O1", 1).put("grants", [france, both]).finish()])
       == ["1 bad_terms"]
   })
 }
 
 test "an amendment needs a revision, something to change, and at most one change to its grants" {
-  with_offer(() => {
+  with_offer([france], () => {
     fields = each(
       `"terms":"x"`,
       `"revision":1`,
@@ -125,7 +115,7 @@ test "an amendment needs a revision, something to change, and at most one change
       `"revision":1,"grants":["x"],"release":"x","hold_seconds":60`,
       `"revision":1,"terms":"x","buyer":"Audiolib"`,
     )
-    expect ask("bo", [`{"id":1,"op":"amend","ref":"O2",` + fields + `}`]) == ["1 bad_request"]
+    expect ask("bo", [`{"id":1,"op":"amend","ref":"O1",` + fields + `}`]) == ["1 bad_request"]
   })
 }
 
@@ -133,19 +123,19 @@ test "an amendment needs a revision, something to change, and at most one change
 
 test "an offer can be given more rights and a longer hold at once" {
   with_titles(() => {
-    expect ask("ann", [offer(1, "O2", france, hold: 3s)]) == ["1 O2 open…"]
-    request = amendment(1, "O2", 1).put("terms", both).put("hold_seconds", 3600).finish()
-    expect ask("bo", [request]) == ["1 O2 open r2"]
+    expect ask("ann", [offer(1, "O1", france, hold: 3s)]) == ["1 O1 open…"]
+    request = amendment(1, "O1", 1).put("terms", both).put("hold_seconds", 3600).finish()
+    expect ask("bo", [request]) == ["1 O1 open r2"]
     wait(4s)
-    expect ask("ann", [offer(2, "O3", belgium)]) == ["1 O2 open r2…", "2 refused by offer O2"]
+    expect ask("ann", [offer(2, "O2", belgium)]) == ["1 O1 open r2…", "2 refused by offer O1"]
   })
 }
 
 test "a hold counts from the amendment, and without one the deadline stays" {
-  with_offer(() => {
+  with_offer([france], () => {
     wait(10m)
     sent = Moment.from_ms(checkpoint().at)
-    lines = send("bo", [set_hold(1, "O2", 1, 3600), amend(2, "O2", 2, both)])
+    lines = send("bo", [set_hold(1, "O1", 1, 3600), amend(2, "O1", 2, both)])
     expect 1h <= json.parse(lines[0]).at("expires").decode<Moment>() - sent < 1h + 1s
     expect field(lines[0], "terms") == "French audio, France, from 2028-01-01 through 2032-12-31"
     expect field(lines[1], "expires") == field(lines[0], "expires")
@@ -153,42 +143,42 @@ test "a hold counts from the amendment, and without one the deadline stays" {
 }
 
 test "a shorter hold ends the offer sooner, and for good" {
-  with_offer(() => {
-    expect ask("ann", [set_hold(2, "O2", 1, 1)]) == ["2 O2 open r2", "1 O2 open r2…"]
+  with_offer([france], () => {
+    expect ask("ann", [set_hold(2, "O1", 1, 1)]) == ["2 O1 open r2", "1 O1 open r2…"]
     wait(1s)
-    expect ask("ann", []) == ["1 O2 expired r2"]
-    expect ask("bo", [set_hold(1, "O2", 2, 3600), search(2, france, ["Dune"])])
+    expect ask("ann", []) == ["1 O1 expired r2"]
+    expect ask("bo", [set_hold(1, "O1", 2, 3600), search(2, france, ["Dune"])])
       == ["1 wrong_status", "2 Dune free []…", "2 done"]
   })
 }
 
 test "a contract has no hold to change" {
-  with_offer(() => {
+  with_offer([france], () => {
     expect ask("bo", [
-      sign(1, "O2", 1),
-      set_hold(2, "O2", each(1, 2), 60),
-      amendment(3, "O2", 1)
+      sign(1, "O1", 1),
+      set_hold(2, "O1", each(1, 2), 60),
+      amendment(3, "O1", 1)
         .put("terms", "Thai audio, Peru, for 1 year")
         .put("hold_seconds", 60)
         .finish(),
-    ]) == ["1 O2 signed", "2 wrong_status", "3 wrong_status"]
+    ]) == ["1 O1 signed", "2 wrong_status", "3 wrong_status"]
   })
 }
 
 // ## Sending again
 
 test "an amendment, or its offer with its first or present terms, can be sent again and changes nothing" {
-  with_offer(() => {
-    request = amendment(1, "O2", 1).put("terms", both).put("hold_seconds", 3600).finish()
+  with_offer([france], () => {
+    request = amendment(1, "O1", 1).put("terms", both).put("hold_seconds", 3600).finish()
     reply = send("bo", [request])[0]
     wait(4s)
     expect send("bo", [request]) == [reply]
-    expect send("bo", [offer(1, "O2", each(france, both))])
+    expect send("bo", [offer(1, "O1", each(france, both))])
       == [reply.replace(`"id":1`, `"id":1,"more":true`)]
     expect ask("ann", [
       request.replace(`"id":1`, `"id":2`).replace("3600", "60"),
-      amend(3, "O2", 1, both),
-    ]) == ["1 O2 open r2…", "2 stale_revision", "3 stale_revision"]
+      amend(3, "O1", 1, both),
+    ]) == ["1 O1 open r2…", "2 stale_revision", "3 stale_revision"]
   })
 }
 
@@ -212,56 +202,51 @@ test "only the latest amendment is a repeat, and only the first and present gran
 }
 
 test "an offer's amendment with no start can be sent again however the deal ends, even on a full disk" {
-  with_titles(() => {
-    _ = ask("ann", [offer(1, "O2", "French audio, France, for five years")])
-    request = amendment(1, "O2", 1)
+  with_offer(["French audio, France, for five years"], () => {
+    request = amendment(1, "O1", 1)
       .put("terms", "Thai audio, Peru, for 1 year")
       .put("hold_seconds", 60)
       .finish()
-    expect ask("bo", [request]) == ["1 O2 open r2"]
+    expect ask("bo", [request]) == ["1 O1 open r2"]
 
     status = each("signed", "withdrawn", "expired", "voided")
-    if status is "signed" | "voided" { _ = ask("bo", [sign(1, "O2", 2)]) }
-    if status == "voided" { _ = ask("bo", [by_ref(1, "void", "O2")]) }
-    if status == "withdrawn" { _ = ask("bo", [by_ref(1, "withdraw", "O2")]) }
+    if status is "signed" | "voided" { _ = ask("bo", [sign(1, "O1", 2)]) }
+    if status == "voided" { _ = ask("bo", [by_ref(1, "void", "O1")]) }
+    if status == "withdrawn" { _ = ask("bo", [by_ref(1, "withdraw", "O1")]) }
     wait(2m)
     move_clock(16h)
 
     set_disk_fault(:full, optional: true)
-    expect ask("bo", [request]) == ["1 O2 {status} r2"]
+    expect ask("bo", [request]) == ["1 O1 {status} r2"]
   })
 }
 
 // ## Open calls
 
 test "each open call on an offer hears its amendment once, and then its ending" {
-  with_offer(() => {
-    _ = ask("bo", [by_ref(1, "follow", "O2"), offer(2, "O3", france, "Emma")])
-    [reply, heard] = send("bo", [amend(3, "O2", 1, both)]) else panic("there should be two lines")
+  with_offer([france], () => {
+    _ = ask("bo", [by_ref(1, "follow", "O1"), offer(2, "O2", france, "Emma")])
+    [reply, heard] = send("bo", [amend(3, "O1", 1, both)]) else panic("there should be two lines")
     expect heard == reply.replace(`"id":3`, `"id":1,"more":true`)
     expect send("ann", []) == [heard]
 
-    expect ask("bo", [by_ref(3, "withdraw", "O3")]) == ["3 O3 withdrawn", "2 O3 withdrawn"]
-    expect ask("ann", [sign(2, "O2", 2)]) == ["2 O2 signed r2", "1 O2 signed r2"]
-    expect ask("bo", []) == ["1 O2 signed r2"]
+    expect ask("bo", [by_ref(3, "withdraw", "O2")]) == ["3 O2 withdrawn", "2 O2 withdrawn"]
+    expect ask("ann", [sign(2, "O1", 2)]) == ["2 O1 signed r2", "1 O1 signed r2"]
+    expect ask("bo", []) == ["1 O1 signed r2"]
   })
 }
 
 test "an open call never goes back a revision, and reaches the latest" {
-  with_offer(() => {
-    requests = List.filled_by(5, i => amend(i, "O2", i + 1, [both, belgium][i % 2]))
-    (_, early) = simulate(
-      only: [],
-      () => tasks.all(() => ask("bo", requests), () => ask("ann", [by_ref(2, "follow", "O2")])),
-    )
-
+  with_offer([france], () => {
+    requests = List.filled_by(5, i => amend(i, "O1", i + 1, [both, belgium][i % 2]))
+    (early, _) = ask_at_once([by_ref(2, "follow", "O1")], requests)
     heard = early + ask("ann", [])
     for id in [1, 2] {
       lines = heard
         .filter(line => line.starts_with("{id} "))
         .map(line => line.replace("open…", "open r1…"))
       expect lines.is_sorted() and Set.of(lines).size == lines.size
-      expect lines.last() == "{id} O2 open r6…"
+      expect lines.last() == "{id} O1 open r6…"
     }
   })
 }
@@ -272,53 +257,53 @@ test "an open call never goes back a revision, and reaches the latest" {
 fn race(ann: Text, bo: Text) -> (List<Text>, List<Text>) {
   reconnect("ann")
   reconnect("bo")
-  simulate(only: [], () => tasks.all(() => ask("ann", [ann]), () => ask("bo", [bo])))
+  ask_at_once([ann], [bo])
 }
 
 test "a rival never gets the rights that an amendment keeps" {
-  with_offer(() => {
-    expect race(amend(1, "O2", 1, both), offer(1, "O3", france))
-      is (["1 O2 open r2"], ["1 refused by offer O2"])
+  with_offer([france], () => {
+    expect race(amend(1, "O1", 1, both), offer(1, "O2", france))
+      is (["1 O1 open r2"], ["1 refused by offer O1"])
   })
 }
 
 test "if an amendment and a rival want the same rights at once, just one gets them" {
-  with_offer(() => {
-    expect race(amend(1, "O2", 1, both), offer(1, "O3", belgium)) is (
-      ["1 O2 open r2"],
-      ["1 refused by offer O2"],
-    ) | (["1 refused by offer O3"], ["1 O3 open…"])
+  with_offer([france], () => {
+    expect race(amend(1, "O1", 1, both), offer(1, "O2", belgium)) is (
+      ["1 O1 open r2"],
+      ["1 refused by offer O1"],
+    ) | (["1 refused by offer O2"], ["1 O2 open…"])
   })
 }
 
 test "of two amendments to one revision, just one is made" {
-  with_offer(() => {
-    expect race(amend(1, "O2", 1, both), amend(1, "O2", 1, belgium)) is (
-      ["1 O2 open r2"],
+  with_offer([france], () => {
+    expect race(amend(1, "O1", 1, both), amend(1, "O1", 1, belgium)) is (
+      ["1 O1 open r2"],
       ["1 stale_revision"],
-    ) | (["1 stale_revision"], ["1 O2 open r2"])
+    ) | (["1 stale_revision"], ["1 O1 open r2"])
   })
 }
 
 test "an amendment that's sent twice at once is made once" {
-  with_offer(() => {
-    expect race(amend(1, "O2", 1, both), amend(1, "O2", 1, both))
-      is (["1 O2 open r2"], ["1 O2 open r2"])
+  with_offer([france], () => {
+    expect race(amend(1, "O1", 1, both), amend(1, "O1", 1, both))
+      is (["1 O1 open r2"], ["1 O1 open r2"])
   })
 }
 
 test "a signature that races an amendment never signs the amended offer" {
-  with_offer(() => {
-    expect race(amend(1, "O2", 1, both), sign(1, "O2", 1)) is (
-      ["1 O2 open r2"],
+  with_offer([france], () => {
+    expect race(amend(1, "O1", 1, both), sign(1, "O1", 1)) is (
+      ["1 O1 open r2"],
       ["1 stale_revision"],
-    ) | (["1 O2 signed r2"], ["1 O2 signed"])
+    ) | (["1 O1 signed r2"], ["1 O1 signed"])
   })
 }
 
 test "whatever fails, an amendment happens whole or not at all, and a confirmed one is kept" {
-  with_offer(() => {
-    request = amendment(2, "O2", 1)
+  with_offer([france], () => {
+    request = amendment(2, "O1", 1)
       .put("grants", from_2028(["French audio, Belgium", "Thai audio, Peru"]))
       .finish()
     heard = simulate(() => ask("ann", [request]))
@@ -329,7 +314,7 @@ test "whatever fails, an amendment happens whole or not at all, and a confirmed 
       contract_for(3, "C3", from_2028(["Thai audio, Peru"])),
     ])
     was_confirmed = heard.any(line => line.contains("r2"))
-    expect rivals == ["1 C1 signed", "2 refused by offer O2", "3 refused by offer O2"]
-      or (rivals == ["1 refused by offer O2", "2 C2 signed", "3 C3 signed"] and not was_confirmed)
+    expect rivals == ["1 C1 signed", "2 refused by offer O1", "3 refused by offer O1"]
+      or (rivals == ["1 refused by offer O1", "2 C2 signed", "3 C3 signed"] and not was_confirmed)
   })
 }

@@ -5,8 +5,8 @@ import server/scenarios {
   checkpoint, kill, move_clock, power_loss, send_sigterm, set_disk_fault, wait, write_bytes,
 }
 import ./scenes {
-  add_contract, ask, by_ref, offer, reconnect, restart, restart_after_power_loss, search, send,
-  set_hold, with_titles,
+  add_contract, ask, ask_at_once, by_ref, offer, reconnect, restart, restart_after_power_loss,
+  search, send, set_hold, with_offer, with_titles,
 }
 
 with scenarios
@@ -14,16 +14,8 @@ with scenarios
 const french_audio = "French audio, worldwide except Canada, for five years"
 const dated = "{french_audio} from 2027-03-01"
 
-// Starts the server with Ann's offer O1 open, as her call 1.
-fn with_offer(scene: fn()) {
-  with_titles(() => {
-    expect ask("ann", [offer(1, "O1", french_audio)]) == ["1 O1 open…"]
-    scene()
-  })
-}
-
 test "an open offer reserves its rights, and is named when it's in the way" {
-  with_offer(() => {
+  with_offer([french_audio], () => {
     expect ask("bo", [
       offer(1, "O2", french_audio),
       add_contract(2, "C1", dated),
@@ -42,7 +34,7 @@ test "an open offer reserves its rights, and is named when it's in the way" {
 }
 
 test "signing from any connection ends the offer's call, and makes it a contract" {
-  with_offer(() => {
+  with_offer([french_audio], () => {
     expect ask("bo", [by_ref(9, "sign", "O1"), offer(2, "O2", french_audio)])
       == ["9 O1 signed", "2 refused by contract O1"]
     expect ask("ann", []) == ["1 O1 signed"]
@@ -50,14 +42,14 @@ test "signing from any connection ends the offer's call, and makes it a contract
 }
 
 test "withdrawing ends the offer's call, and frees its rights and its call's id" {
-  with_offer(() => {
+  with_offer([french_audio], () => {
     expect ask("ann", [by_ref(2, "withdraw", "O1"), offer(1, "O2", french_audio)])
       == ["2 O1 withdrawn", "1 O1 withdrawn", "1 O2 open…"]
   })
 }
 
 test "an ending can be repeated, but not changed" {
-  with_offer(() => {
+  with_offer([french_audio], () => {
     (first, status, second) =
       each(("sign", "signed", "withdraw"), ("withdraw", "withdrawn", "sign"))
     expect ask("bo", [
@@ -71,7 +63,7 @@ test "an ending can be repeated, but not changed" {
 }
 
 test "a signature that's sent again on a full disk is confirmed" {
-  with_offer(() => {
+  with_offer([french_audio], () => {
     expect ask("bo", [by_ref(1, "sign", "O1")]) == ["1 O1 signed"]
     set_disk_fault(:full, optional: true)
     expect ask("bo", [by_ref(1, "sign", "O1")]) == ["1 O1 signed"]
@@ -79,7 +71,7 @@ test "a signature that's sent again on a full disk is confirmed" {
 }
 
 test "an offer's ref can be sent as a contract only once it's signed" {
-  with_offer(() => {
+  with_offer([french_audio], () => {
     expect ask("bo", [
       add_contract(1, "O1", dated),
       by_ref(2, "sign", "O1"),
@@ -89,7 +81,7 @@ test "an offer's ref can be sent as a contract only once it's signed" {
 }
 
 test "an offer outlasts its connection and a power failure, and sending it again resumes its call" {
-  with_offer(() => {
+  with_offer([french_audio], () => {
     reconnect("ann")
     expect ask("bo", [offer(1, "O2", french_audio)]) == ["1 refused by offer O1"]
 
@@ -116,7 +108,7 @@ test "an offer that's sent again after midnight is a repeat, even if the first i
 }
 
 test "a shutdown doesn't wait for an open offer, or end it" {
-  with_offer(() => {
+  with_offer([french_audio], () => {
     since = checkpoint()
     send_sigterm()
     expect since.exit_codes() == [0]
@@ -149,14 +141,8 @@ test "of two offers for the same rights at once, just one opens" {
 }
 
 test "if an offer is signed and withdrawn at once, everyone hears the same ending" {
-  with_offer(() => {
-    (ann, bo) = simulate(
-      only: [],
-      () => tasks.all(
-        () => ask("ann", [by_ref(2, "sign", "O1")]),
-        () => ask("bo", [by_ref(2, "withdraw", "O1")]),
-      ),
-    )
+  with_offer([french_audio], () => {
+    (ann, bo) = ask_at_once([by_ref(2, "sign", "O1")], [by_ref(2, "withdraw", "O1")])
     heard = (ann + ask("ann", [])).sorted()
     expect (heard == ["1 O1 signed", "2 O1 signed"] and bo == ["2 wrong_status"])
       or (heard == ["1 O1 withdrawn", "2 wrong_status"] and bo == ["2 O1 withdrawn"])
@@ -164,7 +150,7 @@ test "if an offer is signed and withdrawn at once, everyone hears the same endin
 }
 
 test "whatever fails while an offer is signed, its rights stay held, and a signature is kept" {
-  with_offer(() => {
+  with_offer([french_audio], () => {
     heard = simulate(() => ask("ann", [by_ref(2, "sign", "O1")]))
     restart_after_power_loss()
     rival = ask("bo", [offer(1, "O2", french_audio)])
@@ -185,7 +171,7 @@ test "whatever fails, a confirmed offer keeps its rights" {
 }
 
 test "whatever fails, a deal that's confirmed as ended never comes back" {
-  with_offer(() => {
+  with_offer([french_audio], () => {
     (action, before, after) = each(("withdraw", "open…", "withdrawn"), ("void", "signed", "voided"))
     if action == "void" { _ = ask("bo", [by_ref(1, "sign", "O1")]) }
     heard = simulate(() => ask("ann", [by_ref(2, action, "O1")]))
@@ -214,13 +200,7 @@ fn with_deadline_in(time_left: Duration, scene: fn()) {
 test "at the deadline, either the signature wins or a rival does, and everyone hears the same" {
   early_by = each(50ms, 2ms, 1ms, 0ms, -50ms)
   with_deadline_in(early_by, () => {
-    (ann, bo) = simulate(
-      only: [],
-      () => tasks.all(
-        () => ask("ann", [by_ref(2, "sign", "O1")]),
-        () => ask("bo", [add_contract(1, "C1", dated)]),
-      ),
-    )
+    (ann, bo) = ask_at_once([by_ref(2, "sign", "O1")], [add_contract(1, "C1", dated)])
 
     // A rival that comes just too early is refused, whatever then becomes of the offer.
     heard = (ann + ask("ann", [])).sorted()
@@ -272,7 +252,7 @@ test "a hold is from a second to a year" {
 }
 
 test "a deadline that passes while the server is down still counts" {
-  with_offer(() => {
+  with_offer([french_audio], () => {
     kill()
     move_clock(25h)
     restart()
@@ -281,7 +261,7 @@ test "a deadline that passes while the server is down still counts" {
 }
 
 test "an expired offer stays expired if the clock is set back" {
-  with_offer(() => {
+  with_offer([french_audio], () => {
     move_clock(25h)
     (request, reply) = each(
       (by_ref(1, "sign", "O1"), "1 wrong_status"),
@@ -296,7 +276,7 @@ test "an expired offer stays expired if the clock is set back" {
 }
 
 test "on a full disk, searches see an expiry at once, and its call ends when it's saved" {
-  with_offer(() => {
+  with_offer([french_audio], () => {
     set_disk_fault(:full)
     move_clock(25h)
     expect ask("bo", [search(1, dated, ["Dune"])]) == ["1 Dune free []…", "1 done"]

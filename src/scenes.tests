@@ -1,8 +1,11 @@
 // Plays the agency's app against the real main, on a simulated network, disk and clock. Every scene
 // begins on 2027-03-01, just after 09:00 UTC.
 import json
+import tasks
 import server/scenarios { close, power_loss, start, write_bytes }
 import ./main
+
+// ## Starting a scene
 
 pub fn with_server(scene: fn()) { with_data([], scene) }
 
@@ -17,6 +20,25 @@ pub fn with_data(saved: [(Str, [u8])], scene: fn()) {
     scene()
   })
 }
+
+// Starts the server with the titles Dune and Emma.
+pub fn with_titles(scene: fn()) {
+  with_server(() => {
+    expect send("ann", [add_title(1, "Dune"), add_title(2, "Emma")]).size == 2
+    scene()
+  })
+}
+
+// Also opens Ann's offer O1 on Dune, as her call 1.
+pub fn with_offer(grants: [Text], scene: fn()) {
+  line = if grants is [terms] { offer(1, "O1", terms) } else { offer_for(1, "O1", grants) }
+  with_titles(() => {
+    expect ask("ann", [line]) == ["1 O1 open…"]
+    scene()
+  })
+}
+
+// ## Connections
 
 pub fn token_of(staff: Str) -> Text { "{staff}-0123456789abcdef" }
 
@@ -50,6 +72,21 @@ pub fn send(connection: Str, lines: [Text]) -> List<Text> {
   reply.bytes().utf8_lossy().lines().map(line => Text(line))
 }
 
+// Like `send`, but returns each reply in `brief`.
+pub fn ask(connection: Str, lines: [Text]) -> List<Text> {
+  send(connection, lines).map(line => brief(line) catch e { panic("a bad reply: {e}") })
+}
+
+// Ann and Bo each send their lines at the same time, and get their replies in brief.
+pub fn ask_at_once(ann: [Text], bo: [Text]) -> (List<Text>, List<Text>) {
+  simulate(only: [], () => tasks.all(() => ask("ann", ann), () => ask("bo", bo)))
+}
+
+// ## Requests
+
+// An offer is still open if a scene moves on to the small hours of the next day.
+const usual_hold: Duration = 24h
+
 pub fn request(id: Int, op: Str) -> json.Writer { json.object().put("id", id).put("op", op) }
 
 pub fn sign_in(token: Str) -> Text { request(0, "sign_in").put("token", token).finish() }
@@ -58,19 +95,17 @@ pub fn add_title(id: Int, title: Str) -> Text {
   request(id, "add_title").put("title", title).finish()
 }
 
-// Starts the server with the titles Dune and Emma.
-pub fn with_titles(scene: fn()) {
-  with_server(() => {
-    expect send("ann", [add_title(1, "Dune"), add_title(2, "Emma")]).size == 2
-    scene()
-  })
-}
-
 pub fn add_contract(id: Int, ref: Str, terms: Str, title: Str = "Dune") -> Text {
   deal_request(id, "add_contract", ref, title).put("terms", terms).finish()
 }
 
-pub fn offer(id: Int, ref: Str, terms: Str, title: Str = "Dune", hold: Duration = 24h) -> Text {
+pub fn offer(
+  id: Int,
+  ref: Str,
+  terms: Str,
+  title: Str = "Dune",
+  hold: Duration = usual_hold,
+) -> Text {
   deal_request(id, "offer", ref, title)
     .put("terms", terms)
     .put("hold_seconds", hold.seconds())
@@ -86,7 +121,7 @@ pub fn offer_for(
   ref: Str,
   grants: [Text],
   title: Str = "Dune",
-  hold: Duration = 1h,
+  hold: Duration = usual_hold,
 ) -> Text {
   deal_request(id, "offer", ref, title)
     .texts("grants", grants)
@@ -134,13 +169,10 @@ pub fn search(id: Int, terms: Str, titles: List<Text>? = none) -> Text {
   if titles is some(names) { question.put("titles", names).finish() } else { question.finish() }
 }
 
-// Like `send`, but returns each reply in brief, as in "2 refused by contract C1". A reply
-// that leaves its call open ends with "…". A revision after the first is shown, as in "2 O1 open
-// r2".
-pub fn ask(connection: Str, lines: [Text]) -> List<Text> {
-  send(connection, lines).map(line => brief(line) catch e { panic("a bad reply: {e}") })
-}
+// ## Reading replies
 
+// Sums up a reply, as in "2 refused by contract C1". One that leaves its call open ends with "…". A
+// revision after the first is shown, as in "2 O1 open r2".
 pub fn brief(line: Str) -> Text {
   reply = json.parse(line)
   kind = reply.at("type").text()

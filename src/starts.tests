@@ -1,7 +1,7 @@
 // Scenes about amendments that don't say when they start.
 import server/scenarios { move_clock, set_disk_fault }
 import ./scenes {
-  amend, amendment, ask, brief, by_ref, field, offer, offer_for, release, send, set_hold,
+  amend, amendment, ask, brief, by_ref, field, offer, release, send, set_hold, with_offer,
   with_titles,
 }
 
@@ -42,15 +42,13 @@ test "an offer's amendments need no start until one of its grants starts later" 
   })
 }
 
-// Starts the server with the offer O1, whose two grants start on these days. It was sent yesterday,
-// which was 2027-03-01.
-fn with_offer(starts: (Str, Str), scene: fn()) {
-  with_titles(() => {
-    grants = [
-      "Thai audio, Peru, from {starts.0} through 2040",
-      "non-exclusive Thai audio, Chad, from {starts.1} through 2040",
-    ]
-    expect ask("ann", [offer_for(1, "O1", grants, hold: 24h)]) == ["1 O1 open…"]
+// O1 was sent on 2027-03-01, and its two grants start on these days.
+fn with_yesterdays_offer(starts: (Str, Str), scene: fn()) {
+  grants = [
+    "Thai audio, Peru, from {starts.0} through 2040",
+    "non-exclusive Thai audio, Chad, from {starts.1} through 2040",
+  ]
+  with_offer(grants, () => {
     move_clock(16h)
     scene()
   })
@@ -70,7 +68,7 @@ test "a missing start means the day that an offer was sent and all its grants st
   days = ["2027-02-28", "2027-03-01", "2027-03-02"]
   starts = (days[each(0..3)], days[each(0..3)])
   request = without_start(1)
-  with_offer(starts, () => {
+  with_yesterdays_offer(starts, () => {
     reply = send("bo", [request])[0]
     explicit = send("bo", [request.replace("for 5", "from 2027-03-01 for 5")])[0]
     expect brief(explicit) == "1 O1 open r2"
@@ -85,7 +83,7 @@ test "a missing start means the day that an offer was sent and all its grants st
 
 test "a stale revision, or an offer's ending, is reported before a missing start" {
   request = without_start(1)
-  with_offer(("2028", "2028"), () => {
+  with_yesterdays_offer(("2028", "2028"), () => {
     (earlier, error) = each(
       (set_hold(1, "O1", 1, 60), "stale_revision"),
       (by_ref(1, "withdraw", "O1"), "wrong_status"),
@@ -96,7 +94,7 @@ test "a stale revision, or an offer's ending, is reported before a missing start
 
 test "an offer's deadline is reported before a missing start, even if its expiry isn't saved yet" {
   request = without_start(1)
-  with_offer(("2028", "2028"), () => {
+  with_yesterdays_offer(("2028", "2028"), () => {
     set_disk_fault(:full)
     move_clock(9h)
     expect ask("ann", []) == []
