@@ -1,9 +1,10 @@
 // Scenes about amending a deal.
 import json
 import server/scenarios { checkpoint, move_clock, set_disk_fault, wait }
+import ./expected
 import ./scenes {
   add_contract, amend, amendment, ask, ask_at_once, by_ref, contract_for, field, from_2028, offer,
-  reconnect, restart_after_power_loss, search, send, set_hold, sign, with_offer, with_titles,
+  reconnect, restart_after_power_loss, said, search, send, set_hold, sign, with_offer, with_titles,
 }
 
 with scenarios
@@ -17,10 +18,12 @@ test "an amendment replaces a deal's grants, and leaves its title, buyer, staff 
     _ = ask("ann", [add_contract(1, "C1", france)])
     grants = from_2028(["Thai audio, Peru", "non-exclusive French audio, Belgium"])
     expect send("bo", [amendment(1, "C1", 1).put("grants", grants).finish()]) == [
-      `{"type":"deal","id":1,"ref":"C1","title":"Dune","buyer":"Lizzie","grants":[`
-        + `"Thai audio, Peru, from 2028-01-01 through 2032-12-31",`
-        + `"non-exclusive French audio, Belgium, from 2028-01-01 through 2032-12-31"],`
-        + `"staff":"ann","status":"signed","revision":2}`,
+      expected.contract(
+        1,
+        "C1",
+        [said("Thai audio, Peru"), said("non-exclusive French audio, Belgium")],
+        revision: 2,
+      ),
     ]
     expect ask("bo", [offer(1, "O1", belgium), offer(2, "O1", france)])
       == ["1 refused by contract C1", "2 O1 open…"]

@@ -1,6 +1,7 @@
 // Scenes about the contracts that the app sends.
 import tasks
 import server/scenarios { set_disk_fault, wait }
+import ./expected
 import ./scenes {
   add_contract, ask, by_ref, offer, restart_after_power_loss, search, send, with_titles,
 }
@@ -13,11 +14,7 @@ test "a contract is confirmed with its terms spelled out" {
   with_titles(() => {
     expect send("ann", [
       add_contract(1, "C1", "french audio, France, from 2025 for 2 years", "DUNE"),
-    ])
-      == [
-        `{"type":"deal","id":1,"ref":"C1","title":"Dune","buyer":"Lizzie",`
-          + `"terms":"French audio, France, from 2025-01-01 through 2026-12-31","staff":"ann","status":"signed","revision":1}`,
-      ]
+    ]) == [expected.contract(1, "C1", ["French audio, France, from 2025-01-01 through 2026-12-31"])]
   })
 }
 
@@ -28,9 +25,9 @@ test "a refusal names the contract in the way, and the part that it holds" {
       add_contract(1, "C2", "French all formats, Canada and Haiti, from 2029 through 2035"),
     ])
       == [
-        `{"type":"refused","id":1,"in_the_way":[`
-          + `{"terms":"French audio, Haiti, from 2029-01-01 through 2029-12-31",`
-          + `"held_by":{"kind":"contract","ref":"C1","buyer":"Lizzie","staff":"ann"}}]}`,
+        expected.refused(1, [
+          expected.held("French audio, Haiti, from 2029-01-01 through 2029-12-31", "C1"),
+        ]),
       ]
   })
 }

@@ -1,16 +1,16 @@
 // Scenes about deals that have several grants.
 import tasks
 import server/scenarios
+import ./expected
 import ./scenes {
-  add_contract, ask, by_ref, contract_for, from_2028, offer, offer_for, search, send, with_titles,
+  add_contract, ask, by_ref, contract_for, from_2028, offer, offer_for, said, search, send,
+  with_titles,
 }
 
 with scenarios
 
 const home_and_open =
   from_2028(["English ebook, US and Canada", "non-exclusive English ebook, France and Germany"])
-
-const held_by_c1 = `"held_by":{"kind":"contract","ref":"C1","buyer":"Lizzie","staff":"ann"}`
 
 fn with_contracts(scene: fn()) {
   with_titles(() => {
@@ -32,13 +32,11 @@ test "a deal's grants are given back in the order sent, and a single one as its 
       contract_for(2, "C2", from_2028(["Thai audio, Peru"])),
     ])
       == [
-        `{"type":"deal","id":1,"ref":"C1","title":"Dune","buyer":"Lizzie","grants":[`
-          + `"English ebook, Canada and United States, from 2028-01-01 through 2032-12-31",`
-          + `"non-exclusive English ebook, France and Germany, from 2028-01-01 through 2032-12-31"],`
-          + `"staff":"ann","status":"signed","revision":1}`,
-        `{"type":"deal","id":2,"ref":"C2","title":"Dune","buyer":"Lizzie",`
-          + `"terms":"Thai audio, Peru, from 2028-01-01 through 2032-12-31",`
-          + `"staff":"ann","status":"signed","revision":1}`,
+        expected.contract(1, "C1", [
+          said("English ebook, Canada and United States"),
+          said("non-exclusive English ebook, France and Germany"),
+        ]),
+        expected.contract(2, "C2", [said("Thai audio, Peru")]),
       ]
   })
 }
@@ -47,11 +45,9 @@ test "each grant is exclusive or not by itself" {
   with_contracts(() => {
     question = "non-exclusive English ebook, Canada and France, from 2028 through 2032"
     expect send("bo", [search(1, question, ["Dune"])])[0]
-      == `{"type":"rights","id":1,"more":true,"title":"Dune",`
-        + `"free":["non-exclusive English ebook, France, from 2028-01-01 through 2032-12-31"],"taken":`
-        + `[{"terms":"non-exclusive English ebook, Canada, from 2028-01-01 through 2032-12-31",`
-        + held_by_c1
-        + `}]}`
+      == expected.rights(1, free: [said("non-exclusive English ebook, France")], taken: [
+        expected.held(said("non-exclusive English ebook, Canada"), "C1"),
+      ])
   })
 }
 
@@ -59,12 +55,10 @@ test "a deal is refused whole, with an entry for each pair of grants that clash"
   with_contracts(() => {
     wanted = from_2028(["English audio, worldwide", "English ebook, Canada and Germany"])
     expect send("bo", [offer_for(1, "O1", wanted)]) == [
-      `{"type":"refused","id":1,"in_the_way":[`
-        + `{"terms":"English ebook, Canada, from 2028-01-01 through 2032-12-31",`
-        + held_by_c1
-        + `},{"terms":"English ebook, Germany, from 2028-01-01 through 2032-12-31",`
-        + held_by_c1
-        + `}]}`,
+      expected.refused(1, [
+        expected.held(said("English ebook, Canada"), "C1"),
+        expected.held(said("English ebook, Germany"), "C1"),
+      ]),
     ]
     expect ask("bo", [search(1, wanted[0], ["Dune"])]) == ["1 Dune free []…", "1 done"]
   })

@@ -1,6 +1,7 @@
 // Scenes about connections and titles.
 import json
 import server/scenarios { checkpoint, send_sigterm, set_disk_fault, wait, write_bytes }
+import ./expected
 import ./scenes {
   add_title, request, restart_after_power_loss, send, sign_in, token_of, with_server,
 }
@@ -9,10 +10,10 @@ with scenarios
 
 test "a title keeps its first spelling, even through a power failure" {
   with_server(() => {
-    expect send("ann", [add_title(1, "Émile")]) == [`{"type":"title","id":1,"title":"Émile"}`]
+    expect send("ann", [add_title(1, "Émile")]) == [expected.title(1, "Émile")]
 
     restart_after_power_loss()
-    expect send("bo", [add_title(7, "E\u{301}MILE")]) == [`{"type":"title","id":7,"title":"Émile"}`]
+    expect send("bo", [add_title(7, "E\u{301}MILE")]) == [expected.title(7, "Émile")]
   })
 }
 
@@ -32,9 +33,9 @@ test "nothing is run for a client that doesn't begin with a valid token" {
       request(0, "hello").put("token", token_of("ann")).finish(),
     )
     reply = write_bytes("stranger", "{first}\n{add_title(2, "DUNE")}\n", 1s)
-    expect reply.bytes().utf8_lossy() == `{"type":"closing","reason":"not_signed_in"}` + "\n"
+    expect reply.bytes().utf8_lossy() == expected.closing("not_signed_in") + "\n"
     expect reply.is_closed()
-    expect send("bo", [add_title(1, "Dune")]) == [`{"type":"title","id":1,"title":"Dune"}`]
+    expect send("bo", [add_title(1, "Dune")]) == [expected.title(1, "Dune")]
   })
 }
 
@@ -43,9 +44,9 @@ test "staff may be silent for hours, but not a stranger, and not halfway through
     _ = send("stranger", [])
     _ = write_bytes("bo", `{"id":1,`, 1s)
     wait(3h, jumps: 10)
-    expect send("ann", [add_title(1, "Dune")]) == [`{"type":"title","id":1,"title":"Dune"}`]
-    expect send("stranger", []) == [`{"type":"closing","reason":"timed_out"}`]
-    expect send("bo", []) == [`{"type":"closing","reason":"timed_out"}`]
+    expect send("ann", [add_title(1, "Dune")]) == [expected.title(1, "Dune")]
+    expect send("stranger", []) == [expected.closing("timed_out")]
+    expect send("bo", []) == [expected.closing("timed_out")]
   })
 }
 
@@ -63,7 +64,7 @@ test "a bad request gets an error, and the connection goes on" {
     )
     lines = send("ann", [bad, add_title(2, "Dune")])
     expect lines[0].starts_with(`{"type":"error","id":1,"code":"bad_request"`)
-    expect lines[1..] == [`{"type":"title","id":2,"title":"Dune"}`]
+    expect lines[1..] == [expected.title(2, "Dune")]
   })
 }
 
@@ -71,16 +72,15 @@ test "a line that isn't a call closes the connection, and the lines after it are
   with_server(() => {
     line = each("hello", "", "[1]", `{"op":"add_title","title":"Dune"}`, `{"id":-1}`)
     reply = write_bytes("ann", "{line}\n{add_title(1, "DUNE")}\n", 1s)
-    expect reply.bytes().utf8_lossy() == `{"type":"closing","reason":"not_a_call"}` + "\n"
+    expect reply.bytes().utf8_lossy() == expected.closing("not_a_call") + "\n"
     expect reply.is_closed()
-    expect send("bo", [add_title(1, "Dune")]) == [`{"type":"title","id":1,"title":"Dune"}`]
+    expect send("bo", [add_title(1, "Dune")]) == [expected.title(1, "Dune")]
   })
 }
 
 test "a line that's too long closes the connection" {
   with_server(() => {
-    expect send("ann", [add_title(1, "a".repeat(66_000))])
-      == [`{"type":"closing","reason":"too_long"}`]
+    expect send("ann", [add_title(1, "a".repeat(66_000))]) == [expected.closing("too_long")]
   })
 }
 
@@ -88,10 +88,10 @@ test "a change that can't be saved is reported, and leaves nothing behind" {
   with_server(() => {
     set_disk_fault(:full)
     expect send("ann", [add_title(1, "DUNE")])
-      == [`{"type":"error","id":1,"code":"not_saved","message":"nothing was saved"}`]
+      == [expected.error(1, "not_saved", "nothing was saved")]
 
     set_disk_fault(:ok)
-    expect send("ann", [add_title(2, "Dune")]) == [`{"type":"title","id":2,"title":"Dune"}`]
+    expect send("ann", [add_title(2, "Dune")]) == [expected.title(2, "Dune")]
   })
 }
 
@@ -102,6 +102,6 @@ test "a shutdown tells an idle client, and doesn't wait for it" {
     send_sigterm()
     expect since.exit_codes() == [0]
     expect checkpoint().at - since.at < 1000
-    expect send("ann", []) == [`{"type":"closing","reason":"shutdown"}`]
+    expect send("ann", []) == [expected.closing("shutdown")]
   })
 }

@@ -1,14 +1,12 @@
 // Scenes about selling Quebec apart from the rest of Canada.
 import server/scenarios
+import ./expected
 import ./scenes {
-  add_contract, amend, ask, brief, by_ref, contract_for, field, from_2028, offer, release, search,
-  send, sign, with_titles,
+  add_contract, amend, ask, asked, brief, by_ref, contract_for, field, from_2028, offer, release,
+  said, search, send, sign, with_titles,
 }
 
 with scenarios
-
-fn asked(rights: Str) -> Text { "{rights}, from 2028 through 2032" }
-fn said(rights: Str) -> Text { "{rights}, from 2028-01-01 through 2032-12-31" }
 
 fn reply_to(request: Text) -> Text { send("ann", [request])[0] }
 fn answer_for(rights: Str) -> Text { reply_to(search(1, asked(rights), ["Dune"])) }
@@ -17,20 +15,6 @@ fn expect_deal(request: Text, summary: Str, rights: Str) {
   reply = reply_to(request)
   expect brief(reply) == summary
   expect field(reply, "terms") == said(rights)
-}
-
-fn free_piece(rights: Str) -> Text { "\"{said(rights)}\"" }
-
-fn held_piece(rights: Str, ref: Str) -> Text {
-  `{"terms":"TERMS","held_by":{"kind":"contract","ref":"REF","buyer":"Lizzie","staff":"ann"}}`
-    .replace("TERMS", said(rights))
-    .replace("REF", ref)
-}
-
-fn answer(free: Str = "", taken: Str = "") -> Text {
-  `{"type":"rights","id":1,"more":true,"title":"Dune","free":[FREE],"taken":[TAKEN]}`
-    .replace("FREE", free)
-    .replace("TAKEN", taken)
 }
 
 test "Quebec is sold by itself" {
@@ -52,16 +36,19 @@ fn sell_quebec() {
     "French audio, Quebec",
   )
   expect answer_for("French audio, Canada")
-    == answer(free_piece("French audio, rest of Canada"), held_piece("French audio, Quebec", "C1"))
+    == expected.rights(1, free: [said("French audio, rest of Canada")], taken: [
+      expected.held(said("French audio, Quebec"), "C1"),
+    ])
 }
 
 fn offer_the_rest_of_the_world() {
-  held = held_piece("French audio, Quebec", "C1")
+  held = expected.held(said("French audio, Quebec"), "C1")
   expect reply_to(offer(1, "O1", asked("French audio, Canada and France"), hold: 1h))
-    == `{"type":"refused","id":1,"in_the_way":[HELD]}`.replace("HELD", held)
+    == expected.refused(1, [held])
 
   rest = "French audio, worldwide except Quebec"
-  expect answer_for("French audio, worldwide") == answer(free_piece(rest), held)
+  expect answer_for("French audio, worldwide")
+    == expected.rights(1, free: [said(rest)], taken: [held])
   expect_deal(offer(2, "O1", said(rest), hold: 1h), "2 O1 open…", rest)
 }
 
@@ -85,11 +72,12 @@ fn amend_to_add_quebec() {
   quebec = "French ebook, Quebec"
   before = "French ebook, worldwide except Canada"
   expect_deal(add_contract(1, "C4", asked(before)), "1 C4 signed", before)
-  expect answer_for(quebec) == answer(free_piece(quebec))
+  expect answer_for(quebec) == expected.rights(1, free: [said(quebec)], taken: [])
 
   after = "French ebook, worldwide except rest of Canada"
   expect_deal(amend(1, "C4", 1, asked(after)), "1 C4 signed r2", after)
-  expect answer_for(quebec) == answer(taken: held_piece(quebec, "C4"))
+  expect answer_for(quebec)
+    == expected.rights(1, free: [], taken: [expected.held(said(quebec), "C4")])
 }
 
 fn release_quebec() {
@@ -168,6 +156,7 @@ test "dividing Canada doesn't change which grant is broader, and a part is narro
       add_contract(1, "C1", asked("non-exclusive Thai audio, Togo, {first}")),
       add_contract(2, "C2", asked("non-exclusive Thai audio, Togo, {second}")),
     ]) == ["1 C1 signed", "2 C2 signed"]
-    expect answer_for("Thai audio, Togo") == answer(taken: held_piece("Thai audio, Togo", broader))
+    expect answer_for("Thai audio, Togo")
+      == expected.rights(1, free: [], taken: [expected.held(said("Thai audio, Togo"), broader)])
   })
 }

@@ -1,9 +1,10 @@
 // Scenes about taking rights out of a deal.
 import json
 import server/scenarios
+import ./expected
 import ./scenes {
   add_contract, amendment, ask, brief, contract_for, field, from_2028, offer, release,
-  restart_after_power_loss, search, send, with_titles,
+  restart_after_power_loss, said, search, send, with_titles,
 }
 
 with scenarios
@@ -24,10 +25,11 @@ test "a release frees just the rights that it names" {
   with_reversion(() => {
     question = "German audio, worldwide, from 2027 through 2029"
     expect send("bo", [search(1, question, ["Dune"])])[0]
-      == `{"type":"rights","id":1,"more":true,"title":"Dune",`
-        + `"free":["German audio, worldwide, from 2027-07-01 through 2029-12-31"],`
-        + `"taken":[{"terms":"German audio, worldwide, from 2027-01-01 through 2027-06-30",`
-        + `"held_by":{"kind":"contract","ref":"C4","buyer":"Lizzie","staff":"ann"}}]}`
+      == expected.rights(
+        1,
+        free: ["German audio, worldwide, from 2027-07-01 through 2029-12-31"],
+        taken: [expected.held("German audio, worldwide, from 2027-01-01 through 2027-06-30", "C4")],
+      )
     expect ask("bo", [search(1, question.replace("audio", "ebook"), ["Dune"])])
       == ["1 Dune [contract C4]…", "1 done"]
   })
@@ -79,13 +81,18 @@ test "nothing that's sent again takes back released rights, even after a restart
       amendment(3, "C4", 2).put("terms", german).finish(),
     ]
     replies = send("ann", requests)
-    released = `{"type":"deal","id":2,"ref":"C4","title":"Dune","buyer":"Lizzie","grants":[`
-      + `"German ebook, worldwide, from 2020-01-01 through 2029-12-31",`
-      + `"German audio, worldwide, from 2020-01-01 through 2027-06-30"],`
-      + `"staff":"ann","status":"signed","revision":2}`
-    refused = `{"type":"refused","id":3,"in_the_way":[`
-      + `{"terms":"German audio, worldwide, from 2028-01-01 through 2029-12-31",`
-      + `"held_by":{"kind":"contract","ref":"C5","buyer":"Lizzie","staff":"ann"}}]}`
+    released = expected.contract(
+      2,
+      "C4",
+      [
+        "German ebook, worldwide, from 2020-01-01 through 2029-12-31",
+        "German audio, worldwide, from 2020-01-01 through 2027-06-30",
+      ],
+      revision: 2,
+    )
+    refused = expected.refused(3, [
+      expected.held("German audio, worldwide, from 2028-01-01 through 2029-12-31", "C5"),
+    ])
     expect field(replies[0], "status") == "signed"
     expect replies[1..] == [released, released, refused]
 
@@ -136,11 +143,12 @@ test "a contract for everything can have one reversion after another" {
 
     restart_after_power_loss()
     question = "Swedish audio, Sweden and Finland, from 2028 through 2032"
-    expect send("ann", [search(1, question, ["Emma"])])[0]
-      == `{"type":"rights","id":1,"more":true,"title":"Emma",`
-        + `"free":["Swedish audio, Sweden, from 2028-01-01 through 2032-12-31"],`
-        + `"taken":[{"terms":"Swedish audio, Finland, from 2028-01-01 through 2032-12-31",`
-        + `"held_by":{"kind":"contract","ref":"C3","buyer":"Lizzie","staff":"ann"}}]}`
+    expect send("ann", [search(1, question, ["Emma"])])[0] == expected.rights(
+      1,
+      free: [said("Swedish audio, Sweden")],
+      taken: [expected.held(said("Swedish audio, Finland"), "C3")],
+      book: "Emma",
+    )
     expect ask("ann", [add_contract(1, "C3", everything, "Emma")]) == ["1 C3 signed r8"]
   })
 }

@@ -3,6 +3,7 @@
 import json
 import tasks
 import server/scenarios { close, power_loss, start, write_bytes }
+import ./expected
 import ./main
 
 // ## Starting a scene
@@ -44,8 +45,7 @@ pub fn token_of(staff: Str) -> Text { "{staff}-0123456789abcdef" }
 
 // Opens a new connection that's named after a member of staff, and signs them in.
 fn connect(staff: Str) {
-  expect send(staff, [sign_in(token_of(staff))])
-    == [`{"type":"signed_in","id":0,"staff":"STAFF"}`.replace("STAFF", staff)]
+  expect send(staff, [sign_in(token_of(staff))]) == [expected.signed_in(staff)]
 }
 
 pub fn reconnect(staff: Str) {
@@ -129,10 +129,13 @@ pub fn offer_for(
     .finish()
 }
 
-// Gives each of these the same five years.
-pub fn from_2028(grants: [Str]) -> List<Text> {
-  grants.map(grant => "{grant}, from 2028 through 2032")
-}
+// These rights for the five years that most scenes use, as staff ask for them and as the server
+// says them back.
+pub fn asked(rights: Str) -> Text { "{rights}, from 2028 through 2032" }
+pub fn said(rights: Str) -> Text { "{rights}, from 2028-01-01 through 2032-12-31" }
+
+// Gives each of these those same five years.
+pub fn from_2028(grants: [Str]) -> List<Text> { grants.map(grant => asked(grant)) }
 
 // An amendment that doesn't say yet what's to change.
 pub fn amendment(id: Int, ref: Str, revision: Int) -> json.Writer {

@@ -1,5 +1,6 @@
 import tasks
 import server/scenarios { checkpoint, send_sigterm, wait, write_bytes }
+import ./expected
 import ./scenes { add_contract, add_title, ask, search, send, with_server, with_titles }
 
 with scenarios
@@ -12,14 +13,27 @@ test "a search streams each title's free and taken pieces" {
       add_contract(1, "C1", "French all formats, France and Canada, from 2020 through 2029"),
     ])
     expect send("ann", [search(5, question)]) == [
-      `{"type":"rights","id":5,"more":true,"title":"Dune","free":[`
-        + `"French audio, worldwide except Canada and France, from 2027-03-01 through 2032-02-29",`
-        + `"French audio, France, from 2030-01-01 through 2032-02-29"],"taken":[`
-        + `{"terms":"French audio, France, from 2027-03-01 through 2029-12-31",`
-        + `"held_by":{"kind":"contract","ref":"C1","buyer":"Lizzie","staff":"bo"}}]}`,
-      `{"type":"rights","id":5,"more":true,"title":"Emma","free":[`
-        + `"French audio, worldwide except Canada, from 2027-03-01 through 2032-02-29"],"taken":[]}`,
-      `{"type":"done","id":5,"titles":2}`,
+      expected.rights(
+        5,
+        free: [
+          "French audio, worldwide except Canada and France, from 2027-03-01 through 2032-02-29",
+          "French audio, France, from 2030-01-01 through 2032-02-29",
+        ],
+        taken: [
+          expected.held(
+            "French audio, France, from 2027-03-01 through 2029-12-31",
+            "C1",
+            staff: "bo",
+          ),
+        ],
+      ),
+      expected.rights(
+        5,
+        free: ["French audio, worldwide except Canada, from 2027-03-01 through 2032-02-29"],
+        taken: [],
+        book: "Emma",
+      ),
+      expected.done(5, titles: 2),
     ]
   })
 }
@@ -39,9 +53,12 @@ test "a question can be pasted from a contract" {
     pasted = "non\u{2011}exclusive French\u{a0}audio, Guinea\u{2013}Bissau,"
       + " from 2028\u{2011}06\u{2011}01 for 5\u{202f}years"
     expect send("ann", [search(1, pasted, ["Dune"])]) == [
-      `{"type":"rights","id":1,"more":true,"title":"Dune","free":["non-exclusive French audio,`
-        + ` Guinea-Bissau, from 2028-06-01 through 2033-05-31"],"taken":[]}`,
-      `{"type":"done","id":1,"titles":1}`,
+      expected.rights(
+        1,
+        free: ["non-exclusive French audio, Guinea-Bissau, from 2028-06-01 through 2033-05-31"],
+        taken: [],
+      ),
+      expected.done(1, titles: 1),
     ]
   })
 }
@@ -94,7 +111,7 @@ test "a client that doesn't read its answers holds up nobody else, and gets them
     early = write_bytes("ann", search(1, question) + "\n", 0s).bytes()
     expect ask("bo", [add_title(1, "Zorba")]) == ["1 title"]
     late = write_bytes("ann", "", 2s).bytes()
-    expect (early + late).utf8_lossy().lines().last() == `{"type":"done","id":1,"titles":301}`
+    expect (early + late).utf8_lossy().lines().last() == expected.done(1, titles: 301)
   })
 }
 
@@ -115,7 +132,7 @@ test "a search that a shutdown cuts short never says that it's done" {
     }, send_sigterm)
 
     lines = (early + late).utf8_lossy().lines().map(line => Text(line))
-    expect lines.last() == `{"type":"closing","reason":"shutdown"}`
+    expect lines.last() == expected.closing("shutdown")
     expect lines.size < 300 and not lines.any(line => line.contains(`"done"`))
     expect since.exit_codes() == [0]
   })

@@ -1,11 +1,11 @@
 // Scenes about which spellings are the same title.
-import json
 import random
 import tasks
 import server/scenarios
+import ./expected
 import ./scenes {
-  add_contract, add_title, ask, by_ref, offer, restart_after_power_loss, search, send, with_data,
-  with_server,
+  add_contract, add_title, ask, by_ref, field, offer, restart_after_power_loss, said, search, send,
+  with_data, with_server,
 }
 import ./typing { retyped }
 
@@ -14,11 +14,7 @@ with scenarios
 const terms = "French audio, France, from 2028 through 2032"
 
 // Adds a title, and returns it as the reply gives it.
-fn added(title: Str) -> Text {
-  json.parse(send("ann", [add_title(1, title)])[0]).at("title").text() catch e {
-    panic("a bad reply: {e}")
-  }
-}
+fn added(title: Str) -> Text { field(send("ann", [add_title(1, title)])[0], "title") }
 
 fn with_enders_game(scene: fn()) {
   with_server(() => {
@@ -35,10 +31,13 @@ test "a title that's typed differently isn't a second book" {
     }
 
     expect send("ann", [search(1, terms)]) == [
-      `{"type":"rights","id":1,"more":true,"title":"Ender's Game","free":[],"taken":[`
-        + `{"terms":"French audio, France, from 2028-01-01 through 2032-12-31",`
-        + `"held_by":{"kind":"contract","ref":"C1","buyer":"Lizzie","staff":"ann"}}]}`,
-      `{"type":"done","id":1,"titles":1}`,
+      expected.rights(
+        1,
+        free: [],
+        taken: [expected.held(said("French audio, France"), "C1")],
+        book: "Ender's Game",
+      ),
+      expected.done(1, titles: 1),
     ]
   })
 }
@@ -165,7 +164,7 @@ test "however books are typed, each is one title, and every call finds its deals
         ]
     }
 
-    expect send("bo", [search(1, terms)]).last() == `{"type":"done","id":1,"titles":8}`
+    expect send("bo", [search(1, terms)]).last() == expected.done(1, titles: 8)
   })
 }
 

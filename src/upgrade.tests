@@ -1,8 +1,9 @@
 // Scenes on data that earlier builds wrote, and that no later one can.
 import server/scenarios
+import ./expected
 import ./scenes {
   add_contract, amend, ask, brief, by_ref, field, from_2028, offer_for, release,
-  restart_after_power_loss, search, send, with_data,
+  restart_after_power_loss, said, search, send, with_data,
 }
 
 with scenarios
@@ -15,12 +16,8 @@ const single_grant_data = embed "single_grant_data/"
 test "deals that an earlier build saved are as they were, at revision 1" {
   with_data(single_grant_data, () => {
     expect send("bo", [by_ref(1, "follow", "C1"), by_ref(2, "follow", "O1")]) == [
-      `{"type":"deal","id":1,"ref":"C1","title":"Dune","buyer":"Lizzie",`
-        + `"terms":"French audio, France, from 2028-01-01 through 2032-12-31",`
-        + `"staff":"ann","status":"signed","revision":1}`,
-      `{"type":"deal","id":2,"more":true,"ref":"O1","title":"Dune","buyer":"Lizzie",`
-        + `"terms":"German audio, Germany, from 2028-01-01 through 2032-12-31",`
-        + `"staff":"ann","status":"open","revision":1,"expires":"2028-01-09T00:53:13.157Z"}`,
+      expected.contract(1, "C1", [said("French audio, France")]),
+      expected.offer(2, "O1", [said("German audio, Germany")], expires: "2028-01-09T00:53:13.157Z"),
     ]
   })
 }
