@@ -76,6 +76,34 @@ pub fn offer(id: Int, ref: Str, title: Str, terms: Str, hold_seconds: Int) -> Te
   deal(id, "offer", ref, title, terms).put("hold_seconds", hold_seconds).finish()
 }
 
+// ## The largest sizes
+
+// Fills the title with 1,000 offers, and returns a request for the contract "largest", each of
+// whose 20 grants clashes with all of them. They all have the longest wording.
+pub fn Client.prepare_largest_refusal(edit self, id: Int, title: Str) -> Text {
+  scope = longest_scope()
+  @make_offers(title, List.filled(1_000, "non-exclusive {scope}, in perpetuity"))
+  request(id, "add_contract")
+    .put("ref", "largest")
+    .put("title", title)
+    .put("buyer", longest_name(""))
+    .put("grants", List.filled_by(20, i => "{scope}, from {3000 + i} for 1 year"))
+    .finish()
+}
+
+// Makes an offer with the longest names for each of these terms. Their calls stay open, and their
+// ids count up from 2.
+pub fn Client.make_offers(edit self, title: Str, offers: [Text]) {
+  buyer = json.quote(longest_name(""))
+  for i, terms in offers {
+    line = offer(i + 2, longest_name("{title}{i}"), title, terms, 3600).replace(`"Lizzie"`, buyer)
+    check(@ask(line).contains(`"status":"open"`), "an offer wasn't made")
+  }
+}
+
+// It's padded with quotes, since each takes two bytes in JSON.
+fn longest_name(ending: Str) -> Text { ending.pad_start(300, '"') }
+
 // The languages, formats and territories that take the most words in a reply.
 pub fn longest_scope() -> Text {
   "{longest(language_lines)} {longest(format_lines)}, {longest(territory_lines)}"

@@ -67,24 +67,19 @@ fn flood_with_searches(port: net.Port, titles: List<Text>) {
 fn reach_every_limit_at_once(port: net.Port, titles: List<Text>) {
   scope = longest_scope()
   add_titles(port, ["Refusal", "Answer"])
-  fill_title(port, "Refusal", List.filled(1_000, "non-exclusive {scope}, in perpetuity"))
+  var filler = connect(port), client = connect(port)
+  refused = filler.prepare_largest_refusal(1_000, "Refusal")
 
   // Twenty strips of languages are each cut into 980 years.
-  var client = connect(port)
   for language in scope.split(',').list()[..19] {
     terms = "{language} all formats, worldwide, from 9999 in perpetuity"
     _ = client.ask(contract(1, language.trim(), "Answer", terms))
   }
 
-  fill_title(port, "Answer", List.filled_by(980, i => "{scope}, from {3000 + i} for 1 year"))
+  filler = connect(port)  // The first has no room for more calls.
+  filler.make_offers("Answer", List.filled_by(980, i => "{scope}, from {3000 + i} for 1 year"))
 
   send_searches(edit client, 999, titles)
-  refused = request(1_000, "add_contract")
-    .put("ref", "wanted")
-    .put("title", "Refusal")
-    .put("buyer", "Lizzie")
-    .put("grants", List.filled_by(20, i => "{scope}, from {3000 + i} for 1 year"))
-    .finish()
 
   // While the first refusal goes unread, the server takes in all that's sent after it.
   client.send_while_reading(refused)
@@ -96,16 +91,6 @@ fn reach_every_limit_at_once(port: net.Port, titles: List<Text>) {
     var line = client.next()
     while not line.contains("held_by") { line = client.next() }
     check(line.count("held_by") == entries, "a reply had {line.count("held_by")} entries")
-  }
-}
-
-// Makes an offer with the longest names for each of these terms.
-fn fill_title(port: net.Port, title: Str, offers: [Text]) {
-  var client = connect(port)
-  name = `"`.repeat(290)
-  for id, terms in offers {
-    line = offer(id, "{name}{title}{id}", title, terms, 3600).replace(`"Lizzie"`, json.quote(name))
-    check(client.ask(line).contains(`"status":"open"`), "an offer wasn't made")
   }
 }
 

@@ -5,9 +5,7 @@ import json
 import net
 import settings
 import tasks
-import ./app {
-  add_title, amend, check, connect, contract, longest_scope, offer, request, search, start_server,
-}
+import ./app { add_title, amend, check, connect, contract, offer, request, search, start_server }
 
 const everything = "all languages all formats, worldwide, from 2000 in perpetuity"
 
@@ -154,24 +152,10 @@ fn race_to_amend(port: net.Port) {
   while not follower.next().contains(`"status":"expired","revision":3`) {}
 }
 
-// Each of 20 grants with the longest wording meets 1,000 offers with the longest names.
 fn send_the_largest_deals(port: net.Port) {
   var client = connect(port)
   _ = client.ask(add_title(1, "Shared"))
-  scope = longest_scope()
-  name = `"`.repeat(297)
-  for i in 0..1_000 {
-    line = offer(i + 2, "{name}{i}", "Shared", "non-exclusive {scope}, in perpetuity", 600)
-    _ = client.ask(line.replace(`"Lizzie"`, json.quote(name)))
-  }
-
-  grants = List.filled_by(20, i => "{scope}, from {3000 + i} for 1 year")
-  wanted = request(1, "add_contract")
-    .put("ref", "largest")
-    .put("title", "Shared")
-    .put("buyer", name)
-    .put("grants", grants)
-    .finish()
+  wanted = client.prepare_largest_refusal(1, "Shared")
   check(client.ask(wanted).count("held_by") == 20_000, "a refusal left out a pair of grants")
 
   // The grants in a reply have to fit in a line when they're sent back.
