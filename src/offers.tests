@@ -5,8 +5,8 @@ import server/scenarios {
   checkpoint, kill, move_clock, power_loss, send_sigterm, set_disk_fault, wait, write_bytes,
 }
 import ./scenes {
-  add_contract, ask, ask_at_once, by_ref, offer, reconnect, restart, restart_after_power_loss,
-  search, send, set_hold, with_offer, with_titles,
+  add_contract, ask, ask_at_once, brief, by_ref, offer, reconnect, restart,
+  restart_after_power_loss, search, send, set_hold, sign, with_offer, with_titles,
 }
 
 with scenarios
@@ -59,6 +59,14 @@ test "an ending can be repeated, but not changed" {
       offer(4, "O1", french_audio),
       by_ref(5, first, "O2"),
     ]) == ["1 O1 {status}", "2 O1 {status}", "3 wrong_status", "4 O1 {status}", "5 unknown_ref"]
+  })
+}
+
+test "signing a deal that's already signed gets that deal, whatever revision it names" {
+  with_offer([french_audio], () => {
+    signed = send("bo", [by_ref(1, "sign", "O1")])
+    expect brief(signed[0]) == "1 O1 signed"
+    expect send("bo", [sign(1, "O1", 5)]) == signed
   })
 }
 
@@ -116,16 +124,6 @@ test "a shutdown doesn't wait for an open offer, or end it" {
 
     restart()
     expect ask("ann", [by_ref(1, "follow", "O1")]) == ["1 O1 open…"]
-  })
-}
-
-test "a search names a contract before an offer that holds the same rights" {
-  with_titles(() => {
-    _ = ask("bo", [
-      offer(1, "A", "non-exclusive {dated}"),
-      add_contract(2, "B", "non-exclusive {dated}"),
-    ])
-    expect ask("ann", [search(1, dated, ["Dune"])]) == ["1 Dune [contract B]…", "1 done"]
   })
 }
 

@@ -1,7 +1,11 @@
+// Scenes about searches.
 import tasks
 import server/scenarios { checkpoint, send_sigterm, wait, write_bytes }
 import ./expected
-import ./scenes { add_contract, add_title, ask, search, send, with_server, with_titles }
+import ./scenes {
+  add_contract, add_title, ask, asked, offer, said, search, send, with_server, with_titles,
+}
+import ./world
 
 with scenarios
 
@@ -74,6 +78,42 @@ test "a non-exclusive contract only takes rights from an exclusive question" {
   })
 }
 
+// ## Which deal is named
+
+test "a search names a contract before an offer that holds the same rights" {
+  dated = "French audio, worldwide except Canada, for five years from 2027-03-01"
+  with_titles(() => {
+    _ = ask("bo", [
+      offer(1, "A", "non-exclusive {dated}"),
+      add_contract(2, "B", "non-exclusive {dated}"),
+    ])
+    expect ask("ann", [search(1, dated, ["Dune"])]) == ["1 Dune [contract B]…", "1 done"]
+  })
+}
+
+test "of two contracts that hold a right, a search names the one with more countries" {
+  seventy = world.other_countries[49..119].join(", ")  // Togo isn't among them.
+
+  // A tie goes to C1.
+  (first, second, broader) = each(
+    ("Chad", "Canada", "C1"),
+    ("Canada", "Chad", "C1"),
+    ("Canada", "Chad and Mali", "C2"),
+    ("unlisted territories", seventy, "C1"),
+    (seventy, "unlisted territories", "C1"),
+    ("Quebec", "Canada", "C2"),
+    ("rest of Canada", "Chad", "C2"),
+  )
+  with_titles(() => {
+    expect ask("ann", [
+      add_contract(1, "C1", asked("non-exclusive Thai audio, Togo, {first}")),
+      add_contract(2, "C2", asked("non-exclusive Thai audio, Togo, {second}")),
+    ]) == ["1 C1 signed", "2 C2 signed"]
+    expect send("ann", [search(1, asked("Thai audio, Togo"), ["Dune"])])[0]
+      == expected.rights(1, free: [], taken: [expected.held(said("Thai audio, Togo"), broader)])
+  })
+}
+
 test "a broad contract is one piece, whatever narrow ones there are" {
   with_titles(() => {
     _ = ask("bo", [
@@ -87,6 +127,8 @@ test "a broad contract is one piece, whatever narrow ones there are" {
     expect answer.count("held_by") == 5
   })
 }
+
+// ## Long searches
 
 // Starts the server with more titles than a connection's buffers can hold answers for.
 fn with_many_titles(scene: fn()) {

@@ -1,5 +1,6 @@
 import random
 import ./typing { retyped }
+import ./world
 
 const today: Date = Date { year: 2027, month: 3, day: 1 }
 
@@ -171,8 +172,6 @@ test "no text makes the parser panic" (text: Text, cut_at: u8) {
   _ = restated("{example.first_bytes(cut_at)}{text}")
 }
 
-const territory_lines: [u8] = embed "words/territories.txt"
-
 // There are 250 countries and what's unlisted, so the two ways to say a set tie at about 125 names.
 test "Canada or a part of it counts as one name in choosing the shorter list" {
   (has, lacks, most_others) = each(
@@ -182,9 +181,7 @@ test "Canada or a part of it counts as one name in choosing the shorter list" {
     ("rest of Canada", "Quebec", 125),
   )
   other_count = each(123..=127)
-  var others = territory_lines.utf8_lossy().lines()[..250].map(line => Text(line.cut('|').0.trim()))
-  others.retain(name => name != "rest of Canada")
-
+  others = world.other_countries
   var present = copy others[..other_count], missing = copy others[other_count..]
   if has != "" { present.insert(40, has) }
   if lacks != "" { missing.insert(0, lacks) }

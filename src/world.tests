@@ -132,6 +132,17 @@ const language_lines: [u8] = embed "words/languages.txt"
 const format_lines: [u8] = embed "words/formats.txt"
 const territory_lines: [u8] = embed "words/territories.txt"
 
+fn names_in(lines: [u8]) -> List<Text> {
+  lines.utf8_lossy()
+    .lines()
+    .filter(line => not line.has('='))
+    .map(line => Text(line.cut('|').0.trim()))
+}
+
+// Every listed country but Canada, in the order that a reply gives them.
+pub const other_countries: List<Text> =
+  names_in(territory_lines).filter(name => name is not "Quebec" | "rest of Canada")
+
 const rest_of_the_eu =
   "Austria,Belgium,Bulgaria,Croatia,Cyprus,Czechia,Denmark,Estonia,Finland,France,Germany,Greece,"
     + "Hungary,Ireland,Italy,Latvia,Lithuania,Luxembourg,Netherlands,Poland,Portugal,Romania,"
@@ -166,10 +177,7 @@ const territory_spellings: Phrases = spellings("worldwide", listed_territories, 
 
 // Writes each set of cells in two ways: by the names that it has, and by those that it lacks.
 fn spellings(everything: Str, lines: [u8], cells: Phrases) -> Phrases {
-  names = lines.utf8_lossy()
-    .lines()
-    .filter(line => not line.has('='))
-    .map(line => Text(line.cut('|').0.trim()))
+  names = names_in(lines)
   lettered = (names + [cells[cells.size - 1].0]).map(
     name => (name, cells.first_where(cell => cell.0.split(',').has(name))?.1 else "O")
   )
