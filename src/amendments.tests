@@ -3,8 +3,9 @@ import json
 import server/scenarios { checkpoint, move_clock, set_disk_fault, wait }
 import ./expected
 import ./scenes {
-  add_contract, amend, amendment, ask, ask_at_once, by_ref, contract_for, field, from_2028, offer,
-  reconnect, restart_after_power_loss, said, search, send, set_hold, sign, with_offer, with_titles,
+  add_contract, amend, amendment, ask, ask_at_once, brief, by_ref, contract_for, field, from_2028,
+  offer, reconnect, release, restart_after_power_loss, said, search, send, set_hold, sign,
+  with_offer, with_titles,
 }
 
 with scenarios
@@ -85,19 +86,6 @@ test "withdrawing and voiding take no revision, and a deal that has ended can't 
   })
 }
 
-test "without a start, an offer's new terms begin when it was first sent, and a contract's are refused" {
-  with_offer(["French audio, France, for five years"], () => {
-    move_clock(16h)  // It's the next day.
-    expect field(send("bo", [amend(1, "O1", 1, "Thai audio, Peru, for 1 year")])[0], "terms")
-      == "Thai audio, Peru, from 2027-03-01 through 2028-02-29"
-    expect ask("bo", [
-      sign(1, "O1", 2),
-      amend(2, "O1", 2, "Thai audio, Peru, for 2 years"),
-      amend(3, "O1", 1, "Thai audio, Peru, for 2 years"),
-    ]) == ["1 O1 signed r2", "2 bad_terms", "3 stale_revision"]
-  })
-}
-
 test "an amendment's grants can't overlap" {
   with_offer([france], () => {
     expect ask("bo", [amendment(1, "O1", 1).put("grants", [france, both]).finish()])
@@ -119,6 +107,126 @@ test "an amendment needs a revision, something to change, and at most one change
       `"revision":1,"terms":"x","buyer":"Audiolib"`,
     )
     expect ask("bo", [`{"id":1,"op":"amend","ref":"O1",` + fields + `}`]) == ["1 bad_request"]
+  })
+}
+
+// ## Terms that don't say when they start
+
+test "an offer that starts on the day it was sent needs no start in its new terms, until it's signed" {
+  with_offer(["French audio, France, for five years"], () => {
+    move_clock(16h)  // It's the next day.
+    expect field(send("bo", [amend(1, "O1", 1, "Thai audio, Peru, for 1 year")])[0], "terms")
+      == "Thai audio, Peru, from 2027-03-01 through 2028-02-29"
+    expect ask("bo", [
+      sign(1, "O1", 2),
+      amend(2, "O1", 2, "Thai audio, Peru, for 2 years"),
+      amend(3, "O1", 1, "Thai audio, Peru, for 2 years"),
+    ]) == ["1 O1 signed r2", "2 bad_terms", "3 stale_revision"]
+  })
+}
+
+test "an offer that starts on the day it was sent needs no start in a release, which can have a hold" {
+  with_offer(["Thai audio, Peru, through 2030"], () => {
+    request =
+      amendment(1, "O1", 1).put("release", "Thai audio, Peru, for 1 year").put("hold_seconds", 7200)
+    reply = send("bo", [request.finish()])[0]
+    expect field(reply, "terms") == "Thai audio, Peru, from 2028-03-01 through 2030-12-31"
+    expect field(reply, "expires").starts_with("2027-03-01T11:00")
+  })
+}
+
+test "an offer that starts later can only be amended with a start" {
+  with_titles(() => {
+    expect ask("ann", [offer(1, "O1", france, hold: 1h)]) == ["1 O1 open…"]
+    expect ask("bo", [
+      amend(1, "O1", 1, "French audio, France and Belgium, for five years"),
+      amendment(2, "O1", 1)
+        .put("grants", [france, "French audio, Belgium, for five years"])
+        .finish(),
+      release(3, "O1", 1, "French audio, France, for two years"),
+      set_hold(4, "O1", 1, 3600),
+    ]) == ["1 bad_terms", "2 bad_terms", "3 bad_terms", "4 O1 open r2"]
+
+    wider = "French audio, France and Belgium, from 2029 for five years"
+    reply = send("bo", [amend(1, "O1", 2, wider)])[0]
+    expect brief(reply) == "1 O1 open r3"
+    expect field(reply, "terms")
+      == "French audio, Belgium and France, from 2029-01-01 through 2033-12-31"
+  })
+}
+
+test "an offer's amendments need no start until one of its grants starts later" {
+  wider = "German audio, Germany and Austria, for five years"
+  with_titles(() => {
+    _ = ask("ann", [offer(1, "O2", "German audio, Germany, for five years", hold: 1h)])
+    cut = release(2, "O2", 2, "German audio, Austria, for 1 year")
+    replies = send("bo", [amend(1, "O2", 1, wider), cut, cut, amend(3, "O2", 3, wider)])
+    expect replies.map(reply => brief(reply))
+      == ["1 O2 open r2", "2 O2 open r3", "2 O2 open r3", "3 bad_terms"]
+    expect field(replies[0], "terms")
+      == "German audio, Austria and Germany, from 2027-03-01 through 2032-02-29"
+    expect replies[2] == replies[1]
+  })
+}
+
+// O1 was sent on 2027-03-01, and its two grants start on these days.
+fn with_yesterdays_offer(starts: (Str, Str), scene: fn()) {
+  grants = [
+    "Thai audio, Peru, from {starts.0} through 2040",
+    "non-exclusive Thai audio, Chad, from {starts.1} through 2040",
+  ]
+  with_offer(grants, () => {
+    move_clock(16h)
+    scene()
+  })
+}
+
+// Each kind of amendment to O1 that leaves out `from`.
+fn without_start(revision: Int) -> Text {
+  terms = "Thai audio, Peru, for 5 years"
+  request = amendment(1, "O1", revision).put("hold_seconds", each(none, some(3600)))
+  match each("terms", "release", "grants") {
+    "grants" => request.put("grants", ["Thai audio, Mali, from 2030 for 1 year", terms]).finish()
+    name => request.put(name, terms).finish()
+  }
+}
+
+test "a missing start means the day that an offer was sent and all its grants start, or is refused" {
+  days = ["2027-02-28", "2027-03-01", "2027-03-02"]
+  starts = (days[each(0..3)], days[each(0..3)])
+  request = without_start(1)
+  with_yesterdays_offer(starts, () => {
+    reply = send("bo", [request])[0]
+    explicit = send("bo", [request.replace("for 5", "from 2027-03-01 for 5")])[0]
+    expect brief(explicit) == "1 O1 open r2"
+    if starts == ("2027-03-01", "2027-03-01") {
+      expect reply == explicit
+      expect send("bo", [request]) == [reply]
+    } else {
+      expect brief(reply) == "1 bad_terms"
+    }
+  })
+}
+
+test "a stale revision, or an offer's ending, is reported before a missing start" {
+  request = without_start(1)
+  with_yesterdays_offer(("2028", "2028"), () => {
+    (earlier, error) = each(
+      (set_hold(1, "O1", 1, 60), "stale_revision"),
+      (by_ref(1, "withdraw", "O1"), "wrong_status"),
+    )
+    expect ask("bo", [earlier, request])[1] == "1 {error}"
+  })
+}
+
+test "an offer's deadline is reported before a missing start, even if its expiry isn't saved yet" {
+  request = without_start(1)
+  with_yesterdays_offer(("2028", "2028"), () => {
+    set_disk_fault(:full)
+    move_clock(9h)
+    expect ask("ann", []) == []
+    set_disk_fault(:ok)
+    expect ask("bo", [request]) == ["1 wrong_status"]
   })
 }
 

@@ -1,3 +1,4 @@
+// Scenes about the calls that are open on a connection.
 import server/scenarios
 import ./scenes { add_title, ask, by_ref, cancel, offer, search, with_titles }
 
@@ -32,6 +33,13 @@ test "canceling a search stops it, and no other" {
   with_titles(() => {
     expect ask("ann", [search(1, terms), search(2, terms), cancel(3, 2)])
       == ["1 Dune free []…", "1 Emma free []…", "2 canceled", "3 ok", "1 done"]
+  })
+}
+
+test "using an open call's id closes the connection" {
+  with_titles(() => {
+    expect ask("ann", [search(1, terms), add_title(1, "Ulysses")])
+      == ["1 Dune free []…", "closing id_in_use"]
   })
 }
 

@@ -1,28 +1,9 @@
-// Scenes about connections and titles.
-import json
-import server/scenarios { checkpoint, send_sigterm, set_disk_fault, wait, write_bytes }
+// Scenes about connections, and the lines that are sent on them.
+import server/scenarios { checkpoint, send_sigterm, wait, write_bytes }
 import ./expected
-import ./scenes {
-  add_title, request, restart_after_power_loss, send, sign_in, token_of, with_server,
-}
+import ./scenes { add_title, request, send, sign_in, token_of, with_server }
 
 with scenarios
-
-test "a title keeps its first spelling, even through a power failure" {
-  with_server(() => {
-    expect send("ann", [add_title(1, "Émile")]) == [expected.title(1, "Émile")]
-
-    restart_after_power_loss()
-    expect send("bo", [add_title(7, "E\u{301}MILE")]) == [expected.title(7, "Émile")]
-  })
-}
-
-test "a title can be in any script" {
-  with_server(() => {
-    title = each("三体", "کتاب\u{200c}ها", "Pourquoi\u{a0}?", `"Quoted" \ slashed`)
-    expect json.parse(send("ann", [add_title(1, title)])[0]).at("title").text() == title
-  })
-}
 
 test "nothing is run for a client that doesn't begin with a valid token" {
   with_server(() => {
@@ -81,17 +62,6 @@ test "a line that isn't a call closes the connection, and the lines after it are
 test "a line that's too long closes the connection" {
   with_server(() => {
     expect send("ann", [add_title(1, "a".repeat(66_000))]) == [expected.closing("too_long")]
-  })
-}
-
-test "a change that can't be saved is reported, and leaves nothing behind" {
-  with_server(() => {
-    set_disk_fault(:full)
-    expect send("ann", [add_title(1, "DUNE")])
-      == [expected.error(1, "not_saved", "nothing was saved")]
-
-    set_disk_fault(:ok)
-    expect send("ann", [add_title(2, "Dune")]) == [expected.title(2, "Dune")]
   })
 }
 

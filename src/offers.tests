@@ -70,14 +70,6 @@ test "signing a deal that's already signed gets that deal, whatever revision it 
   })
 }
 
-test "a signature that's sent again on a full disk is confirmed" {
-  with_offer([french_audio], () => {
-    expect ask("bo", [by_ref(1, "sign", "O1")]) == ["1 O1 signed"]
-    set_disk_fault(:full, optional: true)
-    expect ask("bo", [by_ref(1, "sign", "O1")]) == ["1 O1 signed"]
-  })
-}
-
 test "an offer's ref can be sent as a contract only once it's signed" {
   with_offer([french_audio], () => {
     expect ask("bo", [

@@ -3,7 +3,7 @@ import json
 import server/scenarios
 import ./expected
 import ./scenes {
-  add_contract, amendment, ask, brief, contract_for, field, from_2028, offer, release,
+  add_contract, amendment, ask, brief, contract_for, field, from_2028, release,
   restart_after_power_loss, said, search, send, with_titles,
 }
 
@@ -58,17 +58,6 @@ test "a release cuts every grant, and leaves each as exclusive as it was" {
     expect json.parse(send("ann", [release(1, "C1", 1, released)])[0]).at("grants").json()
       == `["Thai ebook, Peru, from 2028-01-01 through 2032-12-31",`
         + `"non-exclusive Thai ebook, Chad, from 2028-01-01 through 2032-12-31"]`
-  })
-}
-
-test "an offer's release needs no start, and can come with a hold" {
-  with_titles(() => {
-    _ = ask("ann", [offer(1, "O1", "Thai audio, Peru, through 2030")])
-    request =
-      amendment(1, "O1", 1).put("release", "Thai audio, Peru, for 1 year").put("hold_seconds", 7200)
-    reply = send("bo", [request.finish()])[0]
-    expect field(reply, "terms") == "Thai audio, Peru, from 2028-03-01 through 2030-12-31"
-    expect field(reply, "expires").starts_with("2027-03-01T11:00")
   })
 }
 

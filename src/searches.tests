@@ -157,13 +157,6 @@ test "a client that doesn't read its answers holds up nobody else, and gets them
   })
 }
 
-test "using an open call's id closes the connection" {
-  with_titles(() => {
-    expect ask("ann", [search(1, question), add_title(1, "Ulysses")])
-      == ["1 Dune free []…", "closing id_in_use"]
-  })
-}
-
 test "a search that a shutdown cuts short never says that it's done" {
   with_many_titles(() => {
     since = checkpoint()

@@ -1,4 +1,4 @@
-// Scenes about which spellings are the same title.
+// Scenes about adding titles, and which spellings are the same title.
 import random
 import tasks
 import server/scenarios
@@ -15,6 +15,22 @@ const terms = "French audio, France, from 2028 through 2032"
 
 // Adds a title, and returns it as the reply gives it.
 fn added(title: Str) -> Text { field(send("ann", [add_title(1, title)])[0], "title") }
+
+test "a title keeps its first spelling, even through a power failure" {
+  with_server(() => {
+    expect send("ann", [add_title(1, "Émile")]) == [expected.title(1, "Émile")]
+
+    restart_after_power_loss()
+    expect send("bo", [add_title(7, "E\u{301}MILE")]) == [expected.title(7, "Émile")]
+  })
+}
+
+test "a title can be in any script" {
+  with_server(() => {
+    title = each("三体", "کتاب\u{200c}ها", "Pourquoi\u{a0}?", `"Quoted" \ slashed`)
+    expect added(title) == title
+  })
+}
 
 fn with_enders_game(scene: fn()) {
   with_server(() => {

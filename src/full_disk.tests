@@ -1,10 +1,33 @@
-// Scenes that try each request on a deal in each status.
+// Scenes about which requests a full disk turns away.
 import server/scenarios { set_disk_fault, wait }
-import ./scenes { add_contract, add_title, ask, by_ref, offer, reconnect, with_titles }
+import ./expected
+import ./scenes {
+  add_contract, add_title, ask, by_ref, offer, reconnect, send, with_offer, with_server,
+  with_titles,
+}
 
 with scenarios
 
 const terms = "French audio, worldwide, from 2028 for five years"
+
+test "a change that can't be saved is reported, and leaves nothing behind" {
+  with_server(() => {
+    set_disk_fault(:full)
+    expect send("ann", [add_title(1, "DUNE")])
+      == [expected.error(1, "not_saved", "nothing was saved")]
+
+    set_disk_fault(:ok)
+    expect send("ann", [add_title(2, "Dune")]) == [expected.title(2, "Dune")]
+  })
+}
+
+test "a signature that's sent again on a full disk is confirmed" {
+  with_offer([terms], () => {
+    expect ask("bo", [by_ref(1, "sign", "O1")]) == ["1 O1 signed"]
+    set_disk_fault(:full, optional: true)
+    expect ask("bo", [by_ref(1, "sign", "O1")]) == ["1 O1 signed"]
+  })
+}
 
 type Status = open | signed | withdrawn | expired | voided
 
