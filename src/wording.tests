@@ -1,6 +1,6 @@
 import random
 import ./typing { retyped }
-import ./world
+import ./world { Phrases, Scope }
 
 const today: Date = Date { year: 2027, month: 3, day: 1 }
 
@@ -190,4 +190,99 @@ test "Canada or a part of it counts as one name in choosing the shorter list" {
 
   expect restated("French audio, {listed}, in perpetuity")
     == "French audio, {if other_count <= most_others { listed } else { excepted }}, from {today} in perpetuity"
+}
+
+// ## Compared with meanings that are written out by hand, in the letters of world.tests
+
+test "terms are said back with the meaning that they were given" {
+  (is_exclusive, pick, other) = (each(true, false), each(0..12), each(0..8))
+  scope = Scope { is_exclusive, language: pick % 8, format: other, territory: pick, period: other }
+  expect world.read(describe(parse(scope.text(), none))) == scope.block()
+}
+
+const territory_names: Phrases = [
+  ("Canada", "CQ"),
+  ("Quebec", "Q"),
+  ("Québec", "Q"),
+  ("the rest of Canada", "C"),
+  ("Malta", "M"),
+  ("the EU", "EM"),
+  ("European Union", "EM"),
+  ("unlisted territories", "U"),
+  ("worldwide", "CEMOQU"),
+]
+
+test "a list of territories is refused if it names Quebec and Canada, or else has all that it names" {
+  names = List.filled_by(each(1..=3), _ => territory_names[each(0..territory_names.size)])
+  spelled = names.map(name => name.0)
+  text = "French audio, {spelled.join(each(", ", " and ", ", and "))}, from 2029 through 2029"
+  if spelled.has("Canada") and (spelled.has("Quebec") or spelled.has("Québec")) {
+    unclear = each(text, text.replace(", from", " except Quebec, from"))
+    expect parse(unclear, none) fails BadTerms { message }
+      and message.contains("Quebec")
+      and message.contains("Canada")
+  } else {
+    expect world.read(describe(parse(text, none))).territories.bytes
+      == "CEMOQU".bytes.filter(cell => names.any(name => name.1.bytes.has(cell)))
+  }
+}
+
+// Terms with a gap for a list of exceptions, all of the cells there, and names to leave out of
+// them.
+data Gap { terms: Text, cells: Text, names: Phrases }
+
+const gaps: List<Gap> = [
+  Gap {
+    terms: "all languages except _ audio, Canada",
+    cells: "CFOSU",
+    names: [
+      ("French", "F"),
+      ("Chinese", "CS"),
+      ("Complex Chinese", "C"),
+      ("Traditional Chinese", "C"),
+      ("Simplified Chinese", "S"),
+      ("unlisted languages", "U"),
+      ("all languages", "CFOSU"),
+    ],
+  },
+  Gap {
+    terms: "French all formats except _, Canada",
+    cells: "AHOPU",
+    names: [
+      ("audio", "A"),
+      ("audiobook", "A"),
+      ("print", "HP"),
+      ("paperback", "P"),
+      ("unlisted formats", "U"),
+      ("all formats", "AHOPU"),
+    ],
+  },
+  Gap { terms: "French audio, worldwide except _", cells: "CEMOQU", names: territory_names },
+]
+
+test "a list of exceptions is refused if one name covers another, or else is all left out" {
+  (position, joint) = (each(0..gaps.size), each(", ", " and ", ", and "))
+  gap = gaps[position]
+  names = List.filled_by(each(1..=3), _ => gap.names[each(0..gap.names.size)])
+  text = "{gap.terms.replace("_", names.map(name => name.0).join(joint))}, from 2029 through 2029"
+
+  var nested = List<(Text, Text)>()
+  for i, inner in names {
+    for j, outer in names {
+      if i != j and inner.1.bytes.all(cell => outer.1.bytes.has(cell)) {
+        nested.push((inner.0, outer.0))
+      }
+    }
+  }
+
+  left = gap.cells.bytes.filter(cell => not names.any(name => name.1.bytes.has(cell)))
+  if not nested.is_empty() {
+    expect parse(text, none) fails BadTerms { message }
+      and nested.any(pair => message.contains("\"{pair.0}\"") and message.contains("\"{pair.1}\""))
+  } else if left.is_empty() {
+    expect parse(text, none) fails BadTerms { .. }
+  } else {
+    block = world.read(describe(parse(text, none)))
+    expect [block.languages, block.formats, block.territories][position].bytes == left
+  }
 }

@@ -1,7 +1,6 @@
 // A small world for the model. It sorts the languages, the formats, the territories and the days
 // into a few cells each, and gives each cell a letter. What a phrase means is written out by hand,
 // and the server's words are read without its parser.
-import ./wording
 
 // Some rights, as the letters of their cells.
 pub data Block { is_exclusive: Bool, languages: Text, formats: Text, territories: Text, days: Text }
@@ -32,7 +31,7 @@ pub fn Block.rights(self) -> List<Right> {
 // ## What staff say
 
 // Each phrase comes with its cells. U is what's unlisted, and O is all the other names.
-type Phrases = List<(Text, Text)>
+pub type Phrases = List<(Text, Text)>
 
 // F is French, C is Complex Chinese and S is Simplified Chinese.
 const language_phrases: Phrases = [
@@ -223,101 +222,4 @@ fn take_cells(edit rest: Text, known: Phrases) -> Text {
     else panic("bad words: {rest}")
   rest = Text(rest.trim_prefix(words).trim_prefix(",").trim_prefix(" "))
   cells
-}
-
-test "terms are said back with the meaning that they were given" {
-  (is_exclusive, pick, other) = (each(true, false), each(0..12), each(0..8))
-  scope = Scope { is_exclusive, language: pick % 8, format: other, territory: pick, period: other }
-  expect read(wording.describe(wording.parse(scope.text(), none))) == scope.block()
-}
-
-// ## Lists
-
-const territory_names: Phrases = [
-  ("Canada", "CQ"),
-  ("Quebec", "Q"),
-  ("Québec", "Q"),
-  ("the rest of Canada", "C"),
-  ("Malta", "M"),
-  ("the EU", "EM"),
-  ("European Union", "EM"),
-  ("unlisted territories", "U"),
-  ("worldwide", "CEMOQU"),
-]
-
-test "a list of territories is refused if it names Quebec and Canada, or else has all that it names" {
-  names = List.filled_by(each(1..=3), _ => territory_names[each(0..territory_names.size)])
-  spelled = names.map(name => name.0)
-  text = "French audio, {spelled.join(each(", ", " and ", ", and "))}, from 2029 through 2029"
-  if spelled.has("Canada") and (spelled.has("Quebec") or spelled.has("Québec")) {
-    unclear = each(text, text.replace(", from", " except Quebec, from"))
-    expect wording.parse(unclear, none) fails wording.BadTerms { message }
-      and message.contains("Quebec")
-      and message.contains("Canada")
-  } else {
-    expect read(wording.describe(wording.parse(text, none))).territories.bytes
-      == "CEMOQU".bytes.filter(cell => names.any(name => name.1.bytes.has(cell)))
-  }
-}
-
-// ## Exceptions
-
-// Terms with a gap for a list of exceptions, all of the cells there, and names to leave out of
-// them.
-data Gap { terms: Text, cells: Text, names: Phrases }
-
-const gaps: List<Gap> = [
-  Gap {
-    terms: "all languages except _ audio, Canada",
-    cells: "CFOSU",
-    names: [
-      ("French", "F"),
-      ("Chinese", "CS"),
-      ("Complex Chinese", "C"),
-      ("Traditional Chinese", "C"),
-      ("Simplified Chinese", "S"),
-      ("unlisted languages", "U"),
-      ("all languages", "CFOSU"),
-    ],
-  },
-  Gap {
-    terms: "French all formats except _, Canada",
-    cells: "AHOPU",
-    names: [
-      ("audio", "A"),
-      ("audiobook", "A"),
-      ("print", "HP"),
-      ("paperback", "P"),
-      ("unlisted formats", "U"),
-      ("all formats", "AHOPU"),
-    ],
-  },
-  Gap { terms: "French audio, worldwide except _", cells: "CEMOQU", names: territory_names },
-]
-
-test "a list of exceptions is refused if one name covers another, or else is all left out" {
-  (position, joint) = (each(0..gaps.size), each(", ", " and ", ", and "))
-  gap = gaps[position]
-  names = List.filled_by(each(1..=3), _ => gap.names[each(0..gap.names.size)])
-  text = "{gap.terms.replace("_", names.map(name => name.0).join(joint))}, from 2029 through 2029"
-
-  var covered = List<(Text, Text)>()
-  for i, inner in names {
-    for j, outer in names {
-      if i != j and inner.1.bytes.all(cell => outer.1.bytes.has(cell)) {
-        covered.push((inner.0, outer.0))
-      }
-    }
-  }
-
-  left = gap.cells.bytes.filter(cell => not names.any(name => name.1.bytes.has(cell)))
-  if not covered.is_empty() {
-    expect wording.parse(text, none) fails wording.BadTerms { message }
-      and covered.any(pair => message.contains("\"{pair.0}\"") and message.contains("\"{pair.1}\""))
-  } else if left.is_empty() {
-    expect wording.parse(text, none) fails wording.BadTerms { .. }
-  } else {
-    block = read(wording.describe(wording.parse(text, none)))
-    expect [block.languages, block.formats, block.territories][position].bytes == left
-  }
 }
