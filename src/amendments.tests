@@ -110,6 +110,19 @@ test "an amendment needs a revision, something to change, and at most one change
   })
 }
 
+test "an unknown ref is reported first, then terms that can't be read, and then the status" {
+  with_titles(() => {
+    _ = ask("ann", [add_contract(1, "C2", france), amend(2, "C2", 1, both)])
+    expect ask("ann", [
+      amend(1, "C9", 1, "Klingon"),
+      amend(2, "C2", 7, "Klingon"),
+      by_ref(3, "void", "C2"),
+      amend(4, "C2", 2, "Klingon"),
+      amend(5, "C2", 7, "Dutch ebook, Belgium, for five years"),
+    ]) == ["1 unknown_ref", "2 bad_terms", "3 C2 voided r2", "4 bad_terms", "5 wrong_status"]
+  })
+}
+
 // ## Terms that don't say when they start
 
 test "an offer that starts on the day it was sent needs no start in its new terms, until it's signed" {
@@ -308,6 +321,22 @@ test "only the latest amendment is a repeat, and only the first and present gran
       == [
         "1 C1 signed", "2 C1 signed r2", "3 C1 signed r3", "4 C1 signed r3", "5 stale_revision",
         "6 ref_in_use", "7 C1 signed r3", "8 C1 signed r3",
+      ]
+  })
+}
+
+test "an amendment can put the same grants in a new order, but its repeat can't" {
+  (ebook, audio) = (said("Dutch ebook, Belgium"), said("Dutch audio, Belgium"))
+  with_titles(() => {
+    expect send("ann", [
+      contract_for(1, "C2", [ebook, audio]),
+      amendment(2, "C2", 1).put("grants", [audio, ebook]).finish(),
+      amendment(3, "C2", 1).put("grants", [ebook, audio]).finish(),
+    ])
+      == [
+        expected.contract(1, "C2", [ebook, audio]),
+        expected.contract(2, "C2", [audio, ebook], revision: 2),
+        expected.contract(3, "C2", [audio, ebook], revision: 2),
       ]
   })
 }

@@ -3,7 +3,7 @@ import tasks
 import server/scenarios { set_disk_fault, wait }
 import ./expected
 import ./scenes {
-  add_contract, ask, by_ref, offer, restart_after_power_loss, search, send, with_titles,
+  add_contract, ask, asked, by_ref, offer, restart_after_power_loss, search, send, with_titles,
 }
 
 with scenarios
@@ -52,6 +52,18 @@ test "contracts that differ in any one way both stand, and a refusal names each 
         "6 C6 signed",
         "7 refused by contract C1, contract C4, contract C5",
       ]
+  })
+}
+
+test "a place with its own name is separate, the EU is today's members, and Scotland has no name" {
+  with_titles(() => {
+    expect ask("ann", [
+      add_contract(1, "C1", asked("French audio, France")),
+      add_contract(2, "C3", asked("French audio, Réunion")),
+      add_contract(3, "C4", "English ebook, the EU, from 2015 for 20 years"),
+      add_contract(4, "C5", asked("English ebook, UK")),
+      add_contract(5, "C6", asked("English audio, Scotland")),
+    ]) == ["1 C1 signed", "2 C3 signed", "3 C4 signed", "4 C5 signed", "5 bad_terms"]
   })
 }
 

@@ -32,6 +32,15 @@ test "a title can be in any script" {
   })
 }
 
+test "case follows Unicode's default rules, both in matching titles and in ordering them" {
+  with_server(() => {
+    expect ["Dune", "Maße", "MASSE", "Işık", "IŞIK", "apple"].map(title => added(title))
+      == ["Dune", "Maße", "Maße", "Işık", "IŞIK", "apple"]
+    expect ask("ann", [search(1, terms)])
+      == ["apple", "Dune", "IŞIK", "Işık", "Maße"].map(title => "1 {title} free []…") + ["1 done"]
+  })
+}
+
 fn with_enders_game(scene: fn()) {
   with_server(() => {
     expect ask("ann", [add_title(1, "Ender's Game"), add_contract(2, "C1", terms, "Ender's Game")])
@@ -112,6 +121,7 @@ test "a badly formed title is refused, even if it looks like one that's saved" {
       "Ender's Game ",
       "\u{a0}Ender's Game",
       "Ender's\tGame",
+      "En\u{200f}der's Game",
       "Ender's Game{"\u{200b}".repeat(100)}",
     )
     expect ask("ann", calls_on(title)) == all_bad

@@ -5,6 +5,7 @@ import net
 import server/listener
 
 const token: Literal = "0123456789abcdef0123"
+pub const tokens: exec.EnvVar = exec.EnvVar { name: "TOKENS", value: "ann:{token}" }
 
 const language_lines: [u8] = embed "../src/words/languages.txt"
 const format_lines: [u8] = embed "../src/words/formats.txt"
@@ -14,16 +15,16 @@ pub fn check(holds: Bool, problem: Str) {
   if not holds { panic("{problem}") }
 }
 
-pub fn start_server(port: net.Port) -> exec.Child {
+pub fn server_command(port: net.Port, flags: List<Text>) -> exec.Command {
   program = Env.get("PROGRAM") else panic("PROGRAM isn't set")
-  command = exec.any_program(program, ["--listen", "127.0.0.1:{port}"])
-  start = exec.Start {
-    output: :pipe,
-    error: :inherit,
-    settings: [exec.EnvVar { name: "TOKENS", value: "ann:{token}" }],
-  }
+  exec.any_program(program, ["--listen", "127.0.0.1:{port}"] + flags)
+}
 
-  :started(server) = exec.start(command, start) else panic("the server didn't start")
+// Its data is in the default folder, which is data/.
+pub fn start_server(port: net.Port) -> exec.Child {
+  start = exec.Start { output: :pipe, error: :inherit, settings: [tokens] }
+  :started(server) =
+    exec.start(server_command(port, []), start) else panic("the server didn't start")
   check(Exec.stream(server, :output)?.next() is not none, "the server didn't listen")
   server
 }
@@ -46,6 +47,12 @@ pub fn Client.send_while_reading(edit self, line: Str) {
 }
 
 pub fn Client.next(edit self) -> Text { @connection.read_line(128 << 20).utf8_lossy() }
+
+// Whether the server closes the connection without sending another line.
+pub fn Client.is_closed_next(edit self) -> Bool {
+  _ = @next() catch :closed { return true }
+  false
+}
 
 pub fn Client.ask(edit self, line: Str) -> Text {
   @send(line)

@@ -5,13 +5,17 @@ import json
 import net
 import settings
 import tasks
-import ./app { add_title, amend, check, connect, contract, offer, request, search, start_server }
+import ./app {
+  add_title, amend, check, connect, contract, offer, request, search, server_command, start_server,
+  tokens,
+}
 
 const everything = "all languages all formats, worldwide, from 2000 in perpetuity"
 
 fn main() {
   port = settings.port("PORT") else panic("PORT isn't set")
   server = start_server(port)
+  refuse_bad_starts(port)
   load_and_search_a_catalog(port)
   race_for_one_right(port)
   fill_a_title(port)
@@ -34,6 +38,31 @@ fn main() {
   )
   check(client.next().contains(`"expired"`), "an offer didn't expire")
   check(exec.stop(restarted, :term, 10s) is :exited(0), "the server didn't stop cleanly")
+}
+
+// None of these other servers gets as far as listening, and the first goes on answering.
+fn refuse_bad_starts(port: net.Port) {
+  var client = connect(port)
+  data_there = exec.EnvVar { name: "DATA_THERE", value: "1" }
+  no_tokens = exec.EnvVar { name: "TOKENS", value: "" }
+  check(failed_start(port + 1, "data", [tokens]) == 3, "two servers shared a folder")
+  check(failed_start(port + 1, "mistyped", [tokens, data_there]) == 2, "missing data was ignored")
+  check(failed_start(port + 1, "other", [no_tokens]) == 2, "a server started with no staff")
+  check(client.ask(add_title(1, "Book 0")).contains(`"type":"title"`), "the first server stopped")
+}
+
+// Returns the server's exit code.
+fn failed_start(port: net.Port, folder: Str, variables: List<exec.EnvVar>) -> Int {
+  ended = exec.run(
+    server_command(port, ["--data", folder]),
+    exec.Start { settings: variables },
+    timeout: 60s,
+  )
+  check(
+    not ended.unchecked_output.contains("listening"),
+    "a server that failed said it's listening",
+  )
+  ended.code()
 }
 
 // The client writes everything before it reads a reply.
@@ -113,15 +142,25 @@ fn scatter(names: [Str], seed: Int) -> Text {
   chosen.join(", ")
 }
 
+// The client gets the rest of its search, and its offer outlasts the connection.
 fn half_close(port: net.Port) {
-  var client = connect(port)
+  var client = connect(port), other = connect(port)
+  client.send(offer(2, "left open", "Book 4", "Zulu film, Peru, from 2028 through 2032", 3600))
   client.send(search(1, "Zulu film, Peru, for 1 year").finish())
   _ = Net.shutdown(client.socket)
-  for _ in 0..1_001 { _ = client.next() }
+  check(client.next().contains(`"status":"open"`), "no offer")
+  for _ in 0..1_001 {
+    check(client.next().contains(`"type":"rights"`), "a title was missed")
+  }
+
   check(
     client.next() == `{"type":"done","id":1,"titles":1001}`,
     "a half-closed search was cut short",
   )
+  check(client.is_closed_next(), "a half-closed connection stayed open")
+
+  signed = other.ask(request(1, "sign").put("ref", "left open").finish())
+  check(signed.contains(`"status":"signed"`), "an offer ended with its connection")
 }
 
 // Each list fills a line. Exceptions are compared in pairs, which mustn't hold up the server.
