@@ -1,5 +1,5 @@
-// The stored data, and the changes to deals.
-part state/rules, state/titles
+// The stored titles and deals. Only this module can change them, and its parts are in state/.
+part state/changes, state/holders, state/rules, state/titles
 
 import server/saved_state
 import server/store
@@ -8,9 +8,6 @@ import ./deals { Action, Deal, Ref, Status }
 import ./grants { any_clash, Grants }
 import ./names { look_of, title_key }
 import ./terms { Terms }
-
-// A change reads all of its title's grants, so this bounds how long other changes wait for it.
-const max_grants_per_title = 1_000
 
 pub data Title { name: Text }
 
@@ -52,341 +49,3 @@ pub type State {
 pub State is store.Tables
 
 pub const database = saved_state.Database<State>.new()
-
-// ## Deals
-
-pub fn State.deal(self, ref: Ref) -> Deal fails Refusal {
-  @deals.get(ref) else fail Refusal.unknown_ref
-}
-
-// Returns a title's contracts and open offers.
-pub fn State.deals_on(self, title: Str) -> List<(Ref, Deal)> {
-  claim has_no_repeats(result)
-  claim every found in result {
-    @deals.row(found.0) is some(saved)
-      and identical(saved, found.1)
-      and saved.title == title
-      and saved.stands()
-  }
-
-  claim every ref: Ref {
-    if @deals.row(ref) is some(saved) and saved.title == title and saved.stands() {
-      any found in result { found.0 == ref }
-    }
-  }
-
-  @deals.all_with_key(it => it.title, title).to_list()
-}
-
-spec fn has_no_repeats(listed: [(Ref, Deal)]) -> Bool {
-  every i in 0..listed.size {
-    every j in 0..i { listed[j].0 != listed[i].0 }
-  }
-}
-
-// Whether the list has the title's contracts and unexpired offers, and nothing else.
-pub spec fn State.are_in_force(self, listed: [(Ref, Deal)], title: Str, now: Moment) -> Bool {
-  (every found in listed {
-    @deals.row(found.0) is some(saved)
-      and identical(saved, found.1)
-      and saved.title == title
-      and saved.is_in_force(now)
-  })
-    and every ref: Ref {
-      if @deals.row(ref) is some(saved) and saved.title == title and saved.is_in_force(now) {
-        any found in listed { found.0 == ref }
-      }
-    }
-}
-
-// Like `deals_on`, but leaves out an offer whose expiry is due and hasn't been saved yet.
-pub fn State.deals_in_force(self, title: Str, now: Moment) -> List<(Ref, Deal)> {
-  claim @are_in_force(result, title, now) and has_no_repeats(result)
-
-  var found = @deals_on(title)
-  found.retain(((_, deal)) => deal.status.as_of(now) is not :expired)
-  found
-}
-
-// Whether the title has an offer whose expiry is due and hasn't been saved yet.
-pub fn State.has_expiry_due(self, title: Str, now: Moment) -> Bool {
-  claim result == any ref: Ref {
-    @deals.row(ref) is some(saved)
-      and saved.title == title
-      and saved.status is :open(expires)
-      and now >= expires
-  }
-
-  @deals_on(title).any(((_, deal)) => deal.status.as_of(now) is :expired)
-}
-
-// Whether no saved deal is in the way of these terms.
-pub spec fn State.is_free(self, title: Str, wanted: Terms, now: Moment) -> Bool {
-  every ref: Ref {
-    if @deals.row(ref) is some(saved) { not saved.is_in_the_way(title, wanted, now) }
-  }
-}
-
-// Whether the deal that's saved as `other` is in the way of the one that's wanted as `ref`. A deal
-// is never in its own way.
-spec fn State.is_blocker(self, other: Ref, ref: Ref, wanted: Deal, now: Moment) -> Bool {
-  other != ref
-    and @deals.row(other) is some(saved)
-    and saved.is_in_force(now)
-    and holds_against(saved, wanted)
-}
-
-// Whether the list has all of the saved deals that are in the wanted one's way, and nothing else.
-spec fn State.are_blockers(
-  self,
-  blockers: [(Ref, Deal)],
-  ref: Ref,
-  wanted: Deal,
-  now: Moment,
-) -> Bool {
-  (every blocker in blockers {
-    @deals.row(blocker.0) is some(saved)
-      and identical(saved, blocker.1)
-      and @is_blocker(blocker.0, ref, wanted, now)
-  })
-    and every other: Ref {
-      if @is_blocker(other, ref, wanted, now) {
-        any blocker in blockers { blocker.0 == other }
-      }
-    }
-}
-
-// Whether the deal with this ref is as it was, except that it's expired if it was an offer for this
-// title that had reached its deadline.
-spec fn State.only_expires(self, before: State, ref: Ref, title: Str, now: Moment) -> Bool {
-  was = before.deals.row(ref) else return @deals.row(ref) is none
-  is_due = was.title == title and was.status is :open(expires) and now >= expires
-  @deals.row(ref) is some(saved)
-    and identical(saved, if is_due { Deal { ..was, status: :expired } } else { was })
-}
-
-// Returns the title's contracts and unexpired offers, except for the one with this ref.
-fn State.rivals(self, ref: Ref, title: Str, now: Moment) -> List<(Ref, Deal)> {
-  claim has_no_repeats(result)
-  claim every found in result {
-    found.0 != ref
-      and @deals.row(found.0) is some(saved)
-      and identical(saved, found.1)
-      and saved.title == title
-      and saved.is_in_force(now)
-  }
-
-  claim every other: Ref {
-    if other != ref
-        and @deals.row(other) is some(saved)
-        and saved.title == title
-        and saved.is_in_force(now) {
-      any found in result { found.0 == other }
-    }
-  }
-
-  var found = @deals_in_force(title, now)
-  found.retain(((other, _)) => other != ref)
-  found
-}
-
-// How many grants the title would have, with this deal in place of any that has its ref.
-spec fn State.grants_with(self, ref: Ref, deal: Deal, now: Moment) -> Int {
-  @rivals(ref, deal.title, now).sum(((_, rival)) => rival.grants.size) + deal.grants.size
-}
-
-// The check that a new or amended deal has to pass.
-fn State.check_can_stand(self, ref: Ref, deal: Deal, now: Moment) fails Refusal {
-  claim if any other: Ref { @is_blocker(other, ref, deal, now) } {
-    fails Refusal.in_the_way(wanted, blockers)
-      and identical(wanted, deal.grants)
-      and @are_blockers(blockers, ref, deal, now)
-      and has_no_repeats(blockers)
-  } else if @grants_with(ref, deal, now) > 1_000 {
-    fails Refusal.title_full
-  } else {
-    succeeds
-  }
-
-  rivals = @rivals(ref, deal.title, now)
-  in_the_way = rivals.filter(((_, rival)) => any_clash(rival.grants, deal.grants))
-  if not in_the_way.is_empty() { fail Refusal.in_the_way(deal.grants, in_the_way) }
-
-  grant_count = rivals.sum(((_, rival)) => rival.grants.size) + deal.grants.size
-  if grant_count > max_grants_per_title { fail Refusal.title_full }
-}
-
-// Returns the deal as it's saved, which is the earlier one if this repeats it.
-pub fn State.add_deal(edit self, ref: Ref, deal: Deal, now: Moment) -> Deal fails Refusal {
-  spec is_new = (old self).deals.row(ref) is none
-  spec is_free = every grant in deal.grants { (old self).is_free(deal.title, grant, now) }
-
-  // A new deal with nothing in its way is accepted, unless its title would have over 1,000 grants.
-  claim if is_new and is_free {
-    succeeds or (fails Refusal.title_full and @grants_with(ref, deal, now) > 1_000)
-  }
-
-  // Any other new deal is refused. The refusal names each deal that's in the way once, and no
-  // other.
-  claim (is_new and not is_free) == (fails Refusal.in_the_way(_, _))
-  claim if fails Refusal.in_the_way(wanted, blockers) {
-    identical(wanted, deal.grants)
-      and (old self).are_blockers(blockers, ref, deal, now)
-      and has_no_repeats(blockers)
-  }
-
-  // A ref that has been used is accepted again for the same request, and for no other.
-  claim if (old self).deals.row(ref) is some(earlier) {
-    is_same = deal.title == earlier.title
-      and deal.buyer == earlier.buyer
-      and (grants.are_same(deal.grants, earlier.first_grants())
-        or grants.are_same(deal.grants, earlier.grants))
-      and (deal.status is :open(_) or earlier.status is :signed | :voided)
-    if is_same { succeeds } else { fails Refusal.ref_in_use }
-  }
-
-  // The result is what's saved, and a new deal is saved just as it was asked for.
-  claim if succeeds { @deals.row(ref) is some(saved) and identical(saved, result) }
-  claim if succeeds and is_new { identical(result, deal) }
-
-  // No other deal is added or ended, except for the offers whose time is up.
-  claim every other: Ref {
-    (other == ref and is_new and succeeds) or @only_expires(old self, other, deal.title, now)
-  }
-
-  // An expiry has to be saved before its rights are sold again, since the clock may be set back.
-  @expire_due_on(deal.title, now)
-
-  if @deals.get(ref) is some(earlier) {
-    if not deal.is_repeat_of(earlier) { fail Refusal.ref_in_use }
-    return earlier
-  }
-
-  @check_can_stand(ref, deal, now)
-  @deals.insert(ref, deal)
-  deal
-}
-
-// Returns the deal as it's saved. An amendment that comes too late saves the expiry instead, and
-// returns none.
-pub fn State.amend(edit self, ref: Ref, amendment: Amendment, now: Moment) -> Deal? {
-  claim match (old self).deals.row(ref) {
-    none => fails Refusal.unknown_ref
-    some(was) => {
-      status = was.status.as_of(now)
-      has_hold = amendment.hold_seconds is not none
-      if was.was_last_amended_by(amendment) {
-        succeeds and result is not none and @only_expires(old self, ref, was.title, now)
-      } else if status is :expired {
-        succeeds and result is none and @only_expires(old self, ref, was.title, now)
-      } else if status is :withdrawn | :voided or (status is :signed and has_hold) {
-        fails Refusal.wrong_status(_)
-      } else if amendment.revision != was.revision {
-        fails Refusal.stale_revision(_)
-      } else if was.amended(amendment, now) returns deal {
-        // It's checked as a new deal is, except that it's never in its own way.
-        if any other: Ref { (old self).is_blocker(other, ref, deal, now) } {
-          fails Refusal.in_the_way(wanted, blockers)
-            and identical(wanted, deal.grants)
-            and (old self).are_blockers(blockers, ref, deal, now)
-            and has_no_repeats(blockers)
-        } else {
-          (succeeds and identical(result, some(deal)))
-            or (fails Refusal.title_full and @grants_with(ref, deal, now) > 1_000)
-        }
-      } else {
-        fails
-      }
-    }
-  }
-
-  // The result is what's saved. No other deal changes, except for the offers whose time is up.
-  claim if succeeds and result is not none { identical(@deals.row(ref), result) }
-  claim if (old self).deals.row(ref) is some(was) {
-    every other: Ref {
-      (other == ref and succeeds) or @only_expires(old self, other, was.title, now)
-    }
-  }
-
-  // Nobody changes a deal that they haven't seen, or that has ended.
-  claim if (old self).deals.row(ref) is some(was)
-      and not (amendment.revision == was.revision and was.is_in_force(now)) {
-    @only_expires(old self, ref, was.title, now)
-  }
-
-  @expire_due_on(@deal(ref).title, now)
-
-  earlier = @deal(ref)
-  if earlier.was_last_amended_by(amendment) { return earlier }
-  if earlier.status is :expired { return none }
-  if not earlier.status.can_be_amended(has_hold: amendment.hold_seconds is not none) {
-    fail Refusal.wrong_status(earlier.status)
-  }
-
-  if amendment.revision != earlier.revision { fail Refusal.stale_revision(earlier.revision) }
-
-  deal = earlier.amended(amendment, now)
-  @check_can_stand(ref, deal, now)
-  @deals.put(ref, deal)
-  deal
-}
-
-// Returns the deal as it is afterward. An action that comes too late saves the expiry instead.
-pub fn State.act(edit self, ref: Ref, action: Action, now: Moment) -> Deal fails Refusal {
-  // An open offer is only signed at the revision that was named.
-  claim match (old self).deals.row(ref) {
-    none => fails Refusal.unknown_ref
-    some(was) => {
-      is_open = was.status is :open(expires) and now < expires
-      is_stale = is_open and action is :sign(named) and named != was.revision
-      if is_stale { fails Refusal.stale_revision(_) } else { succeeds }
-    }
-  }
-
-  claim if fails { identical(self, old self) }
-  claim @deals.differs_only_at(old @deals, ref)
-  claim if succeeds {
-    @deals.row(ref) is some(saved)
-      and identical(saved, result)
-      and (old self).deals.row(ref) is some(was)
-      and saved.status == was.status.after(action, now)
-  }
-
-  earlier = @deal(ref)
-  is_open = earlier.status.as_of(now) is :open(_)
-  if is_open and action is :sign(revision) and revision != earlier.revision {
-    fail Refusal.stale_revision(earlier.revision)
-  }
-
-  deal = Deal { ..earlier, status: earlier.status.after(action, now) }
-
-  // A repeat writes nothing, so that it's confirmed even on a full disk.
-  if deal.status != earlier.status { @deals.put(ref, deal) }
-  deal
-}
-
-fn State.expire_due_on(edit self, title: Str, now: Moment) {
-  claim every ref: Ref { @only_expires(old self, ref, title, now) }
-
-  refs = @deals.all_with_key(it => it.title, title).keys()
-  for done, ref in refs {
-    invariant every other: Ref {
-      if refs[..done].has(other) {
-        @only_expires(old self, other, title, now)
-      } else {
-        identical(@deals.row(other), (old self).deals.row(other))
-      }
-    }
-
-    @expire_if_due(ref, now)
-  }
-}
-
-pub fn State.expire_if_due(edit self, ref: Ref, now: Moment) {
-  claim @deals.differs_only_at(old @deals, ref)
-  claim (old self).deals.row(ref) is some(was) and @only_expires(old self, ref, was.title, now)
-
-  deal = @deals.get(ref) else panic("a deal is never removed")
-  status = deal.status.as_of(now)
-  if status != deal.status { @deals.put(ref, Deal { ..deal, status }) }
-}
