@@ -65,9 +65,18 @@ pub spec fn Deal.is_in_force(self, now: Moment) -> Bool {
   @status is :signed or (@status is :open(expires) and now < expires)
 }
 
-// Whether the deal holds a right to this title that can't also be sold on the wanted terms.
-pub spec fn Deal.is_in_the_way(self, title: Str, wanted: Terms, now: Moment) -> Bool {
-  @is_in_force(now) and @title == title and any grant in @grants { grant.rules_out(wanted) }
+// Whether it's a contract or an open offer for this title, with a right that it can't share with
+// the wanted grants.
+pub spec fn Deal.holds_against(self, title: Str, wanted: [Terms]) -> Bool {
+  @status is :open(_) | :signed and @title == title and any held in @grants {
+    any grant in wanted { held.rules_out(grant) }
+  }
+}
+
+// Searches, new deals and amendments are all judged by this. An offer is in nobody's way from its
+// deadline on.
+pub spec fn Deal.is_in_the_way(self, title: Str, wanted: [Terms], now: Moment) -> Bool {
+  @is_in_force(now) and @holds_against(title, wanted)
 }
 
 pub fn Deal.first_grants(self) -> Grants { @history?.first_grants else @grants }

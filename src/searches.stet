@@ -107,7 +107,9 @@ fn look_up(state: State, key: Str, question: Terms, now: Moment) -> Reply? {
       puts_into_words(reply, pieces, question)
         and (if state.has_words() { pieces.has_words() })
         and pieces.covers_exactly(question)
-        and (every rights in pieces.free { state.is_free(key, Terms { ..question, rights }, now) })
+        and (every rights in pieces.free {
+          state.is_free(none, key, [Terms { ..question, rights }], now)
+        })
         and every i, piece in pieces.taken {
           part = Terms { ..question, rights: piece.rights }
           holds_all_of(state, reply.taken[i].held_by, key, part, now)
@@ -123,6 +125,15 @@ fn look_up(state: State, key: Str, question: Terms, now: Moment) -> Reply? {
 
   title = state.title(key)
   deals = state.deals_in_force(key, now)
+
+  // A piece is free if none of those deals is in its way.
+  prove every pieces: Answer {
+    if every found in deals { pieces.free_can_be_sold(question, found.1.grants) } {
+      every rights in pieces.free {
+        state.is_free(none, key, [Terms { ..question, rights }], now)
+      }
+    }
+  }
 
   // A title with many deals can take a while, and other connections shouldn't wait for it.
   reply = try cores.compute(() => answer(question, title, deals))

@@ -4,20 +4,16 @@ part of state
 // Returns the deal as it's saved, which is the earlier one if this repeats it.
 pub fn State.add_deal(edit self, ref: Ref, deal: Deal, now: Moment) -> Deal fails Refusal {
   spec is_new = (old self).deals.row(ref) is none
-  spec is_free = every grant in deal.grants { (old self).is_free(deal.title, grant, now) }
 
   // A new deal with nothing in its way is accepted, unless its title would have over 1,000 grants.
-  claim if is_new and is_free {
-    succeeds or (fails Refusal.title_full and @grants_with(ref, deal, now) > 1_000)
-  }
-
-  // Any other new deal is refused. The refusal names each deal that's in the way once, and no
-  // other.
-  claim (is_new and not is_free) == (fails Refusal.in_the_way(_, _))
-  claim if fails Refusal.in_the_way(wanted, blockers) {
-    identical(wanted, deal.grants)
-      and (old self).are_blockers(blockers, ref, deal, now)
-      and has_no_repeats(blockers)
+  // Any other is refused.
+  claim if is_new {
+    if (old self).is_free(ref, deal.title, deal.grants, now) {
+      (succeeds and identical(result, deal))
+        or (fails Refusal.title_full and @grants_with(ref, deal, now) > 1_000)
+    } else {
+      fails Refusal(refusal) and (old self).is_true_refusal(refusal, ref, deal, now)
+    }
   }
 
   // A ref that has been used is accepted again for the same request, and for no other.
@@ -30,9 +26,8 @@ pub fn State.add_deal(edit self, ref: Ref, deal: Deal, now: Moment) -> Deal fail
     if is_same { succeeds } else { fails Refusal.ref_in_use }
   }
 
-  // The result is what's saved, and a new deal is saved just as it was asked for.
+  // The result is what's saved.
   claim if succeeds { @deals.row(ref) is some(saved) and identical(saved, result) }
-  claim if succeeds and is_new { identical(result, deal) }
 
   // No other deal is added or ended, except for the offers whose time is up.
   claim every other: Ref {
@@ -69,15 +64,12 @@ pub fn State.amend(edit self, ref: Ref, amendment: Amendment, now: Moment) -> De
       } else if amendment.revision != was.revision {
         fails Refusal.stale_revision(_)
       } else if was.amended(amendment, now) returns deal {
-        // It's checked as a new deal is, except that it's never in its own way.
-        if any other: Ref { (old self).is_blocker(other, ref, deal, now) } {
-          fails Refusal.in_the_way(wanted, blockers)
-            and identical(wanted, deal.grants)
-            and (old self).are_blockers(blockers, ref, deal, now)
-            and has_no_repeats(blockers)
-        } else {
+        // It's checked just as a new deal is.
+        if (old self).is_free(ref, deal.title, deal.grants, now) {
           (succeeds and identical(result, some(deal)))
             or (fails Refusal.title_full and @grants_with(ref, deal, now) > 1_000)
+        } else {
+          fails Refusal(refusal) and (old self).is_true_refusal(refusal, ref, deal, now)
         }
       } else {
         fails

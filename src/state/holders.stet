@@ -8,23 +8,17 @@ pub fn State.deal(self, ref: Ref) -> Deal fails Refusal {
   @deals.get(ref) else fail Refusal.unknown_ref
 }
 
-// Returns a title's contracts and open offers.
-pub fn State.deals_on(self, title: Str) -> List<(Ref, Deal)> {
-  claim has_no_repeats(result)
-  claim every found in result {
-    @deals.row(found.0) is some(saved)
-      and identical(saved, found.1)
-      and saved.title == title
-      and saved.stands()
-  }
-
-  claim every ref: Ref {
-    if @deals.row(ref) is some(saved) and saved.title == title and saved.stands() {
-      any found in result { found.0 == ref }
+// Whether the list has each saved deal that belongs in it, once, and nothing else.
+spec fn State.lists_just(self, listed: [(Ref, Deal)], belongs: fn(Ref, Deal) -> Bool) -> Bool {
+  has_no_repeats(listed)
+    and (every found in listed {
+      @deals.row(found.0) is some(saved) and identical(saved, found.1) and belongs(found.0, saved)
+    })
+    and every ref: Ref {
+      if @deals.row(ref) is some(saved) and belongs(ref, saved) {
+        any found in listed { found.0 == ref }
+      }
     }
-  }
-
-  @deals.all_with_key(it => it.title, title).to_list()
 }
 
 spec fn has_no_repeats(listed: [(Ref, Deal)]) -> Bool {
@@ -33,27 +27,31 @@ spec fn has_no_repeats(listed: [(Ref, Deal)]) -> Bool {
   }
 }
 
-// Whether the list has the title's contracts and unexpired offers, and nothing else.
-pub spec fn State.are_in_force(self, listed: [(Ref, Deal)], title: Str, now: Moment) -> Bool {
-  (every found in listed {
-    @deals.row(found.0) is some(saved)
-      and identical(saved, found.1)
-      and saved.title == title
-      and saved.is_in_force(now)
-  })
-    and every ref: Ref {
-      if @deals.row(ref) is some(saved) and saved.title == title and saved.is_in_force(now) {
-        any found in listed { found.0 == ref }
-      }
-    }
+// Returns a title's contracts and open offers.
+fn State.deals_on(self, title: Str) -> List<(Ref, Deal)> {
+  claim @lists_just(result, (_, saved) => saved.title == title and saved.stands())
+
+  @deals.all_with_key(it => it.title, title).to_list()
 }
 
 // Like `deals_on`, but leaves out an offer whose expiry is due and hasn't been saved yet.
 pub fn State.deals_in_force(self, title: Str, now: Moment) -> List<(Ref, Deal)> {
-  claim @are_in_force(result, title, now) and has_no_repeats(result)
+  claim @lists_just(result, (_, saved) => saved.title == title and saved.is_in_force(now))
 
   var found = @deals_on(title)
   found.retain(((_, deal)) => deal.status.as_of(now) is not :expired)
+  found
+}
+
+// Like `deals_in_force`, but leaves out the deal with this ref.
+fn State.rivals(self, ref: Ref, title: Str, now: Moment) -> List<(Ref, Deal)> {
+  claim @lists_just(
+    result,
+    (other, saved) => other != ref and saved.title == title and saved.is_in_force(now),
+  )
+
+  var found = @deals_in_force(title, now)
+  found.retain(((other, _)) => other != ref)
   found
 }
 
@@ -69,65 +67,27 @@ pub fn State.has_expiry_due(self, title: Str, now: Moment) -> Bool {
   @deals_on(title).any(((_, deal)) => deal.status.as_of(now) is :expired)
 }
 
-// Whether no saved deal is in the way of these terms.
-pub spec fn State.is_free(self, title: Str, wanted: Terms, now: Moment) -> Bool {
-  every ref: Ref {
-    if @deals.row(ref) is some(saved) { not saved.is_in_the_way(title, wanted, now) }
-  }
-}
+// ## What's in the way
 
-// Whether the deal that's saved as `other` is in the way of the one that's wanted as `ref`. A deal
-// is never in its own way.
-spec fn State.is_blocker(self, other: Ref, ref: Ref, wanted: Deal, now: Moment) -> Bool {
-  other != ref
-    and @deals.row(other) is some(saved)
-    and saved.is_in_force(now)
-    and holds_against(saved, wanted)
-}
-
-// Whether the list has all of the saved deals that are in the wanted one's way, and nothing else.
-spec fn State.are_blockers(
-  self,
-  blockers: [(Ref, Deal)],
-  ref: Ref,
-  wanted: Deal,
-  now: Moment,
-) -> Bool {
-  (every blocker in blockers {
-    @deals.row(blocker.0) is some(saved)
-      and identical(saved, blocker.1)
-      and @is_blocker(blocker.0, ref, wanted, now)
-  })
-    and every other: Ref {
-      if @is_blocker(other, ref, wanted, now) {
-        any blocker in blockers { blocker.0 == other }
-      }
-    }
-}
-
-// Returns the title's contracts and unexpired offers, except for the one with this ref.
-fn State.rivals(self, ref: Ref, title: Str, now: Moment) -> List<(Ref, Deal)> {
-  claim has_no_repeats(result)
-  claim every found in result {
-    found.0 != ref
-      and @deals.row(found.0) is some(saved)
-      and identical(saved, found.1)
-      and saved.title == title
-      and saved.is_in_force(now)
-  }
-
-  claim every other: Ref {
-    if other != ref
-        and @deals.row(other) is some(saved)
-        and saved.title == title
-        and saved.is_in_force(now) {
-      any found in result { found.0 == other }
+// Whether no saved deal is in the way of the wanted grants. A deal is never in its own way, so
+// `own` is the ref that they're wanted for. A search has none.
+pub spec fn State.is_free(self, own: Ref?, title: Str, wanted: [Terms], now: Moment) -> Bool {
+  every other: Ref {
+    if own != other and @deals.row(other) is some(saved) {
+      not saved.is_in_the_way(title, wanted, now)
     }
   }
+}
 
-  var found = @deals_in_force(title, now)
-  found.retain(((other, _)) => other != ref)
-  found
+// Whether the refusal is of this deal's grants, and names just the other deals that are in their
+// way.
+spec fn State.is_true_refusal(self, refusal: Refusal, own: Ref, deal: Deal, now: Moment) -> Bool {
+  refusal is :in_the_way(wanted, blockers)
+    and identical(wanted, deal.grants)
+    and @lists_just(
+      blockers,
+      (other, saved) => other != own and saved.is_in_the_way(deal.title, deal.grants, now),
+    )
 }
 
 // How many grants the title would have, with this deal in place of any that has its ref.
@@ -137,11 +97,8 @@ spec fn State.grants_with(self, ref: Ref, deal: Deal, now: Moment) -> Int {
 
 // The check that a new or amended deal has to pass.
 fn State.check_can_stand(self, ref: Ref, deal: Deal, now: Moment) fails Refusal {
-  claim if any other: Ref { @is_blocker(other, ref, deal, now) } {
-    fails Refusal.in_the_way(wanted, blockers)
-      and identical(wanted, deal.grants)
-      and @are_blockers(blockers, ref, deal, now)
-      and has_no_repeats(blockers)
+  claim if not @is_free(ref, deal.title, deal.grants, now) {
+    fails Refusal(refusal) and @is_true_refusal(refusal, ref, deal, now)
   } else if @grants_with(ref, deal, now) > 1_000 {
     fails Refusal.title_full
   } else {

@@ -84,19 +84,10 @@ spec fn State.sells_nothing_twice(self) -> Bool {
   every a: Ref {
     every b: Ref {
       if a != b and @deals.row(a) is some(one) and @deals.row(b) is some(other) {
-        not (holds_against(one, other) and other.status is :open(_) | :signed)
+        not (one.holds_against(other.title, other.grants) and other.status is :open(_) | :signed)
       }
     }
   }
-}
-
-// Whether a contract or an open offer holds a right that the wanted deal can't share with it.
-spec fn holds_against(holder: Deal, wanted: Deal) -> Bool {
-  holder.status is :open(_) | :signed
-    and holder.title == wanted.title
-    and any held in holder.grants {
-      any grant in wanted.grants { held.rules_out(grant) }
-    }
 }
 
 // Every saved deal can be put into words.
