@@ -1,4 +1,4 @@
-// What an amendment asks for, once its terms have been read.
+// What an amendment asks for, once amend_requests.stet has read it.
 import ./grants { Grants }
 import ./rights { Rights }
 

@@ -1,15 +1,13 @@
-// The requests that change something. Each returns only once its change is on disk.
+// Makes every change to the store. A request's command returns only once its change is on disk.
 import time
 import server/jobs
 import server/rules
-import ./amendments { Amendment, Change }
+import ./amend_requests { read_amendment }
 import ./deals { Action, Deal, Ref, Status }
-import ./grants { times_held }
+import ./grants
 import ./names { Name }
 import ./requests { AddContract, Amend, grant_texts, Offer }
-import ./rights { Right }
 import ./state { database, Refusal, State, Title }
-import ./wording
 
 pub fn add_title(name: Name) -> Title {
   database.change(rules.no_caller(), (state, _) => state.add_title(name))
@@ -99,75 +97,6 @@ pub fn amend(request: Amend) -> Deal {
   database.change(rules.no_caller(), (state, tx) => {
     state.amend(request.ref, read_amendment(request, state.deal(request.ref), tx.now), tx.now)
   }) else fail Refusal.wrong_status(:expired)
-}
-
-fn read_amendment(request: Amend, deal: Deal, now: Moment) -> Amendment {
-  claim if succeeds {
-    (result.revision, result.hold_seconds) == (request.revision, request.hold_seconds)
-      and match result.change {
-        :keep => (request.terms, request.grants, request.release) is (none, none, none)
-        :replace(wanted) => (request.terms, request.grants) is not (none, none)
-          and grants.parse(
-            grant_texts(request.terms, request.grants),
-            default_start(request, deal, now),
-          ) returns asked
-          and identical(wanted, asked)
-        :release(released) => request.release is some(text)
-          and wording.parse(text, default_start(request, deal, now)) returns asked
-          and identical(released, asked.rights)
-      }
-  }
-
-  start = default_start(request, deal, now)
-  change: Change = if request.terms is not none or request.grants is not none {
-    :replace(grants.parse(grant_texts(request.terms, request.grants), start))
-  } else if request.release is some(text) {
-    :release(grants.parse_release(text, start))
-  } else {
-    :keep
-  }
-
-  Amendment { revision: request.revision, change, hold_seconds: request.hold_seconds }
-}
-
-// Only an amendment that could be made ever has to say when it starts. Any other may have been
-// written for an earlier revision, and has to be read to see whether it's a repeat.
-fn default_start(request: Amend, deal: Deal, now: Moment) -> time.Date? {
-  could_be_made = request.revision == deal.revision
-    and deal.status.as_of(now).can_be_amended(has_hold: request.hold_seconds is not none)
-  first_sent = time.date(deal.made)
-  is_start_clear = deal.status is :open(_)
-    and deal.grants.all(grant => grant.rights.first_day == first_sent.day_number())
-  if could_be_made and not is_start_clear { none } else { first_sent }
-}
-
-// In an amendment that the store could make, a missing `from` only ever means the day that all of
-// an offer's grants start.
-pub proof fn a_missing_start_never_moves_an_offer(request: Amend, deal: Deal, now: Moment) {
-  require request.revision == deal.revision and deal.is_in_force(now)
-  require deal.status is :open(_) or request.hold_seconds is none
-
-  claim if default_start(request, deal, now) is some(day) {
-    deal.status is :open(_)
-      and every grant in deal.grants { grant.rights.first_day == day.day_number() }
-  }
-}
-
-// A release only gives up what its words describe, and non-exclusive terms don't describe a right
-// that's held exclusively.
-pub proof fn a_release_only_takes_what_it_says(request: Amend, deal: Deal, now: Moment) {
-  claim if request.release is some(text)
-      and wording.parse(text, default_start(request, deal, now)) returns said
-      and read_amendment(request, deal, now) returns amendment
-      and deal.amended(amendment, now) returns next {
-    every right: Right {
-      every is_exclusive: Bool {
-        (said.rights.has(right) and (said.is_exclusive or not is_exclusive))
-          or times_held(next.grants, right, is_exclusive)
-            == times_held(deal.grants, right, is_exclusive)
-      }
-    }
-  }
 }
 
 pub fn act(ref: Ref, action: Action) -> Deal {

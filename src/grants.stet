@@ -68,24 +68,6 @@ pub fn are_same(ours: [Terms], theirs: [Terms]) -> Bool {
 
 // ## Releases
 
-pub fn parse_release(text: Str, default_start: Date?) -> Rights fails BadTerms {
-  claim if wording.parse(text, default_start) returns terms and terms.is_exclusive {
-    succeeds and identical(result, terms.rights)
-  } else {
-    fails
-  }
-
-  terms = wording.parse(text, default_start)
-  if not terms.is_exclusive {
-    fail BadTerms {
-      message: "a release takes rights out of every grant, exclusive or not, so it can't say"
-        + " \"non-exclusive\"",
-    }
-  }
-
-  terms.rights
-}
-
 // How many of the exclusive grants have the right, or how many of the non-exclusive ones do.
 pub spec fn times_held(grants: [Terms], right: Right, is_exclusive: Bool) -> Int {
   grants.count(grant => grant.is_exclusive == is_exclusive and grant.rights.has(right))

@@ -96,16 +96,23 @@ pub fn State.amend(edit self, ref: Ref, amendment: Amendment, now: Moment) -> De
   earlier = @deal(ref)
   if earlier.was_last_amended_by(amendment) { return earlier }
   if earlier.status is :expired { return none }
-  if not earlier.status.can_be_amended(has_hold: amendment.hold_seconds is not none) {
-    fail Refusal.wrong_status(earlier.status)
+  if amendment_refusal(earlier, amendment.revision, amendment.hold_seconds, now) is some(refusal) {
+    fail refusal
   }
-
-  if amendment.revision != earlier.revision { fail Refusal.stale_revision(earlier.revision) }
 
   deal = earlier.amended(amendment, now)
   @check_can_stand(ref, deal, now)
   @deals.put(ref, deal)
   deal
+}
+
+// Returns why the deal can't take a new amendment, whatever its terms are. Reading an amendment
+// asks this too, so that a missing `from` is never guessed at in one that `amend` then makes.
+pub fn amendment_refusal(deal: Deal, revision: Int, hold_seconds: Int?, now: Moment) -> Refusal? {
+  status = deal.status.as_of(now)
+  if not status.can_be_amended(has_hold: hold_seconds is not none) { return :wrong_status(status) }
+  if revision != deal.revision { return :stale_revision(deal.revision) }
+  none
 }
 
 // Returns the deal as it is afterward. An action that comes too late saves the expiry instead.
