@@ -3,7 +3,7 @@
 import bitset { BitSet }
 import time { DayNumber }
 import server/store
-import ./vocabulary { has_words, quebec, rest_of_canada }
+import ./vocabulary { canada, has_words }
 
 // The smallest thing that can be sold. Only claims and tests go down to this level.
 pub data Right { language: Int, format: Int, territory: Int, day: Int }
@@ -37,14 +37,19 @@ pub RightsV1 is store.Row
 fn RightsV1.with_canada_divided(self) -> Rights {
   // Each part is held just if Canada was, and nothing else changes.
   claim every n: Int {
-    result.territories.has(n) == @territories.has(if n == quebec { rest_of_canada } else { n })
+    result.territories.has(n) == @territories.has(if n == canada.part { canada.rest } else { n })
   }
 
   claim identical(result.languages, @languages) and identical(result.formats, @formats)
   claim (result.first_day, result.last_day) == (@first_day, @last_day)
 
   var territories = copy @territories
-  if territories.has(rest_of_canada) { territories.add(quebec) } else { territories.remove(quebec) }
+  if territories.has(canada.rest) {
+    territories.add(canada.part)
+  } else {
+    territories.remove(canada.part)
+  }
+
   Rights {
     languages: @languages,
     formats: @formats,

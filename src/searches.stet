@@ -1,6 +1,5 @@
 // A search answers one question for some titles, a title at a time. Each title's answer is from the
 // moment that its turn comes.
-import bitset { BitSet }
 import cores
 import time
 import ./answers { Answer }
@@ -13,7 +12,7 @@ import ./requests { SearchRequest }
 import ./rights { Right }
 import ./state { database, State, Title }
 import ./terms { Terms }
-import ./vocabulary { has_words, quebec, rest_of_canada }
+import ./vocabulary { country_count, has_words }
 import ./wording
 
 // Contracts that cut across each other in every direction multiply the pieces, so this bounds the
@@ -175,18 +174,10 @@ spec fn blocks_all_of(deal: Deal, part: Terms) -> Bool {
 // Contracts come first, so that an offer is only named for rights that no contract holds. Then
 // broad grants come before narrow ones, or a film deal for all languages would be listed once for
 // each language that has a publisher.
-fn subtraction_order(clash: Clash, deals: [(Ref, Deal)]) -> (Bool, Int, Int) {
+fn subtraction_order(clash: Clash, deals: [(Ref, Deal)]) -> (Bool, Int, F64) {
   (_, deal) = deals[clash.deal]
   rights = deal.grants[clash.held].rights
-  (deal.status is :open(_), -rights.languages.count(), -breadth(rights.territories))
-}
-
-// Counts in half countries. Each part of Canada is one, and what's unlisted still counts the number
-// that Quebec took from it. Otherwise dividing Canada would change how other answers are cut up.
-fn breadth(territories: BitSet) -> Int {
-  parts = [quebec, rest_of_canada].count(part => territories.has(part))
-  has_unlisted = vocabulary.territories.has_unlisted(territories)
-  2 * territories.count() - parts + if has_unlisted { 2 } else { 0 }
+  (deal.status is :open(_), -rights.languages.count(), -country_count(rights.territories))
 }
 
 fn answer(question: Terms, title: Title, deals: [(Ref, Deal)]) -> Reply {

@@ -25,9 +25,14 @@ pub type Vocabulary {
 
 data Entry { spelling: Text, meaning: BitSet }
 
-// A name that has been cut in two. The rest keeps the number that the whole had, and the part has a
-// later one. In a reply they take up one name, which stands where the whole did.
+// A name that's sold as two pieces, a part and the rest, which each have a number. The rest's
+// number is the whole's place among the names, and the part's is a later one.
 pub data Division { whole: Text, rest: Size, part: Size }
+
+// How many of the two pieces the set has.
+pub fn Division.pieces_in(self, set: BitSet) -> Int {
+  [@rest, @part].count(piece => set.has(piece))
+}
 
 // Whether the set has all of the unlisted numbers or none of them, and nothing beyond them.
 spec fn is_whole(set: BitSet, first_unlisted: Int, size: Int) -> Bool {
@@ -69,15 +74,15 @@ pub const formats: Vocabulary = Vocabulary {
   size: 64,
 }.with_lines(format_lines)
 
-pub const rest_of_canada = 40
-pub const quebec = 250
+// Its part is Quebec.
+pub const canada: Division = Division { whole: "Canada", rest: 40, part: 250 }
 
 pub const territories: Vocabulary = Vocabulary {
   noun: "territory",
   everything: "worldwide",
   unlisted: "unlisted territories",
   size: 320,
-  division: Division { whole: "Canada", rest: rest_of_canada, part: quebec },
+  division: canada,
 }.with_lines(territory_lines)
 
 // Splits a text into plainly typed words in lower case. A comma is a word of its own.
@@ -150,18 +155,27 @@ pub fn Vocabulary.describe(self, set: BitSet) -> Text {
   // The first unlisted number speaks for all of them, so any other set would be misreported.
   require not @splits_unlisted(set)
 
-  var present = set.count_in(0, @names.size + 1)
-  var missing = @names.size + 1 - present
-  if @division is some(Division { rest, part, .. }) and set.has(rest) == set.has(part) {
-    if set.has(part) { present -= 1 } else { missing -= 1 }
-  }
-
+  (present, missing) = @name_counts(set)
   if missing == 0 { return @everything }
   if present <= missing { return @list(set) }
   "{@everything} except {@list(set.complement(@size))}"
 }
 
-pub fn Vocabulary.has_unlisted(self, set: BitSet) -> Bool { set.has(@names.size) }
+// Returns how many names it takes to list what the set has, and what it lacks.
+fn Vocabulary.name_counts(self, set: BitSet) -> (Int, Int) {
+  // What's unlisted takes one name, so only its first number is counted.
+  present = set.count_in(0, @names.size + 1)
+  missing = @names.size + 1 - present
+
+  // Two pieces on the same side take just one name, which is the whole's.
+  match @division?.pieces_in(set) {
+    some(2) => (present - 1, missing)
+    some(0) => (present, missing - 1)
+    else => (present, missing)
+  }
+}
+
+fn Vocabulary.has_unlisted(self, set: BitSet) -> Bool { set.has(@names.size) }
 
 fn Vocabulary.splits_unlisted(self, set: BitSet) -> Bool {
   0 < set.count_in(@names.size, @size) < @size - @names.size
@@ -169,15 +183,35 @@ fn Vocabulary.splits_unlisted(self, set: BitSet) -> Bool {
 
 fn Vocabulary.list(self, set: BitSet) -> Text {
   var names = List<Str>()
-  set.each_in(0, @names.size, number => names.push(@names[number]))
-  if @division is some(Division { whole, rest, part }) and set.has(part) {
-    name = names.remove(set.count_in(0, part))
-    place = set.count_in(0, rest)
-    if set.has(rest) { names[place] = whole } else { names.insert(place, name) }
+  if @division is some(Division { whole, rest, part }) {
+    // Whatever the set has of the whole gets one name, in the whole's place.
+    set.each_in(0, rest, number => names.push(@names[number]))
+    match (set.has(rest), set.has(part)) {
+      (true, true) => names.push(whole)
+      (true, false) => names.push(@names[rest])
+      (false, true) => names.push(@names[part])
+      (false, false) => {}
+    }
+
+    set.each_in(rest + 1, @names.size, number => if number != part { names.push(@names[number]) })
+  } else {
+    set.each_in(0, @names.size, number => names.push(@names[number]))
   }
 
   if @has_unlisted(set) { names.push(@unlisted) }
 
   last = names.pop() else panic("no set of rights is empty")
   if names.is_empty() { last } else { "{names.join(", ")} and {last}" }
+}
+
+// ## Measuring
+
+// How many countries these territories amount to. Canada is one, which its two pieces share. The
+// world counts as a country for each number, and what's unlisted is all of those that have no name.
+pub fn country_count(set: BitSet) -> F64 {
+  named_countries = territories.names.size - 1  // Canada has two names.
+  unlisted = if territories.has_unlisted(set) { territories.size - named_countries } else { 0 }
+  pieces = canada.pieces_in(set)
+  undivided = set.count_in(0, territories.names.size) - pieces
+  F64(undivided + unlisted) + F64(pieces) / 2.0
 }

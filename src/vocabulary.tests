@@ -30,13 +30,19 @@ fn territory(name: Str) -> BitSet {
 }
 
 test "Canada is exactly Quebec and the rest of Canada, and no other name has just one of them" {
-  expect territory(each("Quebec", "Québec", "QUE\u{301}BEC")).list() == [quebec]
-  expect territory("rest of Canada").list() == [rest_of_canada]
-  expect territory("Canada").list() == [rest_of_canada, quebec]
+  expect territory(each("Quebec", "Québec", "QUE\u{301}BEC")).list() == [canada.part]
+  expect territory("rest of Canada").list() == [canada.rest]
+  expect territory("Canada").list() == [canada.rest, canada.part]
   expect territories.entries.values()
-      .filter(entry => entry.meaning.has(quebec) != entry.meaning.has(rest_of_canada))
+      .filter(entry => entry.meaning.has(canada.part) != entry.meaning.has(canada.rest))
       .map(entry => entry.spelling)
     == ["rest of Canada", "Quebec", "Québec"]
+}
+
+test "Canada counts as one country, and the world as one for each number" {
+  names = ["Quebec", "rest of Canada", "Canada", "Chad", "EU", "unlisted territories", "worldwide"]
+  expect names.map(name => country_count(territory(name)))
+    == [0.5, 0.5, 1.0, 1.0, 27.0, 70.0, 320.0]
 }
 
 test "a large set is described by what it lacks" {
@@ -74,7 +80,7 @@ test "the names keep their numbers" {
   // The rest of Canada has the number that Canada had.
   expect checksum(territories.names[..250].map(name => Text(name.trim_prefix("rest of "))))
     == 0x00c36209
-  expect (territories.names[rest_of_canada], territories.names[quebec])
+  expect (territories.names[canada.rest], territories.names[canada.part])
     == ("rest of Canada", "Quebec")
 }
 
