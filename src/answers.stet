@@ -4,9 +4,9 @@ import ./terms { Terms }
 import ./vocabulary { has_words }
 
 // `grant` is the position of the grant that holds these rights.
-pub data Taken { rights: Rights, grant: Size }
+pub data TakenPiece { rights: Rights, grant: Size }
 
-pub data Answer { free: List<Rights>, taken: List<Taken> = [] }
+pub data Answer { free: List<Rights>, taken: List<TakenPiece> = [] }
 
 // Whether a grant stops this right from being sold as the question asks.
 pub spec fn blocks(grant: Terms, question: Terms, right: Right) -> Bool {
@@ -48,7 +48,7 @@ pub spec fn Answer.has_words(self) -> Bool {
 }
 
 // How many of the grants are in the way of some of the question.
-pub spec fn clashes(question: Terms, grants: [Terms]) -> Int {
+pub spec fn count_in_the_way(question: Terms, grants: [Terms]) -> Int {
   grants.count(grant => grant.clashes_with(question))
 }
 
@@ -62,7 +62,7 @@ pub fn split(question: Terms, grants: [Terms], max_pieces: Size) -> Answer? {
   claim if result is some(answer) { answer.covers_exactly(question) }
   claim if result is some(answer) { answer.free_can_be_sold(question, grants) }
   claim if result is some(answer) { answer.taken_is_held(question, grants) }
-  claim if most_pieces(clashes(question, grants)) <= max_pieces { result is not none }
+  claim if most_pieces(count_in_the_way(question, grants)) <= max_pieces { result is not none }
   spec is_given_in_words = has_words(question.rights)
     and every grant in grants { has_words(grant.rights) }
   claim if is_given_in_words and result is some(answer) { answer.has_words() }
@@ -75,12 +75,12 @@ pub fn split(question: Terms, grants: [Terms], max_pieces: Size) -> Answer? {
       and answer.taken_is_held(question, grants)
 
     // A grant that's in the way leaves at most five free pieces for each one, and takes one more.
-    invariant answer.free.size <= 5.power(clashes(question, grants[..position]))
-    invariant 4 * answer.taken.size < 5.power(clashes(question, grants[..position]))
+    invariant answer.free.size <= 5.power(count_in_the_way(question, grants[..position]))
+    invariant 4 * answer.taken.size < 5.power(count_in_the_way(question, grants[..position]))
 
     if grant.clashes_with(question) { answer.subtract(grant.rights, position) }
-    spec so_far = clashes(question, grants[..position + 1])
-    proof power_grows_with_exponent(5, so_far + 1, clashes(question, grants) + 1)
+    spec so_far = count_in_the_way(question, grants[..position + 1])
+    proof power_grows_with_exponent(5, so_far + 1, count_in_the_way(question, grants) + 1)
 
     // So the limit is only passed here if the bound for all of the grants passes it too.
     prove answer.free.size + answer.taken.size <= most_pieces(so_far)
@@ -109,7 +109,7 @@ fn Answer.subtract(edit self, granted: Rights, grant: Size) {
     }
 
     if piece.overlaps(granted) {
-      @taken.push(Taken { rights: piece.intersection(granted), grant })
+      @taken.push(TakenPiece { rights: piece.intersection(granted), grant })
       @free.append(piece.minus(granted))
     } else {
       @free.push(piece)

@@ -5,7 +5,7 @@ import ./terms { Terms }
 import ./vocabulary { has_words }
 import ./wording { BadTerms }
 
-// Releases cut grants up, so a deal can have more than a request can list.
+// The most that a deal can hold. It's above `max_grants_per_request`, since releases cut grants up.
 const max_grants = 100
 
 pub type Grants = List<Terms> where 1 <= it.size <= max_grants

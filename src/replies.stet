@@ -74,7 +74,7 @@ pub fn deal(ref: Ref, book: Title, saved: Deal) -> Reply {
 }
 
 // A part of what was asked for, and the deal that holds it.
-pub data Taken { terms: Text, held_by: Holder }
+pub data HeldPart { terms: Text, held_by: Holder }
 pub data Holder { kind: Kind, ref: Text, buyer: Text, staff: Text, expires: Moment? }
 pub type Kind = contract | offer
 
@@ -86,21 +86,21 @@ pub spec fn Holder.names(self, ref: Ref, deal: Deal) -> Bool {
   }
 }
 
-pub fn taken(part: Terms, ref: Ref, holder: Deal) -> Taken {
+pub fn held_part(part: Terms, ref: Ref, holder: Deal) -> HeldPart {
   claim wording.says(result.terms, part) and result.held_by.names(ref, holder)
 
   expires = holder.status.deadline()
   kind: Kind = if expires is not none { :offer } else { :contract }
   held_by = Holder { kind, ref, buyer: holder.buyer, staff: holder.staff, expires }
-  Taken { terms: wording.describe(part), held_by }
+  HeldPart { terms: wording.describe(part), held_by }
 }
 
-pub data TitleRights { title: Text, free: List<Text>, taken: List<Taken> }
+pub data TitleRights { title: Text, free: List<Text>, taken: List<HeldPart> }
 pub data Done { titles: Int }
-pub data Refused { in_the_way: List<Taken> }
+pub data Refused { in_the_way: List<HeldPart> }
 
 // Whether this names the blocker, and gives just the wanted rights that its grant has.
-spec fn Taken.is_part_held(self, wanted: Terms, held: Terms, ref: Ref, blocker: Deal) -> Bool {
+spec fn HeldPart.is_overlap_of(self, wanted: Terms, held: Terms, ref: Ref, blocker: Deal) -> Bool {
   @held_by.names(ref, blocker) and any part: Rights {
     wording.says(@terms, Terms { ..wanted, rights: part })
       and (if has_words(wanted.rights) and has_words(held.rights) { has_words(part) })
@@ -117,7 +117,7 @@ pub fn refusal(reason: Refusal) -> Reply {
       and in_the_way.size == clashes.find(blockers, wanted).size
       and every i, clash in clashes.find(blockers, wanted) {
         (ref, blocker) = blockers[clash.deal]
-        in_the_way[i].is_part_held(wanted[clash.wanted], blocker.grants[clash.held], ref, blocker)
+        in_the_way[i].is_overlap_of(wanted[clash.wanted], blocker.grants[clash.held], ref, blocker)
       }
   }
 
@@ -142,7 +142,7 @@ fn refused(wanted: [Terms], blockers: [(Ref, Deal)]) -> Reply {
     (ref, blocker) = blockers[clash.deal]
     grant = wanted[clash.wanted]
     overlap = grant.rights.intersection(blocker.grants[clash.held].rights)
-    taken(Terms { ..grant, rights: overlap }, ref, blocker)
+    held_part(Terms { ..grant, rights: overlap }, ref, blocker)
   })
 
   :refused(Refused { in_the_way })

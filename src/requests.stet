@@ -9,7 +9,10 @@ pub type CallId = Int where 0 <= it < 1 << 53
 
 pub type HoldSeconds = Int where 1 <= it <= 366 * 86_400
 
-pub type GrantTexts = List<Text> where 1 <= it.size <= 20
+// Releases can leave a deal with more than this, up to `max_grants` in grants.stet.
+const max_grants_per_request = 20
+
+pub type GrantTexts = List<Text> where 1 <= it.size <= max_grants_per_request
 
 pub type Request =
   | add_title(AddTitle)

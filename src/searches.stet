@@ -226,7 +226,7 @@ fn answer(question: Terms, title: Title, deals: [(Ref, Deal)]) -> Reply {
     free: pieces.free.map(rights => wording.describe(Terms { ..question, rights })),
     taken: pieces.taken.map(piece => {
       (ref, deal) = deals[in_the_way[piece.grant].deal]
-      replies.taken(Terms { ..question, rights: piece.rights }, ref, deal)
+      replies.held_part(Terms { ..question, rights: piece.rights }, ref, deal)
     }),
   })
 }
