@@ -117,13 +117,24 @@ fn failed_save(failure: error.Error) -> Reply {
 
 // ## Offers
 
-// Returns the line that tells of a deal. If it's an open offer, its call stays open too.
-fn Calls.report(edit self, id: CallId, ref: Ref, deal: Deal) -> Text {
+// Returns the line that tells a call of its deal. The call stays open if that's an open offer, and
+// otherwise it ends. Renewing `offer_changed` reads every open offer, so that's left to the caller.
+fn Calls.deal_line(edit self, id: CallId, ref: Ref, deal: Deal) -> Text {
   reply = deal_reply(ref, deal)
-  if deal.status is not :open(_) { return replies.last_line(id, reply) }
-  @offers[id] = Followed { ref, revision: deal.revision }
-  @offer_changed = watch_offers(@offers)
-  replies.interim_line(id, reply)
+  if deal.status is :open(_) {
+    @offers[id] = Followed { ref, revision: deal.revision }
+    replies.interim_line(id, reply)
+  } else {
+    @offers.swap_remove(id)
+    replies.last_line(id, reply)
+  }
+}
+
+// Returns a call's first line about its deal.
+fn Calls.report(edit self, id: CallId, ref: Ref, deal: Deal) -> Text {
+  line = @deal_line(id, ref, deal)
+  if @offers.has(id) { @offer_changed = watch_offers(@offers) }
+  line
 }
 
 // Sends a line for each call whose offer has been amended or has ended, on any connection. They go
@@ -134,14 +145,7 @@ pub fn Calls.report_changes<E>(edit self, send: fn(Text) fails E) fails E {
   for id, followed in copy @offers {
     if not followed.has_news(database.state()) { continue }
     deal = database.state().deals.get(followed.ref) else panic("a deal is never removed")
-    reply = deal_reply(followed.ref, deal)
-    if deal.status is :open(_) {
-      @offers[id] = Followed { ..followed, revision: deal.revision }
-      send(replies.interim_line(id, reply))
-    } else {
-      @offers.swap_remove(id)
-      send(replies.last_line(id, reply))
-    }
+    send(@deal_line(id, followed.ref, deal))
   }
 
   @offer_changed = watch_offers(@offers)
