@@ -185,7 +185,7 @@ fn Vocabulary.list(self, set: BitSet) -> Text {
   var names = List<Str>()
   if @division is some(Division { whole, rest, part }) {
     // Whatever the set has of the whole gets one name, in the whole's place.
-    set.each_in(0, rest, number => names.push(@names[number]))
+    @add_names(edit names, set, 0, rest)
     match (set.has(rest), set.has(part)) {
       (true, true) => names.push(whole)
       (true, false) => names.push(@names[rest])
@@ -193,15 +193,22 @@ fn Vocabulary.list(self, set: BitSet) -> Text {
       (false, false) => {}
     }
 
-    set.each_in(rest + 1, @names.size, number => if number != part { names.push(@names[number]) })
+    @add_names(edit names, set, rest + 1, part)
+    @add_names(edit names, set, part + 1, @names.size)
   } else {
-    set.each_in(0, @names.size, number => names.push(@names[number]))
+    @add_names(edit names, set, 0, @names.size)
   }
 
   if @has_unlisted(set) { names.push(@unlisted) }
 
   last = names.pop() else panic("no set of rights is empty")
   if names.is_empty() { last } else { "{names.join(", ")} and {last}" }
+}
+
+fn Vocabulary.add_names(self, edit names: List<Str>, set: BitSet, from: Size, to: Size) {
+  from self
+
+  set.each_in(from, to, number => names.push(@names[number]))
 }
 
 // ## Measuring
