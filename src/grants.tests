@@ -1,5 +1,4 @@
 // Scenes about deals that have several grants.
-import tasks
 import server/scenarios
 import ./expected
 import ./scenes {

@@ -167,7 +167,7 @@ fn Vocabulary.name_counts(self, set: BitSet) -> (Int, Int) {
   present = set.count_in(0, @names.size + 1)
   missing = @names.size + 1 - present
 
-  // Two pieces on the same side take just one name, which is the whole's.
+  // A list that has both pieces of a division gives them one name, which is the whole's.
   match @division?.pieces_in(set) {
     some(2) => (present - 1, missing)
     some(0) => (present, missing - 1)
@@ -205,10 +205,10 @@ fn Vocabulary.list(self, set: BitSet) -> Text {
   if names.is_empty() { last } else { "{names.join(", ")} and {last}" }
 }
 
-fn Vocabulary.add_names(self, edit names: List<Str>, set: BitSet, from: Size, to: Size) {
+fn Vocabulary.add_names(self, edit names: List<Str>, set: BitSet, start: Size, end: Size) {
   from self
 
-  set.each_in(from, to, number => names.push(@names[number]))
+  set.each_in(start, end, number => names.push(@names[number]))
 }
 
 // ## Measuring
