@@ -1,27 +1,72 @@
 # Book Rights Still Free
 
-A server that works out which territories, languages, formats and years remain unsold for a book. A
-literary agency's app sends it contracts, questions and offers over one TCP connection. It streams
-what's free and what's taken, title by title, and holds an offer's rights until the offer is signed,
-withdrawn or expired. A deal can have several grants, and can be amended. Everything that the server
+This server tells a literary agency's staff what they can still sell. It works out which territories,
+languages, formats and years remain unsold for a book, and it won't let the same right be sold twice.
+
+The agency's app talks to it over one TCP connection. The app loads the existing contracts, and then
+asks questions such as "French audio, worldwide except Canada, for five years". The server answers
+title by title, with the pieces that are free and those that are taken. An offer holds its rights until
+it's signed, withdrawn or expired, and signing it makes it a contract. Everything that the server
 confirms is on disk.
 
-## Running it
+A *deal* is a contract or an offer. It has one or more *grants*, each of which is a set of rights that's
+written as *terms*, like the question above.
 
-    stet build
-    TOKENS=ann:0123456789abcdef0123 tmp/main --listen 127.0.0.1:7400 --data data
+Start with the example, and read the [cautions](#cautions) before you enter real contracts. After those
+come [the protocol](#the-protocol), [what's proved](#whats-proved),
+[what's only tested](#whats-only-tested) and [upgrading](#upgrading-from-an-earlier-version).
 
-`TOKENS` lists the staff as `name:token,name:token`. Make each real token from 16 random bytes. The
-connection isn't encrypted, so reach the server through a VPN or a tunnel.
+## From starting the server to signing an offer
+Build the server and start it, from the project's folder:
 
-Data from earlier versions opens as it is. A deal from before there were revisions is at revision 1.
-One from before Canada was divided has both parts if it had Canada, and otherwise neither. If it was
-really for Quebec alone, release the rest of Canada. Those versions can't open the data once this one
-has started on it, so copy the folder first if you may need to go back. Nor can any earlier
-version read a deal with over 20 grants.
+```bash
+stet build
+TOKENS=ann:0123456789abcdef0123 tmp/main --listen 127.0.0.1:7400 --data data
+```
 
-Deals that were saved from words which are now refused, such as `Quebec, Canada` or a non-exclusive
-release, stay as they were saved. Amend any that are wrong.
+It prints `listening on 127.0.0.1:7400`, keeps its data in the folder `data`, and runs until you press
+Ctrl-C. In a second terminal, paste this into bash to play the app:
+
+```bash
+exec 3<>/dev/tcp/127.0.0.1/7400
+
+# Sends a request, and prints so many lines of replies.
+ask() { echo "$2" >&3; head -n "$1" <&3; }
+
+# Sign in, add a title, and load the contract that it already has.
+ask 1 '{"id":1,"op":"sign_in","token":"0123456789abcdef0123"}'
+ask 1 '{"id":2,"op":"add_title","title":"Dune"}'
+ask 1 '{"id":3,"op":"add_contract","ref":"C1","title":"Dune","buyer":"Lizzie","terms":"French audio, France, from 2020 through 2029"}'
+
+# Ask what's free.
+ask 2 '{"id":4,"op":"search","terms":"French audio, worldwide except Canada, for five years from 2028"}'
+
+# An offer from 2029 is refused, since the contract is in its way. One from 2030 stays open.
+ask 1 '{"id":5,"op":"offer","ref":"O1","title":"Dune","buyer":"Audiolib","terms":"French audio, France, from 2029 through 2032","hold_seconds":3600}'
+ask 1 '{"id":6,"op":"offer","ref":"O1","title":"Dune","buyer":"Audiolib","terms":"French audio, France, from 2030 through 2032","hold_seconds":3600}'
+
+# Sign it. That answers this call, and ends the offer's call too.
+ask 2 '{"id":7,"op":"sign","ref":"O1"}'
+```
+
+On a new data folder, it prints these replies, with the time an hour from now in place of `…`:
+
+```json
+{"type":"signed_in","id":1,"staff":"ann"}
+{"type":"title","id":2,"title":"Dune"}
+{"type":"deal","id":3,"ref":"C1","title":"Dune","buyer":"Lizzie","terms":"French audio, France, from 2020-01-01 through 2029-12-31","staff":"ann","status":"signed","revision":1}
+{"type":"rights","id":4,"more":true,"title":"Dune","free":["French audio, worldwide except Canada and France, from 2028-01-01 through 2032-12-31","French audio, France, from 2030-01-01 through 2032-12-31"],"taken":[{"terms":"French audio, France, from 2028-01-01 through 2029-12-31","held_by":{"kind":"contract","ref":"C1","buyer":"Lizzie","staff":"ann"}}]}
+{"type":"done","id":4,"titles":1}
+{"type":"refused","id":5,"in_the_way":[{"terms":"French audio, France, from 2029-01-01 through 2029-12-31","held_by":{"kind":"contract","ref":"C1","buyer":"Lizzie","staff":"ann"}}]}
+{"type":"deal","id":6,"more":true,"ref":"O1","title":"Dune","buyer":"Audiolib","terms":"French audio, France, from 2030-01-01 through 2032-12-31","staff":"ann","status":"open","revision":1,"expires":"…"}
+{"type":"deal","id":7,"ref":"O1","title":"Dune","buyer":"Audiolib","terms":"French audio, France, from 2030-01-01 through 2032-12-31","staff":"ann","status":"signed","revision":1}
+{"type":"deal","id":6,"ref":"O1","title":"Dune","buyer":"Audiolib","terms":"French audio, France, from 2030-01-01 through 2032-12-31","staff":"ann","status":"signed","revision":1}
+```
+
+For real use, list the staff in `TOKENS` as `name:token,name:token`, and make each token from 16 random
+bytes. The connection isn't encrypted, so reach the server through a VPN or a tunnel. A server that
+can't start exits with 2 for a bad setting, 3 if another server is using its data, 4 if the data is
+damaged, and 1 for anything else.
 
 ## Cautions
 **For staff**
@@ -47,24 +92,8 @@ release, stay as they were saved. Amend any that are wrong.
 Each line is a JSON object. The app gives each call an `id`, a whole number from 0 up that none of
 its open calls has, and replies carry that id. A reply with `"more":true` leaves its call open, and
 any other ends it. Calls start in the order that they're sent, and the replies of open calls are
-interleaved. Here `>` is sent and `<` is received:
-
-    > {"id":1,"op":"sign_in","token":"0123456789abcdef0123"}
-    < {"type":"signed_in","id":1,"staff":"ann"}
-    > {"id":2,"op":"add_title","title":"Dune"}
-    < {"type":"title","id":2,"title":"Dune"}
-    > {"id":3,"op":"add_contract","ref":"C1","title":"Dune","buyer":"Lizzie","terms":"French audio, France, from 2020 through 2029"}
-    < {"type":"deal","id":3,"ref":"C1","title":"Dune","buyer":"Lizzie","terms":"French audio, France, from 2020-01-01 through 2029-12-31","staff":"ann","status":"signed","revision":1}
-    > {"id":4,"op":"search","terms":"French audio, worldwide except Canada, for five years from 2028"}
-    < {"type":"rights","id":4,"more":true,"title":"Dune","free":["French audio, worldwide except Canada and France, from 2028-01-01 through 2032-12-31","French audio, France, from 2030-01-01 through 2032-12-31"],"taken":[{"terms":"French audio, France, from 2028-01-01 through 2029-12-31","held_by":{"kind":"contract","ref":"C1","buyer":"Lizzie","staff":"ann"}}]}
-    < {"type":"done","id":4,"titles":1}
-    > {"id":5,"op":"offer","ref":"O1","title":"Dune","buyer":"Audiolib","terms":"French audio, France, from 2029 through 2032","hold_seconds":3600}
-    < {"type":"refused","id":5,"in_the_way":[{"terms":"French audio, France, from 2029-01-01 through 2029-12-31","held_by":{"kind":"contract","ref":"C1","buyer":"Lizzie","staff":"ann"}}]}
-    > {"id":6,"op":"offer","ref":"O1","title":"Dune","buyer":"Audiolib","terms":"French audio, France, from 2030 through 2032","hold_seconds":3600}
-    < {"type":"deal","id":6,"more":true,"ref":"O1","title":"Dune","buyer":"Audiolib","terms":"French audio, France, from 2030-01-01 through 2032-12-31","staff":"ann","status":"open","revision":1,"expires":"…"}
-    > {"id":7,"op":"sign","ref":"O1"}
-    < {"type":"deal","id":7,"ref":"O1","title":"Dune","buyer":"Audiolib","terms":"French audio, France, from 2030-01-01 through 2032-12-31","staff":"ann","status":"signed","revision":1}
-    < {"type":"deal","id":6,"ref":"O1","title":"Dune","buyer":"Audiolib","terms":"French audio, France, from 2030-01-01 through 2032-12-31","staff":"ann","status":"signed","revision":1}
+interleaved. An optional field that's `null` counts as left out, except that `sign`'s `revision` can't
+be `null`.
 
 | `op` | Fields | Replies |
 |-|-|-|
@@ -111,6 +140,7 @@ A deal is accepted, refused and ended whole. A refusal has an entry for each pai
 and a held one that clash, with just the rights that they share.
 
 ### Amending
+This takes a year out of the example's contract. `>` is sent and `<` is received:
 
     > {"id":8,"op":"amend","ref":"C1","revision":1,"release":"French audio, France, from 2025 for 1 year"}
     < {"type":"deal","id":8,"ref":"C1","title":"Dune","buyer":"Lizzie","grants":["French audio, France, from 2020-01-01 through 2024-12-31","French audio, France, from 2026-01-01 through 2029-12-31"],"staff":"ann","status":"signed","revision":2}
@@ -150,11 +180,6 @@ accent was typed, or in these:
 Replies give the title as it was first added. A title of which nothing is left gets `bad_request`,
 unless it's already saved. One that's sent with a space at either end, or with a control character,
 always gets `bad_request`.
-
-Data from an earlier version may have twins, such as "Ender's Game" and "Ender’s Game". They stay
-separate titles, each with its own deals, so a deal on one doesn't stop a sale on the other. Each is
-found by its own spelling, in any case and however its accents are typed. Any other spelling that
-fits more than one of them gets `bad_request`, with a message that names them.
 
 ### Terms
 
@@ -197,6 +222,19 @@ its searches can list as many titles as fit in a line. A connection that reaches
 takes about 300 MB of the server's memory.
 
 ## What's proved
+In short, it's proved that:
+- Nothing is sold twice. Two contracts or open offers for a title never share a right if either holds
+  it exclusively.
+- The free and taken pieces of an answer cover the question exactly, with no overlap. No deal is in
+  the way of a free piece, and a taken one names a deal that holds it.
+- A refusal names every contract and open offer that's in the way, and no others.
+- An offer ends only once, and a deal's grants only change by an amendment to its current revision.
+
+Reading requests and terms, wording replies, telling which spellings are one title, and surviving a
+crash are [only tested](#whats-only-tested). `stet prove --thorough` checks the proofs, and
+`stet test --thorough --scripts` runs the tests.
+
+### In detail
 The proofs take the libraries for the store, bit sets, dates and tokens at their word. They cover what
 the server decides and saves, and which rights are in each piece of an answer or a refusal.
 
@@ -294,23 +332,44 @@ and in the right words.
 - Before a set is put into words, it's checked to have all of what's unlisted or none of it.
 
 ## What's only tested
-- Reading terms, writing them as words, and JSON. The whole server is compared with a plain model
-  that lists rights one by one, and reads replies without the server's parser. It meets exceptions,
-  groups, the parts of Canada, what's unlisted, perpetuity and grants in the middle of a period, deals
-  with several grants, amendments and their repeats, and deals whose titles and terms are typed in
-  other ways.
-- That Canada is exactly its two parts, that terms which don't divide it are worded as before, and that
-  a list with both Quebec and Canada is refused.
-- When terms without `from` start, and that an offer's amendment may leave it out when it should.
-- How many grants a release leaves, and that none of them is empty.
-- Which spellings look alike, and which error a title gets.
-- That old data opens, with twins, without revisions or with Canada undivided.
-- That a search reads the latest saved state and reaches every title, that no piece is empty, and
-  that a contract is named before an offer.
-- That an offer which is signed or extended in time is never shown as free while that's being saved.
-- That `too_many_pieces` is only given when the pieces pass their limit.
-- That a valid token is accepted, that offers do expire, and that each open call hears its offer's
-  amendments in order, and its ending.
-- That a connection which reaches every limit at once isn't cut off.
-- That confirmed changes survive crashes and power failures, and that clients who act at the same
-  time agree on what happened.
+Reading terms, writing them as words, and JSON are only tested. The whole server is compared with a
+plain model that lists rights one by one, and reads replies without the server's parser. It meets
+exceptions, groups, the parts of Canada, what's unlisted, perpetuity and grants in the middle of a
+period, deals with several grants, amendments and their repeats, and deals whose titles and terms are
+typed in other ways.
+
+These are also tested, but not proved:
+- Canada is exactly its two parts, and counts as one name in a reply. A list with both Quebec and
+  Canada is refused.
+- Terms without `from` start on the right day, and an offer's amendment may leave it out when it should.
+- A release leaves the right number of grants, and none of them is empty.
+- Just the spellings that are listed under [Titles](#titles) look alike, and a bad title gets the right
+  error.
+- Data from earlier versions opens.
+- A search reads the latest saved state and reaches every title. No piece is empty, and a contract is
+  named before an offer.
+- An offer that's signed or extended in time is never shown as free while that's being saved.
+- `too_many_pieces` is only given when the pieces pass their limit.
+- A valid token is accepted, and offers do expire. Each open call hears its offer's amendments in
+  order, and its ending.
+- A connection that reaches every limit at once isn't cut off.
+- A server won't start on data that's in use, with no tokens, or with `DATA_THERE=1` and no data.
+- Confirmed changes survive crashes and power failures, and clients who act at the same time agree on
+  what happened.
+
+## Upgrading from an earlier version
+Data from earlier versions opens as it is. Copy the folder first if you may need to go back. The
+versions from before Canada was divided refuse the data once this one has saved a deal, and those that
+allowed only 20 grants can't read a deal with more.
+
+- A deal from before there were revisions is at revision 1.
+- A deal from before Canada was divided has both parts if it had Canada, and otherwise neither. If it
+  was really for Quebec alone, release the rest of Canada.
+- Deals that were saved from words which are now refused, such as `Quebec, Canada` or a non-exclusive
+  release, stay as they were saved. Amend any that are wrong.
+
+### Twins
+Data from an earlier version may have twins, such as "Ender's Game" and "Ender’s Game". They stay
+separate titles, each with its own deals, so a deal on one doesn't stop a sale on the other. Each is
+found by its own spelling, in any case and however its accents are typed. Any other spelling that
+fits more than one of them gets `bad_request`, with a message that names them.
