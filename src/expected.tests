@@ -62,3 +62,12 @@ pub fn error(id: Int, code: Str, message: Str) -> Text {
 pub fn closing(reason: Str) -> Text {
   json.object().put("type", "closing").put("reason", reason).finish()
 }
+
+// The server uses the same JSON library, so these are written without it.
+test "the lines are spelled as they are on the wire" {
+  expect title(1, "Émile") == `{"type":"title","id":1,"title":"Émile"}`
+  expect closing("shutdown") == `{"type":"closing","reason":"shutdown"}`
+  expect rights(1, free: ["a", "b"], taken: [held("c", "C1")], book: "Ender's Game")
+    == `{"type":"rights","id":1,"more":true,"title":"Ender's Game","free":["a","b"],"taken":[`
+      + `{"terms":"c","held_by":{"kind":"contract","ref":"C1","buyer":"Lizzie","staff":"ann"}}]}`
+}
